@@ -1,0 +1,84 @@
+// A guardian's answers, and the rule that turns them into a permission.
+import time { Date }
+
+// `since` is the first version of the format that asks the question.
+pub table Question | since: Int | title: Str {
+  travel           | 1          | "Travel"
+  emergency        | 1          | "Emergency treatment"
+  swimming         | 2          | "Swimming"
+  photos           | 3          | "Photos"
+  overnight        | 3          | "Overnight stay"
+}
+
+// Every reply but `yes` is a refusal. Of two replies on one day, the one listed later decides.
+pub type Reply = yes | unreadable | no | withdrawn
+
+// `date` is none if it couldn't be read.
+pub data Answer { question: Question, reply: Reply, date: Date? }
+  where reply != :yes or date is not none
+
+const after_every_day = Int.max_value()
+
+// Puts answers in the order in which they overrule each other. A refusal without a date could have
+// been given at any time, so it comes last.
+pub fn Answer.precedence(self) -> (Int, Int) {
+  (if @date is some(date) { date.day_number() } else { after_every_day }, Int(@reply))
+}
+
+// Returns the answer that stands, or none if the question was never answered.
+pub fn standing_answer(answers: [Answer], question: Question) -> Answer? {
+  claim (result is none) == every answer in answers { answer.question != question }
+  claim if result is some(standing) { standing.question == question and answers.has(standing) }
+
+  answers.filter(answer => answer.question == question).max_by(answer => answer.precedence())
+}
+
+pub fn is_allowed(answers: [Answer], question: Question) -> Bool {
+  claim result == has_fresh_consent(answers, question)
+
+  standing_answer(answers, question) is some(answer) and answer.reply == :yes
+}
+
+// The spec's rule: there's a yes that was given after every refusal.
+pub spec fn has_fresh_consent(answers: [Answer], question: Question) -> Bool {
+  any consent in answers {
+    consent.question == question and consent.reply == :yes and every other in answers {
+      if other.question == question and other.reply != :yes { is_later(consent, other) }
+    }
+  }
+}
+
+pub spec fn is_later(answer: Answer, other: Answer) -> Bool {
+  answer.date is some(date) and other.date is some(other_date) and date > other_date
+}
+
+// Nothing is allowed unless a guardian said yes to it.
+pub proof fn silence_is_no(answers: [Answer], question: Question) {
+  require every answer in answers { answer.question != question or answer.reply != :yes }
+
+  claim not is_allowed(answers, question)
+}
+
+// Whatever else is on file, a withdrawal stands unless there's a yes from a later day.
+pub proof fn withdrawal_stands(answers: [Answer], withdrawal: Answer) {
+  require answers.has(withdrawal), withdrawal.reply == :withdrawn
+  require every answer in answers {
+    not (answer.question == withdrawal.question
+      and answer.reply == :yes
+      and is_later(answer, withdrawal))
+  }
+
+  claim not is_allowed(answers, withdrawal.question)
+}
+
+// Only which answers there are matters, and not their order or how often each one appears.
+pub proof fn order_and_repeats_are_ignored(
+  some_answers: [Answer],
+  others: [Answer],
+  question: Question,
+) {
+  require every answer in some_answers { others.has(answer) }
+  require every answer in others { some_answers.has(answer) }
+
+  claim is_allowed(some_answers, question) == is_allowed(others, question)
+}
