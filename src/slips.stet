@@ -1,0 +1,81 @@
+// Slips, and the register that merges them. Merging only ever adds answers, so that no copy can
+// take a withdrawal away.
+import ./consent { Answer }
+import ./names { Name }
+
+pub data Slip { child: Name, trip: Name, answers: List<Answer> }
+
+// The keys of a slip's names. Slips with the same id are about the same child on the same trip.
+pub data SlipId { trip: Text, child: Text }
+
+pub SlipId is Ordered
+
+pub fn SlipId.new(child: Str, trip: Str) -> SlipId {
+  SlipId { trip: names.key(trip), child: names.key(child) }
+}
+
+pub fn Slip.id(self) -> SlipId { SlipId(@child, @trip) }
+
+pub type Register { by_id: Map<SlipId, Slip> }
+  claim every id, slip in @by_id {
+    has_key(slip.child, id.child) and has_key(slip.trip, id.trip)
+  }
+
+spec fn has_key(name: Str, key: Str) -> Bool {
+  names.key(name) returns _ and names.key(name) == key
+}
+
+pub fn Register.new() -> Register {
+  claim every id: SlipId { result.answers(id).is_empty() }
+
+  Register { by_id: Map() }
+}
+
+pub fn Register.has(self, id: SlipId) -> Bool { @by_id.has(id) }
+
+pub fn Register.answers(self, id: SlipId) -> [Answer] {
+  if @by_id.get(id) is some(slip) { slip.answers } else { [] }
+}
+
+pub fn Register.add(edit self, slip: Slip) {
+  claim @answers(slip.id()) == (old self).answers(slip.id()) + slip.answers
+  claim every other: SlipId {
+    other == slip.id() or @answers(other) == (old self).answers(other)
+  }
+
+  edit merged = @by_id.get_or_insert(slip.id(), Slip { ..slip, answers: [] })
+  merged.answers.extend(slip.answers)
+
+  // The spelling that's kept mustn't depend on which one came first.
+  if slip.child > merged.child { merged.child = slip.child }
+  if slip.trip > merged.trip { merged.trip = slip.trip }
+}
+
+// Returns one slip for each child on each trip. The list is the same whatever order the slips were
+// added in, and however often.
+pub fn Register.slips(self) -> List<Slip> {
+  claim every id: SlipId {
+    every answer in @answers(id) { is_on_file(result, id, answer) }
+  }
+
+  claim every slip in result {
+    every answer in slip.answers { @answers(slip.id()).has(answer) }
+  }
+
+  @by_id.keys().sorted().map(id => Slip { ..@by_id[id], answers: in_order(@by_id[id].answers) })
+}
+
+pub spec fn is_on_file(slips: [Slip], id: SlipId, answer: Answer) -> Bool {
+  any slip in slips { slip.id() == id and slip.answers.has(answer) }
+}
+
+// Lists each answer once. A question's standing answer comes before its earlier ones, so a line
+// that's cut short can't lose a withdrawal and keep the yes that it withdrew.
+fn in_order(answers: [Answer]) -> List<Answer> {
+  claim every answer in answers { result.has(answer) }
+  claim every answer in result { answers.has(answer) }
+
+  var ordered = answers.sorted_by(answer => (-Int(answer.question), answer.precedence()))
+  ordered.dedup()
+  ordered.reversed()
+}
