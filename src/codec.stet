@@ -1,0 +1,142 @@
+// The text format. A record is one line, which stands by itself:
+//
+//     v2 | Ada Byron | Lakes | travel=yes 2026-09-01 | swimming=withdrawn 2026-10-05
+import time { Date }
+import ./consent { Answer, Question, Reply }
+import ./names { Name }
+import ./slips { Slip }
+
+pub const newest_version = 3
+
+// Why a whole record can't be used. It could be hiding anybody's withdrawal.
+pub table Damage   | message: Str {
+  not_utf8         | "isn't UTF-8 text"
+  bad_version      | "isn't a format version: expected v1, v2 or v3"
+  too_short        | "doesn't begin with VERSION | CHILD | TRIP"
+  bad_name         | "isn't a name: a name can't be blank or have = in it"
+  bad_field        | "isn't one answer: expected QUESTION=ANSWER DATE"
+  unknown_question | "doesn't name a known question"
+}
+
+// What's wrong with one answer, which then counts as a refusal.
+pub table Flaw   | message: Str {
+  no_date        | "has no readable date (YYYY-MM-DD), so it counts as no until it's mended"
+  unknown_reply  | "isn't yes, no or withdrawn, so it counts as no"
+  future_date    | "is dated in the future, so it counts as no"
+  not_in_version | "isn't asked in this record's version, so it counts as no"
+}
+
+pub type Cause = broken(Damage) | flawed(Flaw)
+
+// `text` is the part of the line that's at fault.
+pub data Fault { text: Text, cause: Cause }
+pub data Problem { line_number: Int, fault: Fault }
+pub data Contents { slips: List<Slip> = [], problems: List<Problem> = [] }
+
+pub fn Problem.message(self) -> Text {
+  match @fault.cause {
+    :broken(damage) => "broken record: \"{@fault.text}\" {damage.message}"
+    :flawed(flaw) => "\"{@fault.text}\" {flaw.message}"
+  }
+}
+
+// ## Reading
+
+data Record { slip: Slip, faults: List<Fault> }
+data Reading { answer: Answer, fault: Fault? }
+
+pub fn read(file: [u8], today: Date) -> Contents {
+  var contents = Contents {}
+  for index, line in file.split('\n').list() {
+    found = read_line(line, today) catch fault {
+      contents.problems.push(Problem { line_number: index + 1, fault })
+      continue
+    }
+
+    if found is some(record) {
+      contents.slips.push(record.slip)
+      for fault in record.faults {
+        contents.problems.push(Problem { line_number: index + 1, fault })
+      }
+    }
+  }
+
+  contents
+}
+
+// Returns none for a blank line. Any line may have a byte order mark, if files were joined.
+fn read_line(line: [u8], today: Date) -> Record? {
+  marked = line.utf8() else fail broken(line.utf8_lossy(), :not_utf8)
+  text = marked.trim_prefix("\u{feff}")
+  if text.trim().is_empty() { none } else { read_record(text, today) }
+}
+
+fn read_record(text: Str, today: Date) -> Record {
+  fields = text.split('|').list()
+  if fields.size < 3 { fail broken(text, :too_short) }
+  version = read_version(fields[0])
+  child = read_name(fields[1])
+  trip = read_name(fields[2])
+  readings = fields[3..].map(field => read_answer(field, version, today))
+  answers = readings.map(reading => reading.answer) + readings.filter_map(doubt)
+  Record {
+    slip: Slip { child, trip, answers },
+    faults: readings.filter_map(reading => reading.fault),
+  }
+}
+
+fn read_version(field: Str) -> Int {
+  match field.trim() {
+    "v1" => 1
+    "v2" => 2
+    "v3" => 3
+    else => fail broken(field, :bad_version)
+  }
+}
+
+fn read_name(field: Str) -> Name { Name.of(field.trim()) else fail broken(field, :bad_name) }
+
+fn read_answer(field: Str, version: Int, today: Date) -> Reading {
+  // A second = means that a | was lost, and that another answer is hiding in this one.
+  (name, some(value)) = field.trim().cut('=') else fail broken(field, :bad_field)
+  if value.has('=') { fail broken(field, :bad_field) }
+  question =
+    Question.from_name(name.trim().lower_ascii()) else fail broken(field, :unknown_question)
+
+  (word, rest) = value.trim().cut(' ')
+  written = Reply.from_name(word.lower_ascii())
+  date = if rest is some(day) { Date.parse(day.trim()) } else { none }
+  reply = if written is some(known) and (known != :yes or date is not none) {
+    known
+  } else {
+    Reply.unreadable
+  }
+
+  answer = Answer { question, reply, date }
+  flaw = if written is none and date is not none {
+    Flaw.unknown_reply
+  } else {
+    flaw_in(answer, version, today)
+  }
+
+  Reading { answer, fault: flaw.map(found => Fault { text: field.trim(), cause: :flawed(found) }) }
+}
+
+fn flaw_in(answer: Answer, version: Int, today: Date) -> Flaw? {
+  date = answer.date else return :no_date
+  if date > today { return :future_date }
+  if answer.question.since > version { return :not_in_version }
+  none
+}
+
+// A yes that can't be trusted is kept, in case it's the clock that's wrong, and a refusal on the
+// same day overrules it. That refusal is merged too, so a misdated yes doesn't come into force when
+// its day arrives.
+fn doubt(reading: Reading) -> Answer? {
+  if reading.answer.reply != :yes or reading.fault is none { return none }
+  Answer { ..reading.answer, reply: :unreadable }
+}
+
+fn broken(text: Str, damage: Damage) -> Fault {
+  Fault { text: text.trim(), cause: :broken(damage) }
+}

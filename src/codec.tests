@@ -1,0 +1,93 @@
+import ./consent
+
+const today = Date { year: 2027, month: 1, day: 6 }
+
+fn swimming(reply: Reply, date: Str) -> Answer {
+  Answer { question: :swimming, reply, date: Date.parse(date) }
+}
+
+fn causes(contents: Contents) -> List<(Int, Cause)> {
+  contents.problems.map(problem => (problem.line_number, problem.fault.cause))
+}
+
+test "spacing, case, blank lines, CR LF and byte order marks are all accepted" {
+  text = each(
+    "v2 | Ada | Zoo | swimming=yes 2027-01-06",
+    "\n \nv3|Ada|Zoo|Swimming = YES  2027-01-06\n\n",
+    "\u{feff}v2 | Ada | Zoo | swimming=yes 2027-01-06\r\n\u{feff}\r\n",
+  )
+
+  slip = Slip { child: "Ada", trip: "Zoo", answers: [swimming(:yes, "2027-01-06")] }
+  expect read(text, today) == Contents { slips: [slip] }
+}
+
+test "each version can consent only to its own questions" {
+  (version, asked) = each(("v1", 2), ("v2", 3), ("v3", 5))
+  for index, name in ["travel", "emergency", "swimming", "photos", "overnight"] {
+    contents = read("{version} | Ada | Zoo | {name}=yes 2026-09-01", today)
+    question = Question.from_name(name) else panic("{name} is a question")
+    expect consent.is_allowed(contents.slips[0].answers, question) == (index < asked)
+    expect contents.problems.is_empty() == (index < asked)
+  }
+}
+
+fn expect_flaw(version: Str, value: Str, flaw: Flaw, answers: [Answer]) {
+  contents = read("\n{version} | Ada | Zoo | swimming={value}", today)
+  expect causes(contents) == [(2, :flawed(flaw))]
+  expect contents.slips == [Slip { child: "Ada", trip: "Zoo", answers }]
+}
+
+test "a flawed answer is reported, and becomes a refusal" {
+  expect_flaw("v2", "yse 2026-09-01", :unknown_reply, [swimming(:unreadable, "2026-09-01")])
+  for value in ["", "yes", "yes 2026-02-30", "yes 2026-09-01 if shallow", "maybe"] {
+    expect_flaw("v2", value, :no_date, [swimming(:unreadable, "")])
+  }
+
+  expect_flaw("v2", "withdrawn 5 Oct", :no_date, [swimming(:withdrawn, "")])
+  expect_flaw("v2", "withdrawn 2027-01-07", :future_date, [swimming(:withdrawn, "2027-01-07")])
+  expect_flaw("v1", "withdrawn 2026-09-01", :not_in_version, [swimming(:withdrawn, "2026-09-01")])
+  expect_flaw("v2", "yes 2027-01-07", :future_date, [
+    swimming(:yes, "2027-01-07"),
+    swimming(:unreadable, "2027-01-07"),
+  ])
+}
+
+fn expect_damage(line: [u8], damage: Damage) {
+  contents = read(concat(["v1 | Ben | Zoo\n", line, "\nv1 | Cy | Zoo"]), today)
+  expect causes(contents) == [(2, :broken(damage))]
+  expect contents.slips.map(slip => slip.child) == ["Ben", "Cy"]
+}
+
+test "a broken record is reported, and the lines around it are still read" {
+  expect_damage(concat(["v2 | Zo", [0xeb], " | Zoo"]), :not_utf8)
+  expect_damage("v4 | Ada | Zoo", :bad_version)
+  expect_damage("Ada | Zoo | swimming=no 2026-09-01", :bad_version)
+  expect_damage("swimming=withdrawn 2026-09-01", :too_short)
+  expect_damage("v2 |  | Zoo", :bad_name)
+  expect_damage("v2 | Ada | swimming=withdrawn 2026-09-01", :bad_name)
+  expect_damage("v2 | Ada | Zoo | swiming=withdrawn 2026-09-01", :unknown_question)
+  expect_damage("v2 | Ada | Zoo | swimming withdrawn 2026-09-01", :bad_field)
+  expect_damage("v2 | Ada | Zoo | travel=yes 2026-09-01 swimming=no 2026-09-01", :bad_field)
+  expect_damage("v2 | Ada | Zoo | travel=yes 2026-09-01v2 | Di | Zoo", :bad_field)
+}
+
+test "a withdrawal with any one byte damaged before its date still stops an older yes" {
+  withdrawal = "swimming=withdrawn 2026-10-05"
+  for at in 0..withdrawal.size - "2026-10-05".size {
+    for byte in 0..=255 {
+      var damaged = copy withdrawal.bytes
+      damaged[at] = u8(byte)
+      contents = read(concat(["v2 | Ada | Zoo | swimming=yes 2026-09-01 | ", damaged]), today)
+      is_broken = contents.problems.any(problem => problem.fault.cause is :broken(_))
+      expect is_broken or not consent.is_allowed(contents.slips[0].answers, :swimming)
+    }
+  }
+}
+
+test "every line of any file is blank, read or reported as broken" (file: List<u8>) {
+  contents = read(file, today)
+  broken_count = contents.problems.count(problem => problem.fault.cause is :broken(_))
+  lines =
+    file.split('\n').filter(line => not (line.strip_prefix("\u{feff}") else line).trim().is_empty())
+  expect contents.slips.size + broken_count == lines.size
+}
