@@ -6,7 +6,7 @@ import ./consent { Answer, Question, Reply }
 import ./names { Name }
 import ./slips { Slip }
 
-pub const newest_version = 3
+const newest_version = 3
 
 // Why a whole record can't be used. It could be hiding anybody's withdrawal.
 pub table Damage   | message: Str {
@@ -139,4 +139,24 @@ fn doubt(reading: Reading) -> Answer? {
 
 fn broken(text: Str, damage: Damage) -> Fault {
   Fault { text: text.trim(), cause: :broken(damage) }
+}
+
+// ## Writing
+
+// Writes the slips in the newest version.
+pub fn write(slips: [Slip]) -> List<u8> {
+  var file = List<u8>()
+  for slip in slips { file.extend("{write_record(slip)}\n") }
+  file
+}
+
+fn write_record(slip: Slip) -> Text {
+  var line = "v{newest_version} | {slip.child} | {slip.trip}"
+  for answer in slip.answers { line.add(" | {write_answer(answer)}") }
+  line
+}
+
+fn write_answer(answer: Answer) -> Text {
+  undated = "{answer.question.name}={answer.reply.name}"
+  if answer.date is some(date) { "{undated} {date}" } else { undated }
 }
