@@ -1,6 +1,8 @@
 // The text format. A record is one line, which stands by itself:
 //
 //     v2 | Ada Byron | Lakes | travel=yes 2026-09-01 | swimming=withdrawn 2026-10-05
+part proofs/codec
+
 import time { Date }
 import ./consent { Answer, Question, Reply }
 import ./names { Name }
@@ -40,14 +42,72 @@ pub fn Problem.message(self) -> Text {
   }
 }
 
+// ## What a written file looks like
+
+spec fn answer_text(answer: Answer) -> [u8] {
+  answer.question.name.bytes + "=" + value_text(answer)
+}
+
+spec fn value_text(answer: Answer) -> [u8] {
+  if answer.date is some(date) {
+    answer.reply.name.bytes + " " + time.date_text(date)
+  } else {
+    answer.reply.name.bytes
+  }
+}
+
+spec fn record_text(child: Name, trip: Name, answers: [Answer]) -> [u8] {
+  last = answers.last() else return "v3 | ".bytes + child + " | " + trip
+  record_text(child, trip, answers[..answers.size - 1]) + " | " + answer_text(last)
+}
+
+spec fn slip_text(slip: Slip) -> [u8] { record_text(slip.child, slip.trip, slip.answers) }
+
+spec fn file_text(slips: [Slip]) -> [u8] {
+  last = slips.last() else return []
+  file_text(slips[..slips.size - 1]) + slip_text(last) + "\n"
+}
+
+spec fn is_future_yes(answer: Answer, today: Date) -> Bool {
+  answer.reply == :yes and answer.date is some(date) and date > today
+}
+
+spec fn has_no_future_yes(slip: Slip, today: Date) -> Bool {
+  every answer in slip.answers { not is_future_yes(answer, today) }
+}
+
+// Writing and reading again loses nothing. A yes from the future is left out of this, because the
+// reader adds a refusal to it.
+pub proof fn reads_back(slips: List<Slip>, today: Date) {
+  require every slip in slips { has_no_future_yes(slip, today) }
+
+  claim read(write(slips), today).slips == slips
+
+  file_has_lines(slips)
+}
+
 // ## Reading
 
 data Record { slip: Slip, faults: List<Fault> }
 data Reading { answer: Answer, fault: Fault? }
 
 pub fn read(file: [u8], today: Date) -> Contents {
+  claim every slips: List<Slip> {
+    if are_lines_of(file.parts('\n'), slips)
+        and every slip in slips { has_no_future_yes(slip, today) } {
+      result.slips == slips
+    }
+  }
+
   var contents = Contents {}
   for index, line in file.split('\n').list() {
+    invariant every slips: List<Slip> {
+      if are_lines_of(file.parts('\n'), slips)
+          and every slip in slips { has_no_future_yes(slip, today) } {
+        contents.slips == slips[..min(index, slips.size)]
+      }
+    }
+
     found = read_line(line, today) catch fault {
       contents.problems.push(Problem { line_number: index + 1, fault })
       continue
@@ -66,12 +126,29 @@ pub fn read(file: [u8], today: Date) -> Contents {
 
 // Returns none for a blank line. Any line may have a byte order mark, if files were joined.
 fn read_line(line: [u8], today: Date) -> Record? {
+  claim if line.is_empty() { succeeds and result is none }
+  claim every slip: Slip {
+    if line == slip_text(slip) and has_no_future_yes(slip, today) {
+      succeeds and result is some(record) and record.slip == slip
+    }
+  } by {
+    record_is_one_line(slip.child, slip.trip, slip.answers)
+    record_has_fields(slip.child, slip.trip, slip.answers, [])
+  }
+
   marked = line.utf8() else fail broken(line.utf8_lossy(), :not_utf8)
   text = marked.trim_prefix("\u{feff}")
   if text.trim().is_empty() { none } else { read_record(text, today) }
 }
 
 fn read_record(text: Str, today: Date) -> Record {
+  claim every slip: Slip {
+    if are_fields_of(text.parts('|'), slip.child, slip.trip, slip.answers)
+        and has_no_future_yes(slip, today) {
+      succeeds and result.slip == slip
+    }
+  }
+
   fields = text.split('|').list()
   if fields.size < 3 { fail broken(text, :too_short) }
   version = read_version(fields[0])
@@ -97,6 +174,16 @@ fn read_version(field: Str) -> Int {
 fn read_name(field: Str) -> Name { Name.of(field.trim()) else fail broken(field, :bad_name) }
 
 fn read_answer(field: Str, version: Int, today: Date) -> Reading {
+  claim every answer: Answer {
+    if field.trim() == answer_text(answer)
+        and version == newest_version
+        and not is_future_yes(answer, today) {
+      succeeds and result.answer == answer and (answer.reply != :yes or result.fault is none)
+    }
+  } by {
+    answer_has_parts(answer)
+  }
+
   // A second = means that a | was lost, and that another answer is hiding in this one.
   (name, some(value)) = field.trim().cut('=') else fail broken(field, :bad_field)
   if value.has('=') { fail broken(field, :bad_field) }
@@ -145,18 +232,34 @@ fn broken(text: Str, damage: Damage) -> Fault {
 
 // Writes the slips in the newest version.
 pub fn write(slips: [Slip]) -> List<u8> {
+  claim result == file_text(slips)
+
   var file = List<u8>()
-  for slip in slips { file.extend("{write_record(slip)}\n") }
+  for index, slip in slips {
+    invariant file == file_text(slips[..index])
+
+    file.extend("{write_record(slip)}\n")
+  }
+
   file
 }
 
 fn write_record(slip: Slip) -> Text {
+  claim result == slip_text(slip)
+
   var line = "v{newest_version} | {slip.child} | {slip.trip}"
-  for answer in slip.answers { line.add(" | {write_answer(answer)}") }
+  for index, answer in slip.answers {
+    invariant line == record_text(slip.child, slip.trip, slip.answers[..index])
+
+    line.add(" | {write_answer(answer)}")
+  }
+
   line
 }
 
 fn write_answer(answer: Answer) -> Text {
+  claim result == answer_text(answer)
+
   undated = "{answer.question.name}={answer.reply.name}"
   if answer.date is some(date) { "{undated} {date}" } else { undated }
 }
