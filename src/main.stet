@@ -5,15 +5,22 @@ import printf
 import system
 import time { Date }
 import zone
+import ./codec
 import ./intake { Intake }
 
 // Checks and merges school trip permission slips, and prints sheets for supervisors.
 type Command =
-  | check(files: Files)  // report malformed records
+  | check(files: Files)                // report malformed records
+  | merge(files: Files, MergeOptions)  // merge files into one, in the newest format
+
+data MergeOptions {
+  into: cli.File,  // the merged file, which keeps the answers that it already has
+}
 
 type Files = List<cli.File> where it.size > 0
 
 Command is cli.Cli
+MergeOptions is cli.Cli { into as "--into FILE" }
 
 const exit_problems: u8 = 1  // The job was done, but something in the files needs attention.
 const exit_failed: u8 = 2    // The job wasn't done.
@@ -27,6 +34,7 @@ fn run(command: Command) -> u8 {
   today = zone.local(system.time_zone()).to_local(Clock.now()).date
   match command {
     :check(files) => check(read_files(files, today))
+    :merge(files, options) => merge(read_files(files, today), options.into)
   }
 }
 
@@ -40,5 +48,27 @@ fn check(intake: Intake) -> u8 {
   for message in intake.messages { Console.print(printf.replace_control_chars(message)) }
   problems = intake.messages.size.with_noun("problem", "problems")
   Console.print("{intake.record_count.with_noun("record", "records")} read, {problems}")
-  if intake.messages.is_empty() { 0 } else { exit_problems }
+  exit_code(intake.messages.size)
+}
+
+// What the target already holds is merged too, so that saving can't overwrite a withdrawal.
+fn merge(take intake: Intake, target: cli.File) -> u8 {
+  io.update(target.path(), existing => {
+    if existing is some(file) { intake.add_file(target.text(), file) }
+    codec.write(intake.whole_register().slips())
+  }) catch e {
+    warn(intake.messages.keys())
+    fail e
+  }
+
+  warn(intake.messages.keys())
+  exit_code(intake.messages.size)
+}
+
+fn warn(messages: [Text]) {
+  for message in messages { io.print_error(printf.replace_control_chars(message)) }
+}
+
+fn exit_code(problem_count: Int) -> u8 {
+  if problem_count == 0 { 0 } else { exit_problems }
 }

@@ -1,5 +1,7 @@
 // These tests run the real main on a simulated machine.
-import server/scenarios { CommandResult, run_command, write_file }
+import server/scenarios {
+  CommandResult, check_all_or_nothing, check_concurrent, read_file, run_command, write_file,
+}
 
 const september = """
   v1 | Ben Okri | Lakes | travel=yes 2020-09-02 | emergency=yes 2020-09-02
@@ -50,4 +52,58 @@ test "a missing file or a wrong command line exits with 2" with scenarios {
     expect run_command("").exit_code == 2
     expect run_command("--help").stdout.contains("usage")
   })
+}
+
+const merged = """
+  v3 | ada byron | Lakes | travel=yes 2020-09-01 | swimming=withdrawn 2020-10-05 | swimming=yes 2020-09-01
+  v3 | Ben Okri | Lakes | travel=yes 2020-09-02 | emergency=yes 2020-09-02
+
+  """
+
+test "the merged file is the same in any order, in stages, and with repeats" with scenarios {
+  stages = each(
+    "september october",
+    "october september october",
+    "september, october",
+    "october, september, office september",
+  )
+
+  with_tool(() => {
+    for files in stages.split(',') {
+      expect run_command("merge --into office {files.trim()}") == CommandResult {}
+    }
+
+    expect read_file("office") == merged
+  })
+}
+
+test "a flawed answer is reported once, and stays a refusal in the merged file" with scenarios {
+  with_tool(() => {
+    expect run_command("merge --into smudged smudged")
+      == CommandResult { exit_code: 1, stderr: smudged_message }
+    expect read_file("smudged") == "v3 | Ada Byron | Lakes | travel=unreadable 2020-10-06\n"
+    expect run_command("check smudged").exit_code == 0
+  })
+}
+
+const stopped = CommandResult {
+  exit_code: 2,
+  stderr: "{torn_message}slips: nothing was done, because a broken record could hide a withdrawal\n",
+}
+
+test "a broken record, in an input or in the target, stops the merge" with scenarios {
+  with_tool(() => {
+    expect run_command("merge --into office september torn") == stopped
+    expect read_file("office") is none
+    expect run_command("merge --into torn september") == stopped
+    expect read_file("torn") == torn
+  })
+}
+
+test "two merges into one file at once act as if one ran after the other" with scenarios {
+  with_tool(() => check_concurrent("merge --into office september", "merge --into office october"))
+}
+
+test "whatever fails during a merge, the file is the old one or the new one" with scenarios {
+  with_tool(() => check_all_or_nothing("merge --into october september"))
 }

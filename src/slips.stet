@@ -37,7 +37,7 @@ pub fn Register.answers(self, id: SlipId) -> [Answer] {
   if @by_id.get(id) is some(slip) { slip.answers } else { [] }
 }
 
-pub fn Register.add(edit self, slip: Slip) {
+fn Register.add(edit self, slip: Slip) {
   claim @answers(slip.id()) == (old self).answers(slip.id()) + slip.answers
   claim every other: SlipId {
     other == slip.id() or @answers(other) == (old self).answers(other)
@@ -49,6 +49,28 @@ pub fn Register.add(edit self, slip: Slip) {
   // The spelling that's kept mustn't depend on which one came first.
   if slip.child > merged.child { merged.child = slip.child }
   if slip.trip > merged.trip { merged.trip = slip.trip }
+}
+
+pub fn Register.add_all(edit self, slips: [Slip]) {
+  claim every id: SlipId {
+    @answers(id) == (old self).answers(id) + answers_for(slips, id)
+  }
+
+  for index, slip in slips {
+    invariant every id: SlipId {
+      @answers(id) == (old self).answers(id) + answers_for(slips[..index], id)
+    }
+
+    @add(slip)
+  }
+}
+
+pub spec fn answers_for(slips: [Slip], id: SlipId) -> [Answer] {
+  slips.flat_map(slip => if has_key(slip.child, id.child) and has_key(slip.trip, id.trip) {
+    slip.answers
+  } else {
+    []
+  })
 }
 
 // Returns one slip for each child on each trip. The list is the same whatever order the slips were

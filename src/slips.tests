@@ -5,7 +5,7 @@ import ./samples { SampleSlip }
 
 fn merged(slips: [Slip]) -> List<Slip> {
   var register = Register()
-  for slip in slips { register.add(slip) }
+  register.add_all(slips)
   register.slips()
 }
 

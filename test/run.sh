@@ -25,5 +25,9 @@ expect_exit 0 "$PROGRAM" check old.slips
 expect_exit 1 "$PROGRAM" check misdated.slips
 expect_text out 'misdated.slips:1: "swimming=yes 9999-09-01" is dated in the future'
 
+echo 'v3 | Ada Byron | Lakes | swimming=withdrawn 2020-10-05' > office.slips
+expect_exit 0 "$PROGRAM" merge --into office.slips old.slips
+expect_text office.slips 'swimming=withdrawn 2020-10-05 | swimming=yes 2020-09-01'
+
 expect_exit 2 "$PROGRAM" check missing
 expect_text err 'no such file or folder'
