@@ -55,7 +55,7 @@ test "a missing file or a wrong command line exits with 2" with scenarios {
 }
 
 const merged = """
-  v3 | ada byron | Lakes | travel=yes 2020-09-01 | swimming=withdrawn 2020-10-05 | swimming=yes 2020-09-01
+  v3 | Ada Byron | Lakes | travel=yes 2020-09-01 | swimming=withdrawn 2020-10-05 | swimming=yes 2020-09-01
   v3 | Ben Okri | Lakes | travel=yes 2020-09-02 | emergency=yes 2020-09-02
 
   """

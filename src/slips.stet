@@ -46,10 +46,13 @@ fn Register.add(edit self, slip: Slip) {
   edit merged = @by_id.get_or_insert(slip.id(), Slip { ..slip, answers: [] })
   merged.answers.extend(slip.answers)
 
-  // The spelling that's kept mustn't depend on which one came first.
-  if slip.child > merged.child { merged.child = slip.child }
-  if slip.trip > merged.trip { merged.trip = slip.trip }
+  if spelling_rank(slip.child) < spelling_rank(merged.child) { merged.child = slip.child }
+  if spelling_rank(slip.trip) < spelling_rank(merged.trip) { merged.trip = slip.trip }
 }
+
+// The lowest spelling is kept, so that it doesn't matter which came first. "Ada Byron" is lower
+// than "ADA BYRON", "Ada  Byron" and "ada byron".
+fn spelling_rank(name: Str) -> (Bool, Int, Str) { (name == name.upper_ascii(), name.size, name) }
 
 pub fn Register.add_all(edit self, slips: [Slip]) {
   claim every id: SlipId {
