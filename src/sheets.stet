@@ -1,0 +1,71 @@
+// The sheets that tell each supervisor what the children in their group may do.
+import printf
+import time { Date }
+import unicode
+import ./consent { Answer, Question }
+import ./groups { Group }
+import ./slips { Register, SlipId }
+
+// A form feed puts each sheet on a page of its own.
+pub fn render(groups: [Group], register: Register, today: Date) -> Text {
+  groups.map(group => sheet(group, register, today)).join("\u{c}\n")
+}
+
+fn sheet(group: Group, register: Register, today: Date) -> Text {
+  var rows: List<List<Text>> = [["Child"]]
+  for question in Question.all { rows[0].push(question.title) }
+  rows.append(group.children.map(child => row(child, group.trip, register)))
+
+  var page = """
+    Trip:        {printf.replace_control_chars(group.trip)}
+    Supervisor:  {printf.replace_control_chars(group.supervisor)}
+    Printed:     {today}
+
+    {unicode.format_table(rows, [])}
+    """
+
+  notes = group.children.flat_map(child => notes_on(child, group.trip, register))
+  if not notes.is_empty() { page.add("\nNotes\n{unicode.format_table(notes, [])}") }
+  page.add("\nA child may do only what is marked yes.\n")
+  page
+}
+
+fn row(child: Str, trip: Str, register: Register) -> List<Text> {
+  claim result.size == Question.all.size + 1 and result[0] == child
+  claim every question: Question {
+    result[Int(question) + 1]
+      == if consent.has_fresh_consent(register.answers(SlipId(child, trip)), question) {
+        "yes"
+      } else {
+        "NO"
+      }
+  }
+
+  answers = register.answers(SlipId(child, trip))
+  var cells: List<Text> = [child]
+  for question in Question.all {
+    cells.push(if consent.is_allowed(answers, question) { "yes" } else { "NO" })
+  }
+
+  cells
+}
+
+// Explains each NO that a child or a guardian might not expect.
+fn notes_on(child: Str, trip: Str, register: Register) -> List<List<Text>> {
+  id = SlipId(child, trip)
+  if not register.has(id) { return [[child, "no slip on file"]] }
+  Question.all.filter_map(question => {
+    answer = try consent.standing_answer(register.answers(id), question)
+    note: List<Text> = [child, "{question.title}: {try explanation(answer)}"]
+    note
+  })
+}
+
+fn explanation(answer: Answer) -> Text? {
+  date = if answer.date is some(day) { "{day}" } else { "date unknown" }
+  match answer.reply {
+    :yes | :no => none
+    :withdrawn => "permission withdrawn ({date})"
+    :unreadable => "answer unreadable ({date})"
+  }
+}
