@@ -6,21 +6,29 @@ import system
 import time { Date }
 import zone
 import ./codec
+import ./groups
 import ./intake { Intake }
+import ./sheets
 
 // Checks and merges school trip permission slips, and prints sheets for supervisors.
 type Command =
-  | check(files: Files)                // report malformed records
-  | merge(files: Files, MergeOptions)  // merge files into one, in the newest format
+  | check(files: Files)                  // report malformed records
+  | merge(files: Files, MergeOptions)    // merge files into one, in the newest format
+  | sheets(files: Files, SheetsOptions)  // print a sheet for each supervisor
 
 data MergeOptions {
   into: cli.File,  // the merged file, which keeps the answers that it already has
+}
+
+data SheetsOptions {
+  groups: cli.File,  // lines of TRIP | SUPERVISOR | CHILD | CHILD ...
 }
 
 type Files = List<cli.File> where it.size > 0
 
 Command is cli.Cli
 MergeOptions is cli.Cli { into as "--into FILE" }
+SheetsOptions is cli.Cli { groups as "--groups FILE" }
 
 const exit_problems: u8 = 1  // The job was done, but something in the files needs attention.
 const exit_failed: u8 = 2    // The job wasn't done.
@@ -35,6 +43,7 @@ fn run(command: Command) -> u8 {
   match command {
     :check(files) => check(read_files(files, today))
     :merge(files, options) => merge(read_files(files, today), options.into)
+    :sheets(files, options) => print_sheets(read_files(files, today), options.groups, today)
   }
 }
 
@@ -62,6 +71,18 @@ fn merge(take intake: Intake, target: cli.File) -> u8 {
   }
 
   warn(intake.messages.keys())
+  exit_code(intake.messages.size)
+}
+
+fn print_sheets(intake: Intake, groups_file: cli.File, today: Date) -> u8 {
+  warn(intake.messages.keys())
+  text = io.read_text(groups_file.path())
+  all_groups = groups.read(groups_file.text(), text) catch e {
+    warn(e.messages)
+    fail e
+  }
+
+  io.write_stdout(sheets.render(all_groups, intake.whole_register(), today))
   exit_code(intake.messages.size)
 }
 

@@ -21,7 +21,13 @@ fn with_tool(scene: fn()) {
   scenarios.run(
     main,
     autostart: false,
-    files: [("september", september), ("october", october), ("smudged", smudged), ("torn", torn)],
+    files: [
+      ("september", september),
+      ("october", october),
+      ("smudged", smudged),
+      ("torn", torn),
+      ("groups", "Lakes | Mr Okafor | Ada Byron | Ben Okri"),
+    ],
     scene,
   )
 }
@@ -106,4 +112,48 @@ test "two merges into one file at once act as if one ran after the other" with s
 
 test "whatever fails during a merge, the file is the old one or the new one" with scenarios {
   with_tool(() => check_all_or_nothing("merge --into october september"))
+}
+
+// Returns the cells of Ada's row, on a sheet that's printed from the office's file.
+fn ada_may() -> Text {
+  printed = run_command("sheets --groups groups office")
+  expect printed.exit_code == 0 and printed.stderr == ""
+  printed.stdout.lines()[5].trim_prefix("Ada Byron").words().list().join(" ")
+}
+
+test "only consent from after a withdrawal puts a yes back on the sheet" with scenarios {
+  with_tool(() => {
+    write_file("same_day", "v2 | Ada Byron | Lakes | swimming=yes 2020-10-05")
+    write_file("next_day", "v2 | Ada Byron | Lakes | swimming=yes 2020-10-06")
+    for (file, swimming) in [
+      ("september", "yes"),
+      ("october", "NO"),
+      ("september", "NO"),
+      ("same_day", "NO"),
+      ("next_day", "yes"),
+      ("october", "yes"),
+    ] {
+      expect run_command("merge --into office {file}") == CommandResult {}
+      expect ada_may() == "yes NO {swimming} NO NO"
+    }
+  })
+}
+
+test "sheets are printed despite a flawed answer, but not a broken record" with scenarios {
+  with_tool(() => {
+    printed = run_command("sheets --groups groups september smudged")
+    expect printed.exit_code == 1 and printed.stderr == smudged_message
+    expect printed.stdout.contains("Ada Byron  Travel: answer unreadable (2020-10-06)")
+    expect run_command("sheets --groups groups september torn") == stopped
+  })
+}
+
+test "a malformed groups file is reported by line" with scenarios {
+  with_tool(() => {
+    expect run_command("sheets --groups torn september") == CommandResult {
+      exit_code: 2,
+      stderr: "torn:1: expected TRIP | SUPERVISOR | CHILD | CHILD ...\n"
+        + "slips: no sheets were printed, because the groups file needs mending\n",
+    }
+  })
 }

@@ -29,5 +29,10 @@ echo 'v3 | Ada Byron | Lakes | swimming=withdrawn 2020-10-05' > office.slips
 expect_exit 0 "$PROGRAM" merge --into office.slips old.slips
 expect_text office.slips 'swimming=withdrawn 2020-10-05 | swimming=yes 2020-09-01'
 
+echo 'Lakes | Mr Okafor | Ada Byron' > groups.txt
+expect_exit 0 "$PROGRAM" sheets --groups groups.txt office.slips old.slips
+expect_text out 'Ada Byron  NO      NO                   NO        NO      NO'
+expect_text out 'Swimming: permission withdrawn (2020-10-05)'
+
 expect_exit 2 "$PROGRAM" check missing
 expect_text err 'no such file or folder'
