@@ -3,7 +3,7 @@
 //
 //     Lakes | Mr Okafor | Ada Byron | Ben Okri
 import ./names { Name }
-import ./slips { SlipId }
+import ./slips { Slip, SlipId }
 
 pub data Group { trip: Name, supervisor: Name, children: List<Name> }
 pub data BadGroups { messages: List<Text> }
@@ -46,6 +46,26 @@ fn read_line(line: Str) -> Group? {
   for field in line.split('|') { fields.push(try Name.of(field.trim())) }
   if fields.size < 3 { return none }
   Group { trip: fields[0], supervisor: fields[1], children: fields[2..] }
+}
+
+// Describes the slips that are on no sheet. One with a misspelled name could hold a withdrawal that
+// the sheets have missed.
+pub fn unused_slips(groups: [Group], slips: [Slip]) -> List<Text> {
+  trips = Set.of(groups.map(group => names.key(group.trip)))
+  placed = Set.of(groups.flat_map(group => group.children.map(child => SlipId(child, group.trip))))
+  var messages = Set<Text>()
+  for slip in slips {
+    id = slip.id()
+    if not trips.has(id.trip) {
+      messages.add("\"{slip.trip}\" has slips but no groups: is the trip's name misspelled?")
+    } else if not placed.has(id) {
+      messages.add(
+        "\"{slip.child}\" has a slip for \"{slip.trip}\" but no group: is the name misspelled?"
+      )
+    }
+  }
+
+  messages.keys()
 }
 
 test "a group may take several lines, and a child may go on several trips" {

@@ -82,8 +82,11 @@ fn print_sheets(intake: Intake, groups_file: cli.File, today: Date) -> u8 {
     fail e
   }
 
-  io.write_stdout(sheets.render(all_groups, intake.whole_register(), today))
-  exit_code(intake.messages.size)
+  register = intake.whole_register()
+  io.write_stdout(sheets.render(all_groups, register, today))
+  unused = groups.unused_slips(all_groups, register.slips())
+  warn(unused)
+  exit_code(intake.messages.size + unused.size)
 }
 
 fn warn(messages: [Text]) {

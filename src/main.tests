@@ -157,3 +157,24 @@ test "a malformed groups file is reported by line" with scenarios {
     }
   })
 }
+
+test "a withdrawal under a misspelled name doesn't go unnoticed" with scenarios {
+  with_tool(() => {
+    write_file(
+      "typos",
+      """
+        v2 | Ada Biron | Lakes | swimming=withdrawn 2020-10-05
+        v2 | Ada Byron | Laks | swimming=withdrawn 2020-10-05
+        v2 | Ben Okri | Laks
+        """,
+    )
+
+    printed = run_command("sheets --groups groups september typos")
+    expect printed.exit_code == 1
+    expect printed.stderr == """
+      "Ada Biron" has a slip for "Lakes" but no group: is the name misspelled?
+      "Laks" has slips but no groups: is the trip's name misspelled?
+
+      """
+  })
+}
