@@ -20,3 +20,20 @@
 4. A merged file reads back with every answer that went into it, withdrawals included.
 5. A supervisor's sheet shows each child in the group, with that child's answers for that trip.
 6. Every malformed record is reported with its file and line.
+
+## Other rules
+- A plain `no` overrules an earlier yes, just as `withdrawn` does.
+- Names match whatever their case, spacing, style of apostrophe or hyphen, and invisible characters.
+  Accents count. A name can't have `|` or `=` in it.
+- "The future" begins tomorrow, in the machine's time zone. A merge keeps a yes from the future, and
+  adds an `unreadable` on the same day, so that the yes doesn't come into force when that day comes.
+  It does the same with a yes to a question that the record's version lacks.
+- A question with nothing after its `=` is an unreadable answer with no date. To give no answer,
+  leave the question out.
+- A merged file keeps earlier answers too, after the one that stands. It's sorted by trip and child.
+- The files have no comments, since a merge would have to drop them or move them.
+- `sheets` reports each slip that's on no sheet, since its name may be misspelled, and exits with 1.
+  That includes the slips of a trip that the groups file doesn't have.
+- No sheets are printed if the groups file is empty or malformed, or lists a child twice for a trip.
+- `check` reports on standard output, and the other commands on standard error. Line numbers in the
+  file after `--into` are those from before the merge.

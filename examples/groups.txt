@@ -1,0 +1,2 @@
+Lakes | Mr Okafor | Ada Byron | Ben Okri | Cy Twombly
+Lakes | Ms Hale | Zoë O'Neil
