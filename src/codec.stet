@@ -235,11 +235,7 @@ pub fn write(slips: [Slip]) -> List<u8> {
   claim result == file_text(slips)
 
   var file = List<u8>()
-  for index, slip in slips {
-    invariant file == file_text(slips[..index])
-
-    file.extend("{write_record(slip)}\n")
-  }
+  for slip in slips { file.extend("{write_record(slip)}\n") }
 
   file
 }
@@ -248,11 +244,7 @@ fn write_record(slip: Slip) -> Text {
   claim result == slip_text(slip)
 
   var line = "v{newest_version} | {slip.child} | {slip.trip}"
-  for index, answer in slip.answers {
-    invariant line == record_text(slip.child, slip.trip, slip.answers[..index])
-
-    line.add(" | {write_answer(answer)}")
-  }
+  for answer in slip.answers { line.add(" | {write_answer(answer)}") }
 
   line
 }

@@ -48,12 +48,9 @@ proof fn answer_has_parts(answer: Answer) {
   }
 
   names_are_words(answer.question, answer.reply)
-  cut_join(name, '=', value)
   if answer.date is some(date) {
     date_is_plain(date)
     cut_join(word, ' ', time.date_text(date))
-  } else {
-    cut_join(word, ' ', [])
   }
 }
 
@@ -61,9 +58,6 @@ proof fn answer_is_one_field(answer: Answer) {
   spec text = answer_text(answer)
   claim text.size > 0 and text.trim() == text and is_utf8(text)
   claim not text.has('|') and not text.has('\n')
-
-  names_are_words(answer.question, answer.reply)
-  if answer.date is some(date) { date_is_plain(date) }
 }
 
 proof fn padding_is_trimmed(text: [u8], padding: [u8]) {
@@ -134,8 +128,6 @@ proof fn lines_before(slips: [Slip], rest: [u8]) {
   if slips.last() is some(last) {
     earlier = slips[..slips.size - 1]
     record_is_one_line(last.child, last.trip, last.answers)
-    prove file_text(slips) + rest == file_text(earlier) + (slip_text(last) + ['\n'] + rest)
     lines_before(earlier, slip_text(last) + ['\n'] + rest)
-    parts_join(slip_text(last), '\n', rest)
   }
 }
