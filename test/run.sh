@@ -36,3 +36,10 @@ expect_text out 'Swimming: permission withdrawn (2020-10-05)'
 
 expect_exit 2 "$PROGRAM" check missing
 expect_text err 'no such file or folder'
+
+# These two zones never share a date. The day is read twice, in case midnight comes in between.
+for zone in LINT-14 AOE12; do
+  before=$(TZ=$zone date +%F)
+  expect_exit 0 env TZ=$zone "$PROGRAM" sheets --groups groups.txt old.slips
+  grep -qx "Printed: *$before" out || expect_text out "Printed:     $(TZ=$zone date +%F)"
+done
