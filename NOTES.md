@@ -24,7 +24,7 @@
 ## Other rules
 - A plain `no` overrules an earlier yes, just as `withdrawn` does.
 - Names match whatever their case, spacing, style of apostrophe or hyphen, and invisible characters.
-  Accents count. A name can't have `|` or `=` in it.
+  Accents count. A name can't have `|` or `=` in it, and is blank if none of it can be seen.
 - "The future" begins tomorrow, in the machine's time zone. A merge keeps a yes from the future, and
   adds an `unreadable` on the same day, so that the yes doesn't come into force when that day comes.
   It does the same with a yes to a question that the record's version lacks.

@@ -64,6 +64,8 @@ test "a broken record is reported, and the lines around it are still read" {
   expect_damage("Ada | Zoo | swimming=no 2026-09-01", :bad_version)
   expect_damage("swimming=withdrawn 2026-09-01", :too_short)
   expect_damage("v2 |  | Zoo", :bad_name)
+  expect_damage("v2 | \u{a0} | Zoo | swimming=withdrawn 2026-09-01", :bad_name)
+  expect_damage("v2 | Ada | \u{200b} \u{ad} | swimming=withdrawn 2026-09-01", :bad_name)
   expect_damage("v2 | Ada | swimming=withdrawn 2026-09-01", :bad_name)
   expect_damage("v2 | Ada | Zoo | swiming=withdrawn 2026-09-01", :unknown_question)
   expect_damage("v2 | Ada | Zoo | swimming withdrawn 2026-09-01", :bad_field)

@@ -3,7 +3,19 @@ import unicode
 
 // A name has none of the characters that separate a record's parts, so it's written as it is.
 pub type Name = Text
-  where it.size > 0, it.trim() == it, not it.has('|'), not it.has('='), not it.has('\n')
+  where it.size > 0,
+    it.trim() == it,
+    not it.has('|'),
+    not it.has('='),
+    not it.has('\n'),
+    is_visible(it)
+
+// A name that's all spaces and invisible characters is as blank as an empty one.
+pub fn is_visible(name: Str) -> Bool {
+  name.chars.any(
+    character => not character.is_space() and not unicode.is_default_ignorable(character)
+  )
+}
 
 // Two spellings are the same name if they have the same key. It ignores the differences that are
 // hard to see or that a word processor makes, so that they can't hide a withdrawal.
@@ -33,3 +45,10 @@ test "case, spacing, typography and invisible characters don't make another name
 
 expect key("Zoe") != key("Zoë")
 expect key("Sam Lee") != key("Sam Lee (4B)")
+
+test "a character can be a name only if something is left of it in the key" {
+  for code in 0..0x10000 {
+    name = "{Char.of(u32(code)) else continue}"
+    expect is_visible(name) == not key(name).is_empty()
+  }
+}
