@@ -71,6 +71,7 @@ test "a broken record is reported, and the lines around it are still read" {
   expect_damage("v2 | Ada | Zoo | swimming withdrawn 2026-09-01", :bad_field)
   expect_damage("v2 | Ada | Zoo | travel=yes 2026-09-01 swimming=no 2026-09-01", :bad_field)
   expect_damage("v2 | Ada | Zoo | travel=yes 2026-09-01v2 | Di | Zoo", :bad_field)
+  expect_damage("v2 | Ada | Zoo\rv2 | Di | Zoo | travel=yes 2026-09-01", :bad_field)
 }
 
 test "a withdrawal with any one byte damaged before its date still stops an older yes" {

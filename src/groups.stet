@@ -42,6 +42,9 @@ pub fn read(file_name: Str, text: Str) -> List<Group> {
 }
 
 fn read_line(line: Str) -> Group? {
+  // Lines that end in a lone CR would run together, and give every child to the first supervisor.
+  if line.trim().has('\r') { return none }
+
   var fields = List<Name>()
   for field in line.split('|') { fields.push(try Name.of(field.trim())) }
   if fields.size < 3 { return none }
@@ -88,3 +91,7 @@ test "every bad line is reported" {
 }
 
 expect read("groups", "\n") fails BadGroups { messages: ["groups: there are no groups"] }
+
+expect read("groups", "Zoo | Mr Okafor | Ada\rZoo | Ms Hale | Ben\r") fails BadGroups {
+  messages: ["groups:1: expected TRIP | SUPERVISOR | CHILD | CHILD ..."],
+}
