@@ -2,6 +2,8 @@
 import server/scenarios {
   CommandResult, check_all_or_nothing, check_concurrent, read_file, run_command, write_file,
 }
+import ./samples { Day }
+import ./typed { Line }
 
 const september = """
   v1 | Ben Okri | Lakes | travel=yes 2020-09-02 | emergency=yes 2020-09-02
@@ -92,10 +94,14 @@ test "a flawed answer is reported once, and stays a refusal in the merged file" 
   })
 }
 
-const stopped = CommandResult {
-  exit_code: 2,
-  stderr: "{torn_message}slips: nothing was done, because a broken record could hide a withdrawal\n",
+fn stopped_by(report: Str) -> CommandResult {
+  CommandResult {
+    exit_code: 2,
+    stderr: "{report}slips: nothing was done, because a broken record could hide a withdrawal\n",
+  }
 }
+
+const stopped = stopped_by(torn_message)
 
 test "a broken record, in an input or in the target, stops the merge" with scenarios {
   with_tool(() => {
@@ -234,5 +240,49 @@ test "a time zone that can't be found stops the command, and isn't taken for UTC
     result = run_command("TZ=Nowhere/Land merge --into office september")
     expect result.exit_code == 2 and result.stderr.contains("no such time zone")
     expect read_file("office") is none
+  })
+}
+
+// ## Generated files, which are dated in the first days of September 2020
+
+fn start_on(day: Day) {
+  date = Date { year: 2020, month: 9, day }
+  scenarios.move_clock(date.start_of_day() + 12h - Clock.now())
+}
+
+type Lines = List<Line> where it.size <= 12
+
+test "each command reports every malformed record, and no other, by file and line" (
+  first: Lines,
+  second: Lines,
+  today: Day,
+) with scenarios {
+  reports = typed.reports("first", first, today) + typed.reports("second", second, today)
+  report = reports.join("")
+  records = (first + second).count(line => line is :record(_)).with_noun("record", "records")
+  summary = "{records} read, {reports.size.with_noun("problem", "problems")}\n"
+  exit_code = if reports.is_empty() { 0 } else { 1 }
+  is_broken = (first + second).any(line => line is :torn(_))
+
+  with_tool(() => {
+    start_on(today)
+    write_file("first", typed.file_text(first))
+    write_file("second", typed.file_text(second))
+    write_file(
+      "everyone",
+      "Zoo | A | Ada Byron | Zoë O'Neil\nLakes 2027 | B | Ada Byron | Zoë O'Neil",
+    )
+    expect run_command("check first second")
+      == CommandResult { exit_code, stdout: report + summary }
+
+    printed = run_command("sheets --groups everyone first second")
+    merging = run_command("merge --into second first")
+    if is_broken {
+      expect printed == stopped_by(report) and merging == stopped_by(report)
+      expect read_file("second") == typed.file_text(second)
+    } else {
+      expect printed.exit_code == exit_code and printed.stderr == report
+      expect merging == CommandResult { exit_code, stderr: report }
+    }
   })
 }
