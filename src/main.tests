@@ -2,8 +2,9 @@
 import server/scenarios {
   CommandResult, check_all_or_nothing, check_concurrent, read_file, run_command, write_file,
 }
+import ./office { Office }
 import ./samples { Day }
-import ./typed { Line }
+import ./typed { Line, Record }
 
 const september = """
   v1 | Ben Okri | Lakes | travel=yes 2020-09-02 | emergency=yes 2020-09-02
@@ -250,6 +251,9 @@ fn start_on(day: Day) {
   scenarios.move_clock(date.start_of_day() + 12h - Clock.now())
 }
 
+const everyone =
+  "Zoo | Mr Okafor | Ada Byron | Zoë O'Neil\nLakes 2027 | Ms Hale | Ada Byron | Zoë O'Neil"
+
 type Lines = List<Line> where it.size <= 12
 
 test "each command reports every malformed record, and no other, by file and line" (
@@ -268,10 +272,7 @@ test "each command reports every malformed record, and no other, by file and lin
     start_on(today)
     write_file("first", typed.file_text(first))
     write_file("second", typed.file_text(second))
-    write_file(
-      "everyone",
-      "Zoo | A | Ada Byron | Zoë O'Neil\nLakes 2027 | B | Ada Byron | Zoë O'Neil",
-    )
+    write_file("everyone", everyone)
     expect run_command("check first second")
       == CommandResult { exit_code, stdout: report + summary }
 
@@ -283,6 +284,65 @@ test "each command reports every malformed record, and no other, by file and lin
     } else {
       expect printed.exit_code == exit_code and printed.stderr == report
       expect merging == CommandResult { exit_code, stderr: report }
+    }
+  })
+}
+
+type Records = List<Record> where it.size <= 5
+type Step = receive(Records) | merge_first_again | keep_copy | merge_kept_copy | next_day
+type Steps = List<Step> where it.size <= 6
+
+fn merge_records(edit model: Office, records: [Record], today: Int) {
+  lines = records.map(record => Line.record(record))
+  write_file("inbox", typed.file_text(lines))
+  expect_merge("inbox", typed.reports("inbox", lines, today).join(""), model.has_flaw(today))
+  model.merge(records, today)
+}
+
+fn expect_merge(input: Str, report: Str, has_other_flaw: Bool) {
+  merging = run_command("merge --into office {input}")
+  expect merging.exit_code == if has_other_flaw or not report.is_empty() { 1 } else { 0 }
+  expect merging.stderr.starts_with(report) and (merging.stderr != report) == has_other_flaw
+}
+
+fn expect_office(model: Office) {
+  expect read_file("office") == model.file()
+
+  pages = run_command("sheets --groups everyone office").stdout.split('\u{c}').list()
+  expect pages.size == 2
+  for (page, is_zoo) in [(pages[0], true), (pages[1], false)] {
+    for (row, is_ada) in [(5, true), (6, false)] {
+      expect page.trim().lines()[row].words().list()[2..].join(" ")
+        == model.cells(is_ada, is_zoo).join(" ")
+    }
+  }
+}
+
+test "as days pass and old copies come back, the merged file and the sheets match a model" (
+  first: Records,
+  steps: Steps,
+) with scenarios {
+  with_tool(() => {
+    var model = Office {}, today = 1
+    start_on(1)
+    write_file("everyone", everyone)
+    merge_records(edit model, first, today)
+    write_file("kept", model.file())
+
+    // The last three steps make sure that the day of each misdated yes arrives.
+    for step in steps + [Step.next_day, :next_day, :merge_kept_copy] {
+      match step {
+        :receive(records) => merge_records(edit model, records, today)
+        :merge_first_again => merge_records(edit model, first, today)
+        :keep_copy => write_file("kept", model.file())
+        :merge_kept_copy => expect_merge("kept", "", model.has_flaw(today))
+        :next_day => {
+          scenarios.move_clock(24h)
+          today += 1
+        }
+      }
+
+      expect_office(model)
     }
   })
 }
