@@ -1,4 +1,7 @@
+import random
 import ./codec
+import ./groups as groups_file
+import ./names { Name }
 import ./samples { Child, SampleSlip, Trip }
 
 const today = Date { year: 2027, month: 1, day: 6 }
@@ -56,9 +59,7 @@ test "a name can't send escape codes to the terminal" {
 
 // The spec, told day by day: a yes grants, and a refusal that evening takes it away.
 fn model_allows(slips: [SampleSlip], question: Question) -> Bool {
-  answers = slips
-    .filter(slip => slip.child != :zoe and slip.trip != :lakes)
-    .flat_map(slip => slip.answers.filter(answer => answer.question == question))
+  answers = slips.flat_map(slip => slip.answers.filter(answer => answer.question == question))
 
   var allowed = false
   for day in 1..=3 {
@@ -74,6 +75,83 @@ test "a sheet from a merged file matches a model of the spec" (slips: List<Sampl
   merged = codec.write(register_of(file).slips())
   group = Group { trip: "Zoo", supervisor: "Ms Hale", children: ["Ada Byron"] }
   page = render([group], register_of(merged), today)
-  cells = Question.all.map(question => if model_allows(slips, question) { "yes" } else { "NO" })
+  own = slips.filter(slip => slip.child != :zoe and slip.trip != :lakes)
+  cells = Question.all.map(question => if model_allows(own, question) { "yes" } else { "NO" })
   expect page.lines()[5].words().list().join(" ") == "Ada Byron {cells.join(" ")}"
+}
+
+const headings: List<(Question, Text)> = [
+  (:travel, "Travel"),
+  (:emergency, "Emergency treatment"),
+  (:swimming, "Swimming"),
+  (:photos, "Photos"),
+  (:overnight, "Overnight stay"),
+]
+
+// Reads a row as a supervisor does, by looking straight down from a heading.
+fn cell_under(heading: Str, header: Str, line: Str) -> Text {
+  column = header.bytes.find_bytes(heading) else panic("{heading} is a heading")
+  var cell = ""
+  for character in line.char_list()[column..] {
+    if character == ' ' { break }
+    cell.push_char(character)
+  }
+
+  cell
+}
+
+type Supervisor = okafor | hale | ito
+data Placement { child: Name, trip: Trip, supervisor: Supervisor }
+
+// Puts each child on each trip with some supervisor, in any order. Cy has no slips.
+fn placements(seed: u64) -> List<Placement> {
+  children: List<Name> = [Child.ada.spelling, Child.zoe.spelling, "Cy"]
+  var rng = random.new(seed), all = List<Placement>()
+  for child in children {
+    for trip in [Trip.zoo, :lakes] {
+      all.push(Placement { child, trip, supervisor: Supervisor.all[rng.below(3)] })
+    }
+  }
+
+  rng.shuffle(edit all)
+  all
+}
+
+fn slips_of(placement: Placement, slips: [SampleSlip]) -> List<SampleSlip> {
+  slips.filter(slip => {
+    child = if slip.child == :zoe { Child.zoe } else { Child.ada }
+    child.spelling == placement.child and (slip.trip == :lakes) == (placement.trip == :lakes)
+  })
+}
+
+test "each child is on the right page and no other, with each answer under its heading" (
+  slips: List<SampleSlip>,
+  seed: u64,
+) {
+  placed = placements(seed)
+  lines = placed.map(one => "{one.trip.spelling} | {one.supervisor.name} | {one.child}")
+  register = register_of(codec.write(slips.map(sample => sample.slip())))
+  text = render(groups_file.read("groups", lines.join("\n")), register, today)
+
+  pages = text.split('\u{c}').map(page => page.trim().lines())
+  expected_pages = placed.group_by(one => (one.trip, one.supervisor)).values()
+  expect pages.size == expected_pages.size
+  for index, members in expected_pages {
+    page = pages[index]
+    expect page[0] == "Trip:        {members[0].trip.spelling}"
+    expect page[1] == "Supervisor:  {members[0].supervisor.name}"
+    expect page[5 + members.size] == ""
+    for position, member in members {
+      line = page[5 + position]
+      own = slips_of(member, slips)
+      expect line.starts_with("{member.child}  ")
+      for (question, heading) in headings {
+        expect cell_under(heading, page[4], line)
+          == if model_allows(own, question) { "yes" } else { "NO" }
+      }
+
+      notes = page[5 + members.size..].filter(note => note.starts_with(member.child))
+      expect notes.any(note => note.ends_with("no slip on file")) == own.is_empty()
+    }
+  }
 }
