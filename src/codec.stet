@@ -1,7 +1,7 @@
 // The text format. A record is one line, which stands by itself:
 //
 //     v2 | Ada Byron | Lakes | travel=yes 2026-09-01 | swimming=withdrawn 2026-10-05
-part proofs/codec
+part grammar, proofs/codec
 
 import time { Date }
 import ./consent { Answer, Question, Reply }
@@ -76,14 +76,36 @@ spec fn has_no_future_yes(slip: Slip, today: Date) -> Bool {
   every answer in slip.answers { not is_future_yes(answer, today) }
 }
 
-// Writing and reading again loses nothing. A yes from the future is left out of this, because the
-// reader adds a refusal to it.
+spec fn refusal_if_future(answer: Answer, today: Date) -> Answer? {
+  if is_future_yes(answer, today) { Answer { ..answer, reply: :unreadable } } else { none }
+}
+
+spec fn is_read_back(again: Slip, slip: Slip, today: Date) -> Bool {
+  again.child == slip.child
+    and again.trip == slip.trip
+    and again.answers
+      == slip.answers + slip.answers.filter_map(answer => refusal_if_future(answer, today))
+}
+
+// Writing and reading again loses nothing, on any day. All that it adds is a refusal for each yes
+// from the future.
+pub proof fn reads_back_on_any_day(slips: List<Slip>, today: Date) {
+  spec again = read(write(slips), today).slips
+  claim again.size == slips.size
+  claim every index, slip in slips { is_read_back(again[index], slip, today) }
+
+  file_reads_back(slips, again, today)
+}
+
 pub proof fn reads_back(slips: List<Slip>, today: Date) {
   require every slip in slips { has_no_future_yes(slip, today) }
 
   claim read(write(slips), today).slips == slips
 
-  file_has_lines(slips)
+  reads_back_on_any_day(slips, today)
+  prove every slip in slips {
+    slip.answers.filter_map(answer => refusal_if_future(answer, today)).size == 0
+  }
 }
 
 // ## Reading
@@ -92,21 +114,11 @@ data Record { slip: Slip, faults: List<Fault> }
 data Reading { answer: Answer, fault: Fault? }
 
 pub fn read(file: [u8], today: Date) -> Contents {
-  claim every slips: List<Slip> {
-    if are_lines_of(file.parts('\n'), slips)
-        and every slip in slips { has_no_future_yes(slip, today) } {
-      result.slips == slips
-    }
-  }
+  claim are_slips_on(file.parts('\n'), result.slips, today)
 
   var contents = Contents {}
   for index, line in file.split('\n').list() {
-    invariant every slips: List<Slip> {
-      if are_lines_of(file.parts('\n'), slips)
-          and every slip in slips { has_no_future_yes(slip, today) } {
-        contents.slips == slips[..min(index, slips.size)]
-      }
-    }
+    invariant are_slips_on(file.parts('\n')[..index], contents.slips, today)
 
     found = read_line(line, today) catch fault {
       contents.problems.push(Problem { line_number: index + 1, fault })
@@ -126,15 +138,9 @@ pub fn read(file: [u8], today: Date) -> Contents {
 
 // Returns none for a blank line. Any line may have a byte order mark, if files were joined.
 fn read_line(line: [u8], today: Date) -> Record? {
-  claim if line.is_empty() { succeeds and result is none }
-  claim every slip: Slip {
-    if line == slip_text(slip) and has_no_future_yes(slip, today) {
-      succeeds and result is some(record) and record.slip == slip
-    }
-  } by {
-    record_is_one_line(slip.child, slip.trip, slip.answers)
-    record_has_fields(slip.child, slip.trip, slip.answers, [])
-  }
+  claim fails == is_broken(line)
+  claim if succeeds { (result is not none) == is_record(line) }
+  claim if succeeds and result is some(record) { make_slip(fields_on(line), record.slip, today) }
 
   marked = line.utf8() else fail broken(line.utf8_lossy(), :not_utf8)
   text = marked.trim_prefix("\u{feff}")
@@ -142,12 +148,8 @@ fn read_line(line: [u8], today: Date) -> Record? {
 }
 
 fn read_record(text: Str, today: Date) -> Record {
-  claim every slip: Slip {
-    if are_fields_of(text.parts('|'), slip.child, slip.trip, slip.answers)
-        and has_no_future_yes(slip, today) {
-      succeeds and result.slip == slip
-    }
-  }
+  claim succeeds == make_a_record(text.parts('|'))
+  claim if succeeds { make_slip(text.parts('|'), result.slip, today) }
 
   fields = text.split('|').list()
   if fields.size < 3 { fail broken(text, :too_short) }
@@ -155,6 +157,7 @@ fn read_record(text: Str, today: Date) -> Record {
   child = read_name(fields[1])
   trip = read_name(fields[2])
   readings = fields[3..].map(field => read_answer(field, version, today))
+  proof readings_give_answers(text.parts('|')[3..], readings, version, today)
   answers = readings.map(reading => reading.answer) + readings.filter_map(doubt)
   Record {
     slip: Slip { child, trip, answers },
@@ -171,18 +174,17 @@ fn read_version(field: Str) -> Int {
   }
 }
 
-fn read_name(field: Str) -> Name { Name.of(field.trim()) else fail broken(field, :bad_name) }
+fn read_name(field: Str) -> Name {
+  claim succeeds == names.is_name(field.trim())
+  claim if succeeds { result == field.trim() }
+
+  Name.of(field.trim()) else fail broken(field, :bad_name)
+}
 
 fn read_answer(field: Str, version: Int, today: Date) -> Reading {
-  claim every answer: Answer {
-    if field.trim() == answer_text(answer)
-        and version == newest_version
-        and not is_future_yes(answer, today) {
-      succeeds and result.answer == answer and (answer.reply != :yes or result.fault is none)
-    }
-  } by {
-    answer_has_parts(answer)
-  }
+  claim succeeds == (question_in(field) is not none)
+  claim if succeeds { answer_in(field) == some(result.answer) }
+  claim if succeeds { (result.fault is none) == is_sound(field, version, today) }
 
   // A second = means that a | was lost, and that another answer is hiding in this one.
   (name, some(value)) = field.trim().cut('=') else fail broken(field, :bad_field)

@@ -11,10 +11,26 @@ pub type Name = Text
     is_visible(it)
 
 // A name that's all spaces and invisible characters is as blank as an empty one.
-pub fn is_visible(name: Str) -> Bool {
+fn is_visible(name: Str) -> Bool {
+  claim result == has_visible_character(name)
+
   name.chars.any(
     character => not character.is_space() and not unicode.is_default_ignorable(character)
   )
+}
+
+spec fn has_visible_character(text: Str) -> Bool {
+  any character in text.chars {
+    not is_blank_char(Int(character)) and not unicode.is_default_ignorable_spec(Int(character))
+  }
+}
+
+pub spec fn is_name(text: [u8]) -> Bool {
+  0 < text.size <= Size.max_items()
+    and text.trim() == text
+    and not (text.has('|') or text.has('=') or text.has('\n'))
+    and is_utf8(text)
+    and has_visible_character(text)
 }
 
 // Two spellings are the same name if they have the same key. It ignores the differences that are

@@ -1,5 +1,26 @@
-// The lemmas behind `reads_back`. Each shows how the reader's cuts fall in what the writer wrote.
+// The lemmas behind the codec's claims.
 part of codec
+
+// ## The reader follows the grammar
+
+proof fn readings_give_answers(fields: [[u8]], readings: [Reading], version: Int, today: Date) {
+  require fields.size == readings.size
+  require every index, reading in readings {
+    answer_in(fields[index]) == some(reading.answer)
+      and (reading.fault is none) == is_sound(fields[index], version, today)
+  }
+
+  decreases fields.size
+
+  claim readings.map(reading => reading.answer) == fields.filter_map(field => answer_in(field))
+  claim readings.filter_map(doubt) == fields.filter_map(field => refusal_for(field, version, today))
+
+  if fields.size > 0 {
+    readings_give_answers(fields[..fields.size - 1], readings[..fields.size - 1], version, today)
+  }
+}
+
+// ## How the reader's cuts fall in what the writer wrote
 
 spec fn are_lines_of(lines: [[u8]], slips: [Slip]) -> Bool {
   lines.size == slips.size + 1
@@ -129,5 +150,76 @@ proof fn lines_before(slips: [Slip], rest: [u8]) {
     earlier = slips[..slips.size - 1]
     record_is_one_line(last.child, last.trip, last.answers)
     lines_before(earlier, slip_text(last) + ['\n'] + rest)
+  }
+}
+
+// ## What the grammar makes of a written file
+
+proof fn words_are_lower_case(question: Question, reply: Reply) {
+  claim lowered(question.name) == question.name and lowered(reply.name) == reply.name
+
+  names_are_words(question, reply)
+}
+
+proof fn field_reads_back(field: [u8], answer: Answer, today: Date) {
+  require field.trim() == answer_text(answer)
+
+  claim question_in(field) == some(answer.question)
+  claim answer_in(field) == some(answer)
+  claim refusal_for(field, 3, today) == refusal_if_future(answer, today)
+
+  answer_has_parts(answer)
+  words_are_lower_case(answer.question, answer.reply)
+  prove value_in(field) == value_text(answer)
+  prove word_in(field) == answer.reply.name
+  prove reply_in(field) == some(answer.reply)
+  prove date_in(field) == answer.date
+}
+
+proof fn fields_read_back(fields: [[u8]], answers: [Answer], today: Date) {
+  require fields.size == answers.size
+  require every index, answer in answers { fields[index].trim() == answer_text(answer) }
+  decreases fields.size
+
+  claim every field in fields { question_in(field) is not none }
+  claim fields.filter_map(field => answer_in(field)) == answers
+  claim fields.filter_map(field => refusal_for(field, 3, today))
+    == answers.filter_map(answer => refusal_if_future(answer, today))
+
+  if fields.size > 0 {
+    last = fields.size - 1
+    fields_read_back(fields[..last], answers[..last], today)
+    field_reads_back(fields[last], answers[last], today)
+  }
+}
+
+proof fn line_reads_back(slip: Slip, today: Date) {
+  spec line = slip_text(slip)
+  claim is_record(line)
+  claim every again: Slip {
+    if make_slip(fields_on(line), again, today) { is_read_back(again, slip, today) }
+  }
+
+  record_is_one_line(slip.child, slip.trip, slip.answers)
+  record_has_fields(slip.child, slip.trip, slip.answers, [])
+  prove unmarked(line) == line
+  prove not is_blank_line(line)
+  prove version_in(fields_on(line)[0]) == some(3)
+  fields_read_back(fields_on(line)[3..], slip.answers, today)
+}
+
+proof fn file_reads_back(slips: [Slip], again: [Slip], today: Date) {
+  require are_slips_on(file_text(slips).parts('\n'), again, today)
+
+  claim again.size == slips.size
+  claim every index, slip in slips { is_read_back(again[index], slip, today) }
+
+  lines = file_text(slips).parts('\n')
+  file_has_lines(slips)
+  prove every slip in slips { is_record(slip_text(slip)) } by { line_reads_back(slip, today) }
+  prove not is_record(lines[slips.size])
+  prove lines.filter(line => is_record(line)) == lines[..slips.size]
+  prove every index, slip in slips { is_read_back(again[index], slip, today) } by {
+    line_reads_back(slip, today)
   }
 }

@@ -1,0 +1,118 @@
+// What any line of a slip file means, whoever typed it. The reader is proved to follow this, so it
+// must stay apart from the reader's code.
+part of codec
+
+// ## One field, such as `swimming=withdrawn 2026-10-05`
+
+spec fn lowered(text: [u8]) -> [u8] { text.map(byte => byte.lower_ascii()) }
+
+// It's none unless the field has exactly one =, with a known question before it.
+spec fn question_in(field: [u8]) -> Question? {
+  (before, some(after)) = field.trim().cut('=') else return none
+  if after.has('=') { return none }
+  name = lowered(before.trim())
+  if name == "travel" { return :travel }
+  if name == "emergency" { return :emergency }
+  if name == "swimming" { return :swimming }
+  if name == "photos" { return :photos }
+  if name == "overnight" { return :overnight }
+  none
+}
+
+spec fn value_in(field: [u8]) -> [u8] { (field.trim().cut('=').1 else []).trim() }
+spec fn word_in(field: [u8]) -> [u8] { lowered(value_in(field).cut(' ').0) }
+
+spec fn date_in(field: [u8]) -> Date? {
+  if value_in(field).cut(' ').1 is some(rest) { time.parsed_date(rest.trim()) } else { none }
+}
+
+spec fn reply_in(field: [u8]) -> Reply? {
+  word = word_in(field)
+  if word == "yes" { return :yes }
+  if word == "no" { return :no }
+  if word == "withdrawn" { return :withdrawn }
+  if word == "unreadable" { return :unreadable }
+  none
+}
+
+spec fn answer_in(field: [u8]) -> Answer? {
+  question = question_in(field) else return none
+  date = date_in(field)
+  reply = reply_in(field) else Reply.unreadable
+  Answer { question, reply: if reply == :yes and date is none { :unreadable } else { reply }, date }
+}
+
+spec fn is_asked(question: Question, version: Int) -> Bool {
+  match question {
+    :travel | :emergency => version >= 1
+    :swimming => version >= 2
+    :photos | :overnight => version >= 3
+  }
+}
+
+spec fn is_sound(field: [u8], version: Int, today: Date) -> Bool {
+  question_in(field) is some(question)
+    and is_asked(question, version)
+    and reply_in(field) is not none
+    and date_in(field) is some(date)
+    and date <= today
+}
+
+// The refusal that goes with a flawed yes.
+spec fn refusal_for(field: [u8], version: Int, today: Date) -> Answer? {
+  answer = answer_in(field) else return none
+  if answer.reply != :yes or is_sound(field, version, today) { return none }
+  Answer { question: answer.question, reply: :unreadable, date: answer.date }
+}
+
+// ## A record's fields
+
+spec fn version_in(field: [u8]) -> Int? {
+  if field.trim() == "v1" { return 1 }
+  if field.trim() == "v2" { return 2 }
+  if field.trim() == "v3" { return 3 }
+  none
+}
+
+spec fn make_a_record(fields: [[u8]]) -> Bool {
+  fields.size >= 3
+    and version_in(fields[0]) is not none
+    and names.is_name(fields[1].trim())
+    and names.is_name(fields[2].trim())
+    and every field in fields[3..] { question_in(field) is not none }
+}
+
+spec fn answers_in(fields: [[u8]], version: Int, today: Date) -> [Answer] {
+  fields.filter_map(field => answer_in(field))
+    + fields.filter_map(field => refusal_for(field, version, today))
+}
+
+spec fn make_slip(fields: [[u8]], slip: Slip, today: Date) -> Bool {
+  fields.size >= 3
+    and version_in(fields[0]) is some(version)
+    and slip.child == fields[1].trim()
+    and slip.trip == fields[2].trim()
+    and slip.answers == answers_in(fields[3..], version, today)
+}
+
+// ## Lines
+
+spec fn unmarked(line: [u8]) -> [u8] {
+  if line.starts_with("\u{feff}") { line[3..] } else { line }
+}
+
+spec fn fields_on(line: [u8]) -> [[u8]] { unmarked(line).parts('|') }
+spec fn is_blank_line(line: [u8]) -> Bool { is_utf8(line) and unmarked(line).trim().size == 0 }
+
+spec fn is_record(line: [u8]) -> Bool {
+  is_utf8(line) and not is_blank_line(line) and make_a_record(fields_on(line))
+}
+
+spec fn is_broken(line: [u8]) -> Bool { not is_blank_line(line) and not is_record(line) }
+
+// There's a slip for each record, in order, and there are no others.
+spec fn are_slips_on(lines: [[u8]], slips: [Slip], today: Date) -> Bool {
+  records = lines.filter(line => is_record(line))
+  slips.size == records.size
+    and every index, slip in slips { make_slip(fields_on(records[index]), slip, today) }
+}
