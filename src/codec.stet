@@ -114,14 +114,21 @@ data Record { slip: Slip, faults: List<Fault> }
 data Reading { answer: Answer, fault: Fault? }
 
 pub fn read(file: [u8], today: Date) -> Contents {
-  claim are_slips_on(file.parts('\n'), result.slips, today)
+  spec lines = file.parts('\n')
+  claim are_slips_on(lines, result.slips, today)
+  claim are_reported(lines, result.problems, today)
+  claim every problem in result.problems { is_real(problem, lines, today) }
 
   var contents = Contents {}
   for index, line in file.split('\n').list() {
-    invariant are_slips_on(file.parts('\n')[..index], contents.slips, today)
+    invariant are_slips_on(lines[..index], contents.slips, today)
+    invariant are_reported(lines[..index], contents.problems, today)
+    invariant every problem in contents.problems { is_real(problem, lines, today) }
 
+    spec earlier = contents.problems
     found = read_line(line, today) catch fault {
       contents.problems.push(Problem { line_number: index + 1, fault })
+      proof next_line_is_reported(lines[..index + 1], earlier, contents.problems, today)
       continue
     }
 
@@ -130,6 +137,8 @@ pub fn read(file: [u8], today: Date) -> Contents {
       for fault in record.faults {
         contents.problems.push(Problem { line_number: index + 1, fault })
       }
+
+      proof next_line_is_reported(lines[..index + 1], earlier, contents.problems, today)
     }
   }
 
@@ -140,7 +149,11 @@ pub fn read(file: [u8], today: Date) -> Contents {
 fn read_line(line: [u8], today: Date) -> Record? {
   claim fails == is_broken(line)
   claim if succeeds { (result is not none) == is_record(line) }
-  claim if succeeds and result is some(record) { make_slip(fields_on(line), record.slip, today) }
+  claim if fails fault { fault.cause is :broken(_) }
+  claim if succeeds and result is some(record) {
+    make_slip(fields_on(line), record.slip, today)
+      and are_flaws_in(fields_on(line), record.faults, today)
+  }
 
   marked = line.utf8() else fail broken(line.utf8_lossy(), :not_utf8)
   text = marked.trim_prefix("\u{feff}")
@@ -150,6 +163,8 @@ fn read_line(line: [u8], today: Date) -> Record? {
 fn read_record(text: Str, today: Date) -> Record {
   claim succeeds == make_a_record(text.parts('|'))
   claim if succeeds { make_slip(text.parts('|'), result.slip, today) }
+  claim if succeeds { are_flaws_in(text.parts('|'), result.faults, today) }
+  claim if fails fault { fault.cause is :broken(_) }
 
   fields = text.split('|').list()
   if fields.size < 3 { fail broken(text, :too_short) }
@@ -185,6 +200,8 @@ fn read_answer(field: Str, version: Int, today: Date) -> Reading {
   claim succeeds == (question_in(field) is not none)
   claim if succeeds { answer_in(field) == some(result.answer) }
   claim if succeeds { (result.fault is none) == is_sound(field, version, today) }
+  claim if succeeds and result.fault is some(fault) { is_flaw_in(fault, field) }
+  claim if fails fault { fault.cause is :broken(_) }
 
   // A second = means that a | was lost, and that another answer is hiding in this one.
   (name, some(value)) = field.trim().cut('=') else fail broken(field, :bad_field)

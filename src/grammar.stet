@@ -95,6 +95,27 @@ spec fn make_slip(fields: [[u8]], slip: Slip, today: Date) -> Bool {
     and slip.answers == answers_in(fields[3..], version, today)
 }
 
+spec fn flawed_among(fields: [[u8]], today: Date) -> [[u8]] {
+  if fields.size < 3 { return [] }
+  version = version_in(fields[0]) else return []
+  fields[3..].filter(field => not is_sound(field, version, today))
+}
+
+spec fn is_flaw_in(fault: Fault, field: [u8]) -> Bool {
+  fault.cause is :flawed(_) and fault.text == field.trim()
+}
+
+// There's a fault for each flawed field, and there are no others.
+spec fn are_flaws_in(fields: [[u8]], faults: [Fault], today: Date) -> Bool {
+  flawed = flawed_among(fields, today)
+  (every field in flawed {
+    any fault in faults { is_flaw_in(fault, field) }
+  })
+    and every fault in faults {
+      any field in flawed { is_flaw_in(fault, field) }
+    }
+}
+
 // ## Lines
 
 spec fn unmarked(line: [u8]) -> [u8] {
@@ -115,4 +136,33 @@ spec fn are_slips_on(lines: [[u8]], slips: [Slip], today: Date) -> Bool {
   records = lines.filter(line => is_record(line))
   slips.size == records.size
     and every index, slip in slips { make_slip(fields_on(records[index]), slip, today) }
+}
+
+// ## Reports
+
+// All that's wrong with the line is among the problems, under the line's number.
+spec fn is_reported(line: [u8], line_number: Int, problems: [Problem], today: Date) -> Bool {
+  if is_broken(line) {
+    return any problem in problems {
+      problem.line_number == line_number and problem.fault.cause is :broken(_)
+    }
+  }
+
+  not is_record(line) or every field in flawed_among(fields_on(line), today) {
+    any problem in problems {
+      problem.line_number == line_number and is_flaw_in(problem.fault, field)
+    }
+  }
+}
+
+spec fn are_reported(lines: [[u8]], problems: [Problem], today: Date) -> Bool {
+  every index, line in lines { is_reported(line, index + 1, problems, today) }
+}
+
+// The line that the problem names really has that fault. Lines are counted from 1.
+spec fn is_real(problem: Problem, lines: [[u8]], today: Date) -> Bool {
+  line = lines.get(problem.line_number - 1) else return false
+  if problem.fault.cause is :broken(_) { return is_broken(line) }
+  is_record(line)
+    and any field in flawed_among(fields_on(line), today) { is_flaw_in(problem.fault, field) }
 }

@@ -20,6 +20,37 @@ proof fn readings_give_answers(fields: [[u8]], readings: [Reading], version: Int
   }
 }
 
+proof fn stays_reported(
+  line: [u8],
+  line_number: Int,
+  earlier: [Problem],
+  problems: [Problem],
+  today: Date,
+) {
+  require is_reported(line, line_number, earlier, today)
+  require every problem in earlier { problems.has(problem) }
+
+  claim is_reported(line, line_number, problems, today)
+}
+
+proof fn next_line_is_reported(
+  lines: [[u8]],
+  earlier: [Problem],
+  problems: [Problem],
+  today: Date,
+) {
+  require lines.size > 0, earlier.is_prefix_of(problems)
+  require are_reported(lines[..lines.size - 1], earlier, today)
+  require is_reported(lines[lines.size - 1], lines.size, problems, today)
+
+  claim are_reported(lines, problems, today)
+
+  prove every problem in earlier { problems.has(problem) }
+  prove every at in 0..lines.size - 1 { is_reported(lines[at], at + 1, problems, today) } by {
+    stays_reported(lines[at], at + 1, earlier, problems, today)
+  }
+}
+
 // ## How the reader's cuts fall in what the writer wrote
 
 spec fn are_lines_of(lines: [[u8]], slips: [Slip]) -> Bool {
