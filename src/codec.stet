@@ -1,7 +1,7 @@
 // The text format. A record is one line, which stands by itself:
 //
 //     v2 | Ada Byron | Lakes | travel=yes 2026-09-01 | swimming=withdrawn 2026-10-05
-part grammar, proofs/codec
+part grammar, safety, proofs/codec
 
 import time { Date }
 import ./consent { Answer, Question, Reply }

@@ -1,0 +1,104 @@
+// The two things that reading must never do to any file: make up a yes, or overlook a withdrawal.
+part of codec
+
+spec fn is_about(line: [u8], slip: Slip) -> Bool {
+  fields = fields_on(line)
+  fields.size >= 3 and fields[1].trim() == slip.child and fields[2].trim() == slip.trip
+}
+
+// The line says yes to the question, on that date, in a version that asks it.
+spec fn has_written_yes(line: [u8], question: Question, date: Date) -> Bool {
+  fields = fields_on(line)
+  version_in(fields[0]) is some(version) and is_asked(question, version) and any field in fields {
+    question_in(field) == some(question)
+      and word_in(field) == "yes"
+      and date_in(field) == some(date)
+  }
+}
+
+spec fn is_overruled(answer: Answer, answers: [Answer]) -> Bool {
+  answers.has(Answer { ..answer, reply: :unreadable })
+}
+
+// A yes either comes with a refusal on the same day, or was properly written for that child and
+// trip, and dated today or earlier.
+pub proof fn no_yes_is_made_up(file: List<u8>, today: Date, slip: Slip, answer: Answer) {
+  require read(file, today).slips.has(slip), slip.answers.has(answer), answer.reply == :yes
+
+  claim is_overruled(answer, slip.answers)
+    or (answer.date is some(date) and date <= today and any line in file.parts('\n') {
+      is_about(line, slip) and has_written_yes(line, answer.question, date)
+    })
+
+  slip_has_a_line(file.parts('\n'), read(file, today).slips, slip, today)
+  prove every line in file.parts('\n') {
+    if make_slip(fields_on(line), slip, today) and not is_overruled(answer, slip.answers) {
+      answer.date is some(date)
+        and date <= today
+        and is_about(line, slip)
+        and has_written_yes(line, answer.question, date)
+    }
+  } by {
+    yes_has_a_field(line, slip, answer, today)
+  }
+}
+
+spec fn is_stopped(problems: [Problem]) -> Bool {
+  any problem in problems { problem.fault.cause is :broken(_) }
+}
+
+// Any word but yes is a refusal, on the date that's written, or else the file has a broken record.
+pub proof fn no_refusal_is_overlooked(
+  file: List<u8>,
+  today: Date,
+  line: [u8],
+  field: [u8],
+  question: Question,
+) {
+  require file.parts('\n').has(line), fields_on(line).has(field)
+  require question_in(field) == some(question), word_in(field) != "yes"
+
+  spec contents = read(file, today)
+  claim is_stopped(contents.problems) or any slip in contents.slips {
+    is_about(line, slip) and any answer in slip.answers {
+      answer.question == question and answer.reply != :yes and answer.date == date_in(field)
+    }
+  }
+
+  answer_is_in_a_record(line, field)
+  if is_record(line) {
+    line_has_a_slip(file.parts('\n'), contents.slips, line, today)
+    prove every slip in contents.slips {
+      if make_slip(fields_on(line), slip, today) {
+        is_about(line, slip) and answer_in(field) is some(answer) and slip.answers.has(answer)
+      }
+    }
+  }
+}
+
+// The same, without the grammar's idea of a field, in case that's wrong: text such as
+// `swimming=withdrawn` counts wherever it is on a line, and whatever is around it.
+pub proof fn no_withdrawal_is_overlooked(
+  file: List<u8>,
+  today: Date,
+  start: [u8],
+  question: Question,
+  end: [u8],
+) {
+  spec line = start + withdrawal_text(question) + end
+
+  require file.parts('\n').has(line)
+
+  spec contents = read(file, today)
+  claim is_stopped(contents.problems) or any slip in contents.slips {
+    is_about(line, slip)
+      and any answer in slip.answers { answer.question == question and answer.reply != :yes }
+  }
+
+  field = field_around(start, question, end)
+  withdrawal_is_in_a_field(start, question, end)
+  answer_is_in_a_record(line, field)
+  if is_record(line) { no_refusal_is_overlooked(file, today, line, field, question) }
+}
+
+spec fn withdrawal_text(question: Question) -> [u8] { question.name.bytes + "=withdrawn" }
