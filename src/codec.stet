@@ -4,7 +4,7 @@
 part grammar, safety, proofs/codec
 
 import time { Date }
-import ./consent { Answer, Question, Reply }
+import ./consent { Answer, Question, Reply, is_future_yes, is_overruled }
 import ./names { Name }
 import ./slips { Slip }
 
@@ -68,10 +68,6 @@ spec fn file_text(slips: [Slip]) -> [u8] {
   file_text(slips[..slips.size - 1]) + slip_text(last) + "\n"
 }
 
-spec fn is_future_yes(answer: Answer, today: Date) -> Bool {
-  answer.reply == :yes and answer.date is some(date) and date > today
-}
-
 spec fn has_no_future_yes(slip: Slip, today: Date) -> Bool {
   every answer in slip.answers { not is_future_yes(answer, today) }
 }
@@ -80,7 +76,7 @@ spec fn refusal_if_future(answer: Answer, today: Date) -> Answer? {
   if is_future_yes(answer, today) { Answer { ..answer, reply: :unreadable } } else { none }
 }
 
-spec fn is_read_back(again: Slip, slip: Slip, today: Date) -> Bool {
+pub spec fn is_read_back(again: Slip, slip: Slip, today: Date) -> Bool {
   again.child == slip.child
     and again.trip == slip.trip
     and again.answers
@@ -93,6 +89,7 @@ pub proof fn reads_back_on_any_day(slips: List<Slip>, today: Date) {
   spec again = read(write(slips), today).slips
   claim again.size == slips.size
   claim every index, slip in slips { is_read_back(again[index], slip, today) }
+  claim not is_stopped(read(write(slips), today).problems)
 
   file_reads_back(slips, again, today)
 }

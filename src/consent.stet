@@ -52,6 +52,21 @@ pub spec fn is_later(answer: Answer, other: Answer) -> Bool {
   answer.date is some(date) and other.date is some(other_date) and date > other_date
 }
 
+// There's a refusal on the same day.
+pub spec fn is_overruled(answer: Answer, answers: [Answer]) -> Bool {
+  answers.has(Answer { ..answer, reply: :unreadable })
+}
+
+pub spec fn is_future_yes(answer: Answer, today: Date) -> Bool {
+  answer.reply == :yes and answer.date is some(date) and date > today
+}
+
+pub spec fn overrules_every_future_yes(answers: [Answer], today: Date) -> Bool {
+  every answer in answers {
+    not is_future_yes(answer, today) or is_overruled(answer, answers)
+  }
+}
+
 // Nothing is allowed unless a guardian said yes to it.
 pub proof fn silence_is_no(answers: [Answer], question: Question) {
   require every answer in answers { answer.question != question or answer.reply != :yes }

@@ -1,7 +1,10 @@
 // Gathers the slips of several files, along with what's wrong with them.
+part proofs/intake
+
 import time { Date }
 import ./codec
-import ./slips { Register, SlipId }
+import ./consent { Answer, Question }
+import ./slips { Register, Slip, SlipId }
 
 pub type Intake {
   today: Date,
@@ -10,6 +13,10 @@ pub type Intake {
   pub readonly record_count: Int = 0,
   pub readonly messages: Set<Text> = Set(),  // A file that's read twice is only reported once.
 }
+  // Nothing is merged or printed on the strength of a yes from the future.
+  claim every id: SlipId {
+    consent.overrules_every_future_yes(@register.answers(id), @today)
+  }
 
 pub data BrokenRecord {}
 
@@ -33,6 +40,16 @@ pub fn Intake.add_file(edit self, name: Str, file: [u8]) {
       or codec.read(file, @today).problems.any(problem => problem.fault.cause is :broken(_)))
 
   contents = codec.read(file, @today)
+  proof codec.no_future_yes_stands(file, @today)
+  prove every id: SlipId {
+    consent.overrules_every_future_yes(
+      @register.answers(id) + slips.answers_for(contents.slips, id),
+      @today,
+    )
+  } by {
+    still_overruled(@register.answers(id), contents.slips, id, @today)
+  }
+
   @register.add_all(contents.slips)
   @record_count += contents.slips.size
   for problem in contents.problems {
@@ -50,4 +67,44 @@ pub fn Intake.whole_register(self) -> read Register {
 
   if @has_broken_record { fail BrokenRecord {} }
   @register
+}
+
+pub fn Intake.merged_file(self) -> List<u8> {
+  claim fails == @has_broken_record
+
+  codec.write(@whole_register().slips())
+}
+
+// `add_file` adds `again` to the register when the merged file is read on `day`, whether that's to
+// merge it again or to print from it.
+pub proof fn merged_file_reads_back(intake: Intake, day: Date, id: SlipId) {
+  require intake.merged_file() succeeds
+
+  spec contents = codec.read(intake.merged_file(), day)
+  spec merged = intake.register.answers(id)
+  spec again = slips.answers_for(contents.slips, id)
+  claim not codec.is_stopped(contents.problems)
+  claim every answer in merged { again.has(answer) }
+
+  // Only a clock that has gone back can add anything, and that never allows more.
+  claim if day >= intake.today {
+    every answer in again { merged.has(answer) }
+  }
+
+  claim every question: Question {
+    if consent.has_fresh_consent(again, question) { consent.has_fresh_consent(merged, question) }
+  }
+
+  written = intake.register.slips()
+  codec.reads_back_on_any_day(written, day)
+  prove every answer in merged { slips.answers_for(written, id).has(answer) }
+  prove every answer in slips.answers_for(written, id) { merged.has(answer) }
+  answers_read_back(written, contents.slips, id, day)
+  prove every answer in again { merged.has(answer) or is_added_refusal(answer, merged, day) }
+  prove consent.overrules_every_future_yes(merged, intake.today)
+  prove every question: Question {
+    if consent.has_fresh_consent(again, question) { consent.has_fresh_consent(merged, question) }
+  } by {
+    more_refusals_allow_no_more(merged, again, question)
+  }
 }

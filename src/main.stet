@@ -5,7 +5,6 @@ import printf
 import system
 import time { Date }
 import zone
-import ./codec
 import ./groups
 import ./intake { Intake }
 import ./sheets
@@ -64,7 +63,7 @@ fn check(intake: Intake) -> u8 {
 fn merge(take intake: Intake, target: cli.File) -> u8 {
   io.update(target.path(), existing => {
     if existing is some(file) { intake.add_file(target.text(), file) }
-    codec.write(intake.whole_register().slips())
+    intake.merged_file()
   }) catch e {
     warn(intake.messages.keys())
     fail e

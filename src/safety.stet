@@ -16,10 +16,6 @@ spec fn has_written_yes(line: [u8], question: Question, date: Date) -> Bool {
   }
 }
 
-spec fn is_overruled(answer: Answer, answers: [Answer]) -> Bool {
-  answers.has(Answer { ..answer, reply: :unreadable })
-}
-
 // A yes either comes with a refusal on the same day, or was properly written for that child and
 // trip, and dated today or earlier.
 pub proof fn no_yes_is_made_up(file: List<u8>, today: Date, slip: Slip, answer: Answer) {
@@ -43,7 +39,23 @@ pub proof fn no_yes_is_made_up(file: List<u8>, today: Date, slip: Slip, answer: 
   }
 }
 
-spec fn is_stopped(problems: [Problem]) -> Bool {
+pub proof fn no_future_yes_stands(file: List<u8>, today: Date) {
+  claim every slip in read(file, today).slips {
+    consent.overrules_every_future_yes(slip.answers, today)
+  }
+
+  prove every slip in read(file, today).slips {
+    consent.overrules_every_future_yes(slip.answers, today)
+  } by {
+    prove every answer in slip.answers {
+      if is_future_yes(answer, today) { is_overruled(answer, slip.answers) }
+    } by {
+      no_yes_is_made_up(file, today, slip, answer)
+    }
+  }
+}
+
+pub spec fn is_stopped(problems: [Problem]) -> Bool {
   any problem in problems { problem.fault.cause is :broken(_) }
 }
 

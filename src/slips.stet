@@ -69,11 +69,19 @@ pub fn Register.add_all(edit self, slips: [Slip]) {
 }
 
 pub spec fn answers_for(slips: [Slip], id: SlipId) -> [Answer] {
-  slips.flat_map(slip => if has_key(slip.child, id.child) and has_key(slip.trip, id.trip) {
-    slip.answers
-  } else {
-    []
-  })
+  claim every answer in result {
+    any slip in slips { has_id(slip, id) and slip.answers.has(answer) }
+  }
+
+  claim every slip in slips {
+    not has_id(slip, id) or every answer in slip.answers { result.has(answer) }
+  }
+
+  slips.flat_map(slip => if has_id(slip, id) { slip.answers } else { [] })
+}
+
+pub spec fn has_id(slip: Slip, id: SlipId) -> Bool {
+  has_key(slip.child, id.child) and has_key(slip.trip, id.trip)
 }
 
 // Returns one slip for each child on each trip. The list is the same whatever order the slips were
@@ -91,7 +99,7 @@ pub fn Register.slips(self) -> List<Slip> {
 }
 
 pub spec fn is_on_file(slips: [Slip], id: SlipId, answer: Answer) -> Bool {
-  any slip in slips { slip.id() == id and slip.answers.has(answer) }
+  any slip in slips { has_id(slip, id) and slip.answers.has(answer) }
 }
 
 // Lists each answer once. A question's standing answer comes before its earlier ones, so a line

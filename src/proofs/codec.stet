@@ -381,6 +381,7 @@ proof fn line_reads_back(slip: Slip, today: Date) {
 proof fn file_reads_back(slips: [Slip], again: [Slip], today: Date) {
   require are_slips_on(file_text(slips).parts('\n'), again, today)
 
+  claim every line in file_text(slips).parts('\n') { not is_broken(line) }
   claim again.size == slips.size
   claim every index, slip in slips { is_read_back(again[index], slip, today) }
 
