@@ -8,26 +8,57 @@ import ./slips { Register, SlipId }
 
 // A form feed puts each sheet on a page of its own.
 pub fn render(groups: [Group], register: Register, today: Date) -> Text {
+  claim result == groups.map(group => sheet(group, register, today)).join("\u{c}\n")
+
   groups.map(group => sheet(group, register, today)).join("\u{c}\n")
 }
 
 fn sheet(group: Group, register: Register, today: Date) -> Text {
-  var rows: List<List<Text>> = [["Child"]]
-  for question in Question.all { rows[0].push(question.title) }
-  rows.append(group.children.map(child => row(child, group.trip, register)))
+  claim result.bytes.starts_with(
+    "Trip:        ".bytes
+      + printf.replace_control_chars(group.trip)
+      + "\nSupervisor:  "
+      + printf.replace_control_chars(group.supervisor)
+      + "\nPrinted:     "
+      + time.date_text(today)
+      + "\n\n"
+      + unicode.format_table(rows(group, register), [])
+  )
 
   var page = """
     Trip:        {printf.replace_control_chars(group.trip)}
     Supervisor:  {printf.replace_control_chars(group.supervisor)}
     Printed:     {today}
 
-    {unicode.format_table(rows, [])}
+    {unicode.format_table(rows(group, register), [])}
     """
 
   notes = group.children.flat_map(child => notes_on(child, group.trip, register))
   if not notes.is_empty() { page.add("\nNotes\n{unicode.format_table(notes, [])}") }
   page.add("\nA child may do only what is marked yes.\n")
   page
+}
+
+// The headings come first, and then there's a row for each child.
+fn rows(group: Group, register: Register) -> List<List<Text>> {
+  claim result.size == group.children.size + 1
+  claim every cells in result { cells.size == Question.all.size + 1 }
+  claim every question: Question { result[0][Int(question) + 1] == question.title }
+  claim every index, child in group.children {
+    result[index + 1][0] == child and every question: Question {
+      result[index + 1][Int(question) + 1]
+        == if consent.has_fresh_consent(register.answers(SlipId(child, group.trip)), question) {
+          "yes"
+        } else {
+          "NO"
+        }
+    }
+  }
+
+  var all: List<List<Text>> = [["Child"]]
+  for question in Question.all { all[0].push(question.title) }
+  all.append(group.children.map(child => row(child, group.trip, register)))
+  all
 }
 
 fn row(child: Str, trip: Str, register: Register) -> List<Text> {
