@@ -14,10 +14,57 @@ pub BadGroups is Shown {
   }
 }
 
+spec fn has_keys(group: Group, key: (Text, Text)) -> Bool {
+  slips.has_key(group.trip, key.0) and slips.has_key(group.supervisor, key.1)
+}
+
+// Both have the child, and the same trip and supervisor, however those are spelled.
+spec fn agree_on(child: Name, group: Group, listed: Group) -> Bool {
+  group.children.has(child)
+    and listed.children.has(child)
+    and any key: (Text, Text) { has_keys(group, key) and has_keys(listed, key) }
+}
+
 // Returns the groups in the order that they first appear. A group may take several lines.
 pub fn read(file_name: Str, text: Str) -> List<Group> {
+  spec lines = text.lines()
+  claim if succeeds {
+    every line in lines {
+      line.is_blank()
+        or (read_line(line) is some(listed) and every child in listed.children {
+          any group in result { agree_on(child, group, listed) }
+        })
+    }
+  }
+
+  claim if succeeds {
+    every group in result {
+      every child in group.children {
+        any line in lines {
+          read_line(line) is some(listed) and agree_on(child, group, listed)
+        }
+      }
+    }
+  }
+
   var groups = Map<(Text, Text), Group>(), placed = Set<SlipId>(), messages = List<Text>()
   for index, line in text.lines() {
+    invariant every key, group in groups { has_keys(group, key) }
+    invariant messages.size > 0 or every done in lines[..index] {
+      done.is_blank()
+        or (read_line(done) is some(listed) and any key, group in groups {
+          has_keys(listed, key) and every child in listed.children { group.children.has(child) }
+        })
+    }
+
+    invariant every key, group in groups {
+      every child in group.children {
+        any done in lines {
+          read_line(done) is some(listed) and has_keys(listed, key) and listed.children.has(child)
+        }
+      }
+    }
+
     if line.is_blank() { continue }
     place = "{file_name}:{index + 1}"
     listed = read_line(line) else {
@@ -42,6 +89,14 @@ pub fn read(file_name: Str, text: Str) -> List<Group> {
 }
 
 fn read_line(line: Str) -> Group? {
+  spec parts = line.parts('|')
+  claim if result is some(group) {
+    parts.size == group.children.size + 2
+      and group.trip == parts[0].trim()
+      and group.supervisor == parts[1].trim()
+      and every index, child in group.children { child == parts[index + 2].trim() }
+  }
+
   // Lines that end in a lone CR would run together, and give every child to the first supervisor.
   if line.trim().has('\r') { return none }
 

@@ -21,7 +21,7 @@ pub type Register { by_id: Map<SlipId, Slip> }
     has_key(slip.child, id.child) and has_key(slip.trip, id.trip)
   }
 
-spec fn has_key(name: Str, key: Str) -> Bool {
+pub spec fn has_key(name: Str, key: Str) -> Bool {
   names.key(name) returns _ and names.key(name) == key
 }
 
