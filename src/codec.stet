@@ -120,12 +120,13 @@ pub fn read(file: [u8], today: Date) -> Contents {
   for index, line in file.split('\n').list() {
     invariant are_slips_on(lines[..index], contents.slips, today)
     invariant are_reported(lines[..index], contents.problems, today)
+
+    // The converse: no problem has been made up, or put under another line's number.
     invariant every problem in contents.problems { is_real(problem, lines, today) }
 
     spec earlier = contents.problems
     found = read_line(line, today) catch fault {
       contents.problems.push(Problem { line_number: index + 1, fault })
-      proof next_line_is_reported(lines[..index + 1], earlier, contents.problems, today)
       continue
     }
 

@@ -26,7 +26,6 @@ pub proof fn no_yes_is_made_up(file: List<u8>, today: Date, slip: Slip, answer: 
       is_about(line, slip) and has_written_yes(line, answer.question, date)
     })
 
-  slip_has_a_line(file.parts('\n'), read(file, today).slips, slip, today)
   prove every line in file.parts('\n') {
     if make_slip(fields_on(line), slip, today) and not is_overruled(answer, slip.answers) {
       answer.date is some(date)

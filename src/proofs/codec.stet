@@ -20,19 +20,6 @@ proof fn readings_give_answers(fields: [[u8]], readings: [Reading], version: Int
   }
 }
 
-proof fn stays_reported(
-  line: [u8],
-  line_number: Int,
-  earlier: [Problem],
-  problems: [Problem],
-  today: Date,
-) {
-  require is_reported(line, line_number, earlier, today)
-  require every problem in earlier { problems.has(problem) }
-
-  claim is_reported(line, line_number, problems, today)
-}
-
 proof fn next_line_is_reported(
   lines: [[u8]],
   earlier: [Problem],
@@ -44,27 +31,14 @@ proof fn next_line_is_reported(
   require is_reported(lines[lines.size - 1], lines.size, problems, today)
 
   claim are_reported(lines, problems, today)
-
-  prove every problem in earlier { problems.has(problem) }
-  prove every at in 0..lines.size - 1 { is_reported(lines[at], at + 1, problems, today) } by {
-    stays_reported(lines[at], at + 1, earlier, problems, today)
-  }
 }
 
 // ## Where an answer came from
-
-proof fn slip_has_a_line(lines: [[u8]], slips: [Slip], slip: Slip, today: Date) {
-  require are_slips_on(lines, slips, today), slips.has(slip)
-
-  claim any line in lines { make_slip(fields_on(line), slip, today) }
-}
 
 proof fn line_has_a_slip(lines: [[u8]], slips: [Slip], line: [u8], today: Date) {
   require are_slips_on(lines, slips, today), lines.has(line), is_record(line)
 
   claim any slip in slips { make_slip(fields_on(line), slip, today) }
-
-  prove lines.filter(one => is_record(one)).has(line)
 }
 
 proof fn yes_has_a_field(line: [u8], slip: Slip, answer: Answer, today: Date) {
@@ -75,13 +49,9 @@ proof fn yes_has_a_field(line: [u8], slip: Slip, answer: Answer, today: Date) {
 
   fields = fields_on(line)[3..]
   version = version_in(fields_on(line)[0]) else 0
-  prove not fields.filter_map(field => refusal_for(field, version, today)).has(answer)
-  prove fields.filter_map(field => answer_in(field)).has(answer)
-  prove any field in fields { answer_in(field) == some(answer) }
   if fields.first_where(field => answer_in(field) == some(answer)) is some(found) {
     prove if refusal_for(found, version, today) is some(refusal) { slip.answers.has(refusal) }
     prove is_sound(found, version, today)
-    prove fields_on(line).has(found)
   }
 }
 
@@ -90,13 +60,6 @@ proof fn answer_is_in_a_record(line: [u8], field: [u8]) {
   require fields_on(line).has(field), field.trim().has('=')
 
   claim is_broken(line) or (is_record(line) and fields_on(line)[3..].has(field))
-
-  prove version_in(field) is none and not names.is_name(field.trim())
-
-  if is_blank_line(line) {
-    prove not unmarked(line).has('|')
-    parts_one(unmarked(line), '|')
-  }
 }
 
 // ## A withdrawal with anything around it
@@ -116,21 +79,10 @@ proof fn middle_is_in_a_field(start: [u8], middle: [u8], end: [u8]) {
   claim (start + middle + end).parts('|').has(field)
 
   from_field = last_field(start) + middle + end
-  cut_is(end, '|')
   prove not field.has('|')
-  if end.cut('|').1 is some(rest) {
-    prove from_field == field + ['|'] + rest
-    parts_join(field, '|', rest)
-  } else {
-    prove from_field == field
-    parts_one(field, '|')
-  }
+  if end.cut('|').1 is some(rest) { prove from_field == field + ['|'] + rest }
 
-  prove from_field.parts('|').has(field)
-  if start.find_last('|') is some(at) {
-    prove start + middle + end == start[..at] + ['|'] + from_field
-    parts_join(start[..at], '|', from_field)
-  }
+  if start.find_last('|') is some(at) { parts_join(start[..at], '|', from_field) }
 }
 
 proof fn trimming_keeps_the_middle(start: [u8], middle: [u8], end: [u8]) {
@@ -143,14 +95,6 @@ proof fn name_ends_with(start: [u8], question: Question, other: Question) {
   require lowered(start + question.name.bytes) == other.name
 
   claim other == question
-
-  words_are_lower_case(question, :yes)
-  prove other.name.size == start.size + question.name.size
-  prove every at in 0..question.name.size {
-    other.name.bytes[start.size + at] == question.name.bytes[at]
-  }
-
-  prove other.name.bytes[other.name.size - 1] == question.name.bytes[question.name.size - 1]
 }
 
 proof fn field_is_a_withdrawal(start: [u8], question: Question, end: [u8]) {
@@ -160,21 +104,13 @@ proof fn field_is_a_withdrawal(start: [u8], question: Question, end: [u8]) {
 
   name = start.trim_start() + question.name.bytes
   value = "withdrawn".bytes + end.trim_end()
-  names_are_words(question, :yes)
-  trimming_keeps_the_middle(start, withdrawal_text(question), end)
   prove field.trim() == name + ['='] + value
   if question_in(field) is some(found) {
-    cut_is(field.trim(), '=')
-    prove field.trim()[name.size] == '='
     prove field.trim().cut('=').0.size == name.size
     prove field.trim().cut('=').0 == name and field.trim().cut('=').1 == some(value)
     trimming_keeps_the_middle(start.trim_start(), question.name, [])
-    prove name.trim() == start.trim_start().trim_start() + question.name.bytes
-    prove lowered(name.trim()) == found.name
     name_ends_with(start.trim_start().trim_start(), question, found)
     trimming_keeps_the_middle([], "withdrawn", end.trim_end())
-    prove value_in(field).size > 0 and value_in(field)[0] == 'w'
-    prove word_in(field).size > 0 and word_in(field)[0] == 'w'
   }
 }
 
@@ -183,7 +119,6 @@ proof fn withdrawal_is_in_a_field(start: [u8], question: Question, end: [u8]) {
   claim fields_on(start + withdrawal_text(question) + end).has(field) and field.trim().has('=')
   claim if question_in(field) is some(found) { found == question and word_in(field) != "yes" }
 
-  names_are_words(question, :yes)
   prove unmarked(start + withdrawal_text(question) + end)
     == unmarked(start) + withdrawal_text(question) + end
   middle_is_in_a_field(unmarked(start), withdrawal_text(question), end)
@@ -327,8 +262,6 @@ proof fn lines_before(slips: [Slip], rest: [u8]) {
 
 proof fn words_are_lower_case(question: Question, reply: Reply) {
   claim lowered(question.name) == question.name and lowered(reply.name) == reply.name
-
-  names_are_words(question, reply)
 }
 
 proof fn field_reads_back(field: [u8], answer: Answer, today: Date) {
@@ -340,10 +273,6 @@ proof fn field_reads_back(field: [u8], answer: Answer, today: Date) {
 
   answer_has_parts(answer)
   words_are_lower_case(answer.question, answer.reply)
-  prove value_in(field) == value_text(answer)
-  prove word_in(field) == answer.reply.name
-  prove reply_in(field) == some(answer.reply)
-  prove date_in(field) == answer.date
 }
 
 proof fn fields_read_back(fields: [[u8]], answers: [Answer], today: Date) {
