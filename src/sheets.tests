@@ -155,3 +155,16 @@ test "each child is on the right page and no other, with each answer under its h
     }
   }
 }
+
+test "a note explains only the answer that stands" {
+  (later, note) = each(
+    ("yes 2026-10-06", ""),
+    ("no 2026-10-06", ""),
+    ("yes 2026-10-05", "Swimming: permission withdrawn (2026-10-05)"),
+    ("withdrawn 2026-10-06", "Swimming: permission withdrawn (2026-10-06)"),
+    ("yes 2027-01-07", "Swimming: answer unreadable (2027-01-07)"),
+  )
+
+  register = register_of("v2 | Ada | Zoo | swimming=withdrawn 2026-10-05 | swimming={later}")
+  expect notes_on("Ada", "Zoo", register).map(cells => cells[1]).join("\n") == note
+}

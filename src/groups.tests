@@ -1,0 +1,58 @@
+import ./samples { Child, Trip }
+
+table Supervisor | spelling: Name {
+  okafor         | "Mr Okafor"
+  okri           | "Mr Okri"
+}
+
+type Children = List<Child> where 1 <= it.size <= 2
+data SampleLine { trip: Trip, supervisor: Supervisor, children: Children }
+type SampleLines = List<SampleLine> where 1 <= it.size <= 3
+
+fn SampleLine.text(self) -> Text {
+  children = @children.map(child => child.spelling).join(" | ")
+  "{@trip.spelling} | {@supervisor.spelling} | {children}"
+}
+
+// It's the same for every spelling of one child on one trip.
+fn identity(child: Child, trip: Trip) -> (Bool, Bool) { (child == :zoe, trip == :lakes) }
+
+test "a groups file is refused exactly when it lists a child twice for a trip" (
+  lines: SampleLines,
+) {
+  var seen = List<(Bool, Bool)>(), expected = List<Text>()
+  for index, line in lines {
+    for child in line.children {
+      if seen.has(identity(child, line.trip)) {
+        expected.push("groups:{index + 1}: \"{child.spelling}\" is listed twice for this trip")
+      }
+
+      seen.push(identity(child, line.trip))
+    }
+  }
+
+  found = read("groups", lines.map(line => line.text()).join("\n")) catch e {
+    expect not expected.is_empty() and e.messages == expected
+    return
+  }
+
+  expect expected.is_empty()
+  expect found.size == Set.of(lines.map(line => (line.trip == :lakes, line.supervisor))).size
+}
+
+test "a slip is reported exactly when its child is in no group for its trip" (
+  lines: SampleLines,
+  child: Child,
+  trip: Trip,
+) {
+  groups = lines.map(line => Group {
+    trip: line.trip.spelling,
+    supervisor: line.supervisor.spelling,
+    children: line.children.map(one => one.spelling),
+  })
+
+  is_placed =
+    lines.any(line => line.children.any(one => identity(one, line.trip) == identity(child, trip)))
+  slip = Slip { child: child.spelling, trip: trip.spelling, answers: [] }
+  expect unused_slips(groups, [slip]).size == if is_placed { 0 } else { 1 }
+}
