@@ -39,6 +39,7 @@ pub fn Intake.add_file(edit self, name: Str, file: [u8]) {
     == (old @has_broken_record
       or codec.read(file, @today).problems.any(problem => problem.fault.cause is :broken(_)))
 
+  claim @today == old @today
   claim every message in old @messages { @messages.has(message) }
   claim every problem in codec.read(file, @today).problems {
     @messages.has("{name}:{problem.line_number}: {problem.message()}")
