@@ -9,6 +9,9 @@
   later than it. It stands until someone writes its date in.
 - **Does a missing answer cancel a yes in another record?** No. It gives no consent, but it isn't a
   withdrawal, or else every outdated copy would cancel the questions that its version lacks.
+- **What if a yes with a wrong, future date isn't merged until that date has come?** Nothing then
+  tells it from fresh consent, so it counts, even against an earlier-dated withdrawal. Only a merge
+  records that a yes was from the future. `check` and `sheets` just report it.
 - **Who is a child?** A name. Two children who share one need telling apart in the files, as in
   `Sam Lee (4B)`. Guardians aren't told apart, so the latest answer counts, whoever gave it.
 

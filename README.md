@@ -60,16 +60,38 @@ The groups file has lines of `TRIP | SUPERVISOR | CHILD | CHILD ...`.
 
 ## How sure it is
 Proved, for all inputs:
-- Something is allowed exactly when there's a yes that's dated after every refusal. So silence is a
-  no, a tie is a no, and neither the order of the answers nor their repeats can matter.
-- Merging keeps every answer that was read, with its own child and trip, and adds none.
-- Slips that are written and read again are unchanged, so long as no yes is dated in the future.
-- The row that's made for a child says yes to just what that child is allowed on that trip.
+- **Consent.** Something is allowed exactly when there's a yes that's dated after every refusal. So
+  silence is a no, a tie is a no, and neither the order of the answers nor their repeats can matter.
+- **Reading.** Any file, in any version and however it was typed, is read as src/grammar.stet says.
+  A yes is overruled on its own day unless it was written for that child, trip and question, in a
+  version that asks it, and dated today or earlier. Any other answer is a refusal on its date, or
+  else the file has a broken record. Text such as `swimming=withdrawn` gives a refusal or a broken
+  record wherever it is on a line.
+- **Reports.** Each broken record and each flawed answer gets a message with its file and line, and
+  the reader finds fault with nothing else. Which reason a message gives is only tested.
+- **Merging** keeps every answer that was read, with its own child and trip, and adds none. No
+  merged file is made once a broken record has been read.
+- **A merged file reads back** with every answer and no broken record, on any day, even if it has a
+  yes from the future. On the day of the merge or later, it has just the same answers, so merging it
+  again changes no permission. On an earlier day it may gain refusals, and never allows more.
+- **Groups.** If the groups file is accepted, each child on a line is in a group with that line's
+  trip and supervisor, and no group has a child that wasn't listed for it.
+- **Sheets.** Each group gets one page, which begins with its trip, its supervisor, the date and a
+  table. The table has a row for each child, with yes in a question's column just when that child is
+  allowed it on that trip. The proof stops at the table's cells.
 
 Only tested:
-- How hand-written and malformed records are read, which includes refusing a future yes, and the
-  reports about them.
-- Which spellings count as one name, the reading of the groups file, and the layout of the sheets.
-- That the merged file's bytes don't depend on the order of the merges.
-- That the commands join these parts up, and stop at a broken record. That a crash leaves the old
-  merged file or the new one, and that two merges at once lose nothing.
+- Which spellings count as one name. The proofs of merging, groups and sheets take that as given.
+- Which groups files are refused, and the warnings about slips that are on no sheet.
+- The wording of the headings, how the cells line up under them, and the notes below the table.
+- The order of a merged file's lines and answers, and that its bytes don't depend on the order of
+  the merges.
+- That "today" is the date in the machine's time zone. Each command is run on both sides of
+  midnight, in five zones.
+- That the commands join these parts up: they read every file and the merge's target, print the
+  messages, stop at a broken record and give the right exit code. Generated hand-typed files are
+  checked, merged over several days and printed, and the results are compared with a model's.
+- That a crash leaves the old merged file or the new one, and that two merges at once lose nothing.
+
+Checked as the program runs: that it reads only the files on its command line and the time zone's,
+and changes only the one after `--into`.
