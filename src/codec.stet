@@ -118,6 +118,7 @@ pub fn read(file: [u8], today: Date) -> Contents {
 
   var contents = Contents {}
   for index, line in file.split('\n').list() {
+    // The lines so far have given their slips, and had their faults reported.
     invariant are_slips_on(lines[..index], contents.slips, today)
     invariant are_reported(lines[..index], contents.problems, today)
 

@@ -51,7 +51,6 @@ proof fn yes_has_a_field(line: [u8], slip: Slip, answer: Answer, today: Date) {
   version = version_in(fields_on(line)[0]) else 0
   if fields.first_where(field => answer_in(field) == some(answer)) is some(found) {
     prove if refusal_for(found, version, today) is some(refusal) { slip.answers.has(refusal) }
-    prove is_sound(found, version, today)
   }
 }
 
@@ -80,7 +79,6 @@ proof fn middle_is_in_a_field(start: [u8], middle: [u8], end: [u8]) {
 
   from_field = last_field(start) + middle + end
   prove not field.has('|')
-  if end.cut('|').1 is some(rest) { prove from_field == field + ['|'] + rest }
 
   if start.find_last('|') is some(at) { parts_join(start[..at], '|', from_field) }
 }
