@@ -186,6 +186,26 @@ test "a withdrawal under a misspelled name doesn't go unnoticed" with scenarios 
   })
 }
 
+test "a withdrawal counts when its name is typed another way" with scenarios {
+  (name, retyped) = each(
+    ("Zoë O'Neil", "Zoë O´Neil"),
+    ("Zoë O'Neil", "Zoë O`Neil"),
+    ("Al Day-Lee", "Al Day \u{2013} Lee"),
+    ("Sam Lee (4B)", "Sam Lee(4B)"),
+    ("Ali Yılmaz", "ALİ YILMAZ"),
+    ("Ada Byron", "Ada Byron\u{7f}"),
+  )
+
+  with_tool(() => {
+    write_file("groups", "Lakes | Mr Okafor | {name}")
+    write_file("old", "v2 | {name} | Lakes | swimming=yes 2020-09-01")
+    write_file("new", "v2 | {retyped} | Lakes | swimming=withdrawn 2020-10-05")
+    printed = run_command("sheets --groups groups old new")
+    expect printed.stdout.lines()[5].trim_prefix(name).words().all(cell => cell == "NO")
+    expect printed.exit_code == 0 and printed.stdout.contains("permission withdrawn (2020-10-05)")
+  })
+}
+
 // Each is a time zone, and the moment at which 2027-06-10 begins there.
 const midnights: List<(Text, Text)> = [
   ("UTC", "2027-06-10T00:00:00Z"),
