@@ -1,0 +1,74 @@
+// The kinds of character come from Unicode's tables, and not from the lists in `key`.
+fn characters_with(property: Str) -> List<Char> {
+  ranges = unicode.property_ranges(property) else panic("{property} is a property")
+  var characters = List<Char>()
+  for range in ranges.chunks(2) {
+    for code in range[0]..=range[1] { characters.push(Char.of(u32(code)) else continue) }
+  }
+
+  characters
+}
+
+test "any dash is a hyphen, however it's spaced" {
+  (before, after) = (each("", " "), each("", " "))
+  for dash in characters_with("Dash") {
+    expect key("Day{before}{dash}{after}Lee") == key("Day-Lee")
+    expect key("Day{before}{dash}{dash}{after}Lee") == key("Day-Lee")
+  }
+}
+
+test "any quotation mark, or an accent or a prime that looks like one, is an apostrophe" {
+  for mark in characters_with("Quotation_Mark") + "`´\u{ff40}ʹʻʼʽ′\u{2035}׳".char_list() {
+    expect key("O{mark}Neil") == key("O'Neil")
+  }
+}
+
+test "any spaces are one space between words, and nothing beside punctuation" {
+  for space in characters_with("White_Space") {
+    expect key("{space}Sam{space}{space}Lee{space}") == key("Sam Lee")
+  }
+
+  for mark in characters_with("Punctuation") { expect key("Lee {mark} 4B") == key("Lee{mark}4B") }
+}
+
+test "an invisible character changes no name, wherever it is, and isn't a name itself" {
+  name = "Zoe\u{308} O'Neil-Day"
+  for character in characters_with("Default_Ignorable_Code_Point") + characters_with("Control") {
+    expect Name.of("{character}") is none
+    if character.is_space() { continue }
+    for (at, _) in unicode.char_indices(name) {
+      expect key("{name[..at]}{character}{name[at..]}{character}") == key(name)
+    }
+  }
+}
+
+test "any letter matches its capital and its small form, in Turkish too" {
+  for letter in characters_with("Cased_Letter") {
+    name = "a{letter}a"
+    expect key(unicode.upper(name)) == key(name) and key(unicode.lower(name)) == key(name)
+    expect key(unicode.upper(name.replace("i", "İ"))) == key(name)
+  }
+}
+
+table Piece | text: Str {
+  a         | "a"
+  i         | "i"
+  accented  | "í"
+  han       | "李"
+  four      | "4"
+  two_words | "a i"
+  hyphen    | "a-i"
+  elision   | "a'i"
+}
+
+// Otherwise one child would get another's permissions.
+test "names that differ in a letter, an accent, a digit or a break stay apart" (
+  start: List<Piece>,
+  one: Piece,
+  other: Piece,
+  end: List<Piece>,
+) {
+  (before, after) = (start.map(piece => piece.text).join(""), end.map(piece => piece.text).join(""))
+  expect (key(before + one.text + after) == key(before + other.text + after)) == (one == other)
+  expect key("{before}a i{after}") != key("{before}ai{after}")
+}
