@@ -26,8 +26,10 @@
 
 ## Other rules
 - A plain `no` overrules an earlier yes, just as `withdrawn` does.
-- Names match whatever their case, spacing, style of apostrophe or hyphen, and invisible characters.
-  Accents count. A name can't have `|` or `=` in it, and is blank if none of it can be seen.
+- Names match whatever their case, spacing, style of apostrophe, quotation mark or hyphen, and
+  invisible or control characters. The Turkish ı and İ count as i. Other accents count, and so does
+  a break between two words: `Li Na` isn't `Lina`.
+- A name can't have `|` or `=` in it, and is blank if none of it can be seen.
 - "The future" begins tomorrow, in the machine's time zone. A merge keeps a yes from the future, and
   adds an `unreadable` on the same day, so that the yes doesn't come into force when that day comes.
   It does the same with a yes to a question that the record's version lacks.
