@@ -145,6 +145,11 @@ test "every bad line is reported" {
   }
 }
 
+// A word processor's Shift+Enter is a vertical tab.
+expect read("groups", "Zoo | Mr Okafor | Ada\u{b}Lakes | Ms Hale | Ben") fails BadGroups {
+  messages: ["groups:1: expected TRIP | SUPERVISOR | CHILD | CHILD ..."],
+}
+
 expect read("groups", "\n") fails BadGroups { messages: ["groups: there are no groups"] }
 
 expect read("groups", "Zoo | Mr Okafor | Ada\rZoo | Ms Hale | Ben\r") fails BadGroups {
