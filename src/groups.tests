@@ -1,3 +1,4 @@
+import extra/ucd/breaks
 import ./samples { Child, Trip }
 
 table Supervisor | spelling: Name {
@@ -55,4 +56,25 @@ test "a slip is reported exactly when its child is in no group for its trip" (
     lines.any(line => line.children.any(one => identity(one, line.trip) == identity(child, trip)))
   slip = Slip { child: child.spelling, trip: trip.spelling, answers: [] }
   expect unused_slips(groups, [slip]).size == if is_placed { 0 } else { 1 }
+}
+
+// Where a line ends is decided by Unicode's rules for laying out text, as it is in an editor.
+test "what an editor shows as two groups is never read as one" {
+  (before, after) = (each("", " "), each("", " "))
+  zoo = Group { trip: "Zoo", supervisor: "Mr Okafor", children: ["Ada"] }
+  lakes = Group { trip: "Lakes", supervisor: "Ms Hale", children: ["Ben"] }
+  for code in 0..0x3100 {
+    between = "{before}{Char.of(u32(code)) else continue}{after}"
+    text = "Zoo | Mr Okafor | Ada{between}Lakes | Ms Hale | Ben"
+    is_split = breaks.line_segments(text)
+      .any(segment => segment.break_kind == :mandatory and not segment.text.ends_with("Ben"))
+
+    if not is_split { continue }
+    found = read("groups", text) catch e {
+      expect e.messages == ["groups:1: expected TRIP | SUPERVISOR | CHILD | CHILD ..."]
+      continue
+    }
+
+    expect found == [zoo, lakes]
+  }
 }
