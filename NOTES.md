@@ -36,7 +36,8 @@
 - A question with nothing after its `=` is an unreadable answer with no date. To give no answer,
   leave the question out.
 - A merged file keeps earlier answers too, after the one that stands. It's sorted by trip and child.
-- A line ends in LF or CR LF. Records or groups that have only a CR between them are malformed.
+- A line ends in LF or CR LF. Records or groups that have only another kind of line break between
+  them, such as a lone CR or a vertical tab, are malformed.
 - The files have no comments, since a merge would have to drop them or move them.
 - `sheets` reports each slip that's on no sheet, since its name may be misspelled, and exits with 1.
   That includes the slips of a trip that the groups file doesn't have.

@@ -2,6 +2,7 @@
 // has no slip is still on a sheet, and an outdated slip can't move anyone. A line reads:
 //
 //     Lakes | Mr Okafor | Ada Byron | Ben Okri
+import unicode
 import ./names { Name }
 import ./slips { Slip, SlipId }
 
@@ -97,13 +98,17 @@ fn read_line(line: Str) -> Group? {
       and every index, child in group.children { child == parts[index + 2].trim() }
   }
 
-  // Lines that end in a lone CR would run together, and give every child to the first supervisor.
-  if line.trim().has('\r') { return none }
+  // Lines that don't end in LF would run together, and give every child to the first supervisor.
+  if unicode.trim(line).chars.any(is_line_break) { return none }
 
   var fields = List<Name>()
   for field in line.split('|') { fields.push(try Name.of(field.trim())) }
   if fields.size < 3 { return none }
   Group { trip: fields[0], supervisor: fields[1], children: fields[2..] }
+}
+
+fn is_line_break(character: Char) -> Bool {
+  character is '\n'..='\r' | '\u{85}' | '\u{2028}' | '\u{2029}'
 }
 
 // Describes the slips that are on no sheet. One with a misspelled name could hold a withdrawal that
