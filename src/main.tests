@@ -95,6 +95,29 @@ test "a flawed answer is reported once, and stays a refusal in the merged file" 
   })
 }
 
+test "a merge keeps the dates that it can't read, so that they can be mended" with scenarios {
+  with_tool(() => {
+    write_file(
+      "office",
+      """
+        v2 | Ada Byron | Lakes | swimming=withdrawn 5/10/2020
+        v2 | Ada Byron | Lakes | swimming=yes 2020-11-01
+        v2 | Ada Byron | Lakes | swimming=withdrawn 20/11/2020
+        """,
+    )
+
+    expect run_command("merge --into office september").exit_code == 1
+    saved = read_file("office") else panic("the merge saved it")
+    expect saved.contains("withdrawn 5/10/2020") and saved.contains("withdrawn 20/11/2020")
+
+    write_file(
+      "office",
+      saved.replace("5/10/2020", "2020-10-05").replace("20/11/2020", "2020-11-20"),
+    )
+    expect ada_may() == "yes NO NO NO NO"
+  })
+}
+
 fn stopped_by(report: Str) -> CommandResult {
   CommandResult {
     exit_code: 2,
