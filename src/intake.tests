@@ -1,0 +1,34 @@
+table Token | text: Str {
+  yes       | "yes"
+  no        | "no"
+  withdrawn | "withdrawn"
+  doubt     | "unreadable"
+  date      | "2020-10-05"
+  slashes   | "5/10/2020"
+  aside     | "(if shallow)"
+  accented  | "août"
+  tab       | "a\tb"
+}
+
+type Value = List<Token> where it.size <= 3
+
+fn merged(file: [u8]) -> Text {
+  var intake = Intake(Date { year: 2027, month: 1, day: 6 })
+  intake.add_file("office", file)
+  intake.merged_file().utf8_lossy()
+}
+
+// Such an answer has to be mended by hand, and the merge may be overwriting its only copy.
+test "whatever was typed for an answer with no readable date survives any number of merges" (
+  values: List<Value>,
+) {
+  undated = values
+    .filter(value => not (value.size == 2 and value[1] == :date))
+    .map(value => value.map(token => token.text).join(" "))
+  lines = undated.map(value => "v2 | Ada | Zoo | swimming={value}\n")
+  once = merged(lines.join(""))
+  for value in undated { expect once.contains(value) }
+  expect not once.contains("swimming=yes")
+  expect merged(once) == once
+  expect merged(lines.reversed().join("") + once) == once
+}
