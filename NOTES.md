@@ -35,6 +35,8 @@
   It does the same with a yes to a question that the record's version lacks.
 - A question with nothing after its `=` is an unreadable answer with no date. To give no answer,
   leave the question out.
+- Answers with no readable date stay apart in a merged file if they were typed differently, and each
+  has to be mended. An unknown word with a good date becomes just `unreadable` and that date.
 - A merged file keeps earlier answers too, after the one that stands. It's sorted by trip and child.
 - A line ends in LF or CR LF. Records or groups that have only another kind of line break between
   them, such as a lone CR or a vertical tab, are malformed.

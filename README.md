@@ -51,8 +51,9 @@ A child may do something only if there's a `yes` from a later day than every ref
 
 - **A flawed answer** is reported, and counts as a refusal on its date. That's an unknown word, a
   date in the future, or a question that the record's version lacks. If the date can't be read, the
-  refusal outlasts every `yes`. A merged file records these refusals, most as `unreadable`. To mend
-  one, correct it there and in the file that it came from, so it's easiest to `check` first.
+  refusal outlasts every `yes`. A merged file records these refusals, most as `unreadable`, and
+  keeps what was typed if there's no readable date: `withdrawn 5 Oct`, `unreadable (yes 5 Oct)`. To
+  mend one, correct it there and in the file that it came from, so it's easiest to `check` first.
 - **A broken record** has a version, a name or a question that can't be made out, or has lost a `|`
   or an `=`. It could hide a withdrawal, so nothing is merged or printed until it's mended.
 

@@ -51,6 +51,8 @@ spec fn answer_text(answer: Answer) -> [u8] {
 spec fn value_text(answer: Answer) -> [u8] {
   if answer.date is some(date) {
     answer.reply.name.bytes + " " + time.date_text(date)
+  } else if answer.remark.size > 0 {
+    answer.reply.name.bytes + " " + answer.remark
   } else {
     answer.reply.name.bytes
   }
@@ -112,6 +114,7 @@ data Reading { answer: Answer, fault: Fault? }
 
 pub fn read(file: [u8], today: Date) -> Contents {
   spec lines = file.parts('\n')
+  claim never panics
   claim are_slips_on(lines, result.slips, today)
   claim are_reported(lines, result.problems, today)
   claim every problem in result.problems { is_real(problem, lines, today) }
@@ -146,6 +149,8 @@ pub fn read(file: [u8], today: Date) -> Contents {
 
 // Returns none for a blank line. Any line may have a byte order mark, if files were joined.
 fn read_line(line: [u8], today: Date) -> Record? {
+  proved require not line.has('\n')
+
   claim fails == is_broken(line)
   claim if succeeds { (result is not none) == is_record(line) }
   claim if fails fault { fault.cause is :broken(_) }
@@ -160,6 +165,8 @@ fn read_line(line: [u8], today: Date) -> Record? {
 }
 
 fn read_record(text: Str, today: Date) -> Record {
+  proved require not text.has('\n')
+
   claim succeeds == make_a_record(text.parts('|'))
   claim if succeeds { make_slip(text.parts('|'), result.slip, today) }
   claim if succeeds { are_flaws_in(text.parts('|'), result.faults, today) }
@@ -172,6 +179,7 @@ fn read_record(text: Str, today: Date) -> Record {
   trip = read_name(fields[2])
   readings = fields[3..].map(field => read_answer(field, version, today))
   proof readings_give_answers(text.parts('|')[3..], readings, version, today)
+  proof readings_give_faults(text.parts('|'), readings, version, today)
   answers = readings.map(reading => reading.answer) + readings.filter_map(doubt)
   Record {
     slip: Slip { child, trip, answers },
@@ -196,8 +204,11 @@ fn read_name(field: Str) -> Name {
 }
 
 fn read_answer(field: Str, version: Int, today: Date) -> Reading {
+  proved require not field.has('|'), not field.has('\n')
+
   claim succeeds == (question_in(field) is not none)
   claim if succeeds { answer_in(field) == some(result.answer) }
+  claim if succeeds { result.answer.remark == remark_in(field) }
   claim if succeeds { (result.fault is none) == is_sound(field, version, today) }
   claim if succeeds and result.fault is some(fault) { is_flaw_in(fault, field) }
   claim if fails fault { fault.cause is :broken(_) }
@@ -217,7 +228,16 @@ fn read_answer(field: Str, version: Int, today: Date) -> Reading {
     Reply.unreadable
   }
 
-  answer = Answer { question, reply, date }
+  // A word that has been replaced by `unreadable` is kept too, in brackets.
+  remark: Text = if date is not none or value.trim().is_empty() {
+    ""
+  } else if written == reply {
+    (rest else "").trim()
+  } else {
+    "({value.trim()})"
+  }
+
+  answer = Answer { question, reply, date, remark }
   flaw = if written is none and date is not none {
     Flaw.unknown_reply
   } else {
@@ -270,6 +290,7 @@ fn write_record(slip: Slip) -> Text {
 fn write_answer(answer: Answer) -> Text {
   claim result == answer_text(answer)
 
-  undated = "{answer.question.name}={answer.reply.name}"
-  if answer.date is some(date) { "{undated} {date}" } else { undated }
+  start = "{answer.question.name}={answer.reply.name}"
+  if answer.date is some(date) { return "{start} {date}" }
+  if answer.remark.is_empty() { start } else { "{start} {answer.remark}" }
 }

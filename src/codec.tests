@@ -6,6 +6,10 @@ fn swimming(reply: Reply, date: Str) -> Answer {
   Answer { question: :swimming, reply, date: Date.parse(date) }
 }
 
+fn undated(reply: Reply, remark: Str) -> Answer {
+  Answer { question: :swimming, reply, date: none, remark }
+}
+
 fn causes(contents: Contents) -> List<(Int, Cause)> {
   contents.problems.map(problem => (problem.line_number, problem.fault.cause))
 }
@@ -39,11 +43,12 @@ fn expect_flaw(version: Str, value: Str, flaw: Flaw, answers: [Answer]) {
 
 test "a flawed answer is reported, and becomes a refusal" {
   expect_flaw("v2", "yse 2026-09-01", :unknown_reply, [swimming(:unreadable, "2026-09-01")])
-  for value in ["", "yes", "yes 2026-02-30", "yes 2026-09-01 if shallow", "maybe"] {
-    expect_flaw("v2", value, :no_date, [swimming(:unreadable, "")])
+  expect_flaw("v2", "", :no_date, [undated(:unreadable, "")])
+  for value in ["yes", "yes 2026-02-30", "yes 2026-09-01 if shallow", "maybe", "2026-09-01"] {
+    expect_flaw("v2", value, :no_date, [undated(:unreadable, "({value})")])
   }
 
-  expect_flaw("v2", "withdrawn 5 Oct", :no_date, [swimming(:withdrawn, "")])
+  expect_flaw("v2", "withdrawn 5 Oct", :no_date, [undated(:withdrawn, "5 Oct")])
   expect_flaw("v2", "withdrawn 2027-01-07", :future_date, [swimming(:withdrawn, "2027-01-07")])
   expect_flaw("v1", "withdrawn 2026-09-01", :not_in_version, [swimming(:withdrawn, "2026-09-01")])
   expect_flaw("v2", "yes 2027-01-07", :future_date, [
@@ -98,7 +103,7 @@ test "every line of any file is blank, read or reported as broken" (file: List<u
 test "an old record is written in the newest version, with no answer made up" {
   contents = read("v1|Ada|Zoo|travel=Yes 2026-09-01|emergency=withdrawn ?\nv2|Ben|Zoo", today)
   expect write(contents.slips)
-    == "v3 | Ada | Zoo | travel=yes 2026-09-01 | emergency=withdrawn\nv3 | Ben | Zoo\n".bytes
+    == "v3 | Ada | Zoo | travel=yes 2026-09-01 | emergency=withdrawn ?\nv3 | Ben | Zoo\n".bytes
 }
 
 test "any slips read back as they were written" (slips: List<Slip>) {

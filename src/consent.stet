@@ -13,9 +13,22 @@ pub table Question | since: Int | title: Str {
 // Every reply but `yes` is a refusal. Of two replies on one day, the one listed later decides.
 pub type Reply = yes | unreadable | no | withdrawn
 
-// `date` is none if it couldn't be read.
-pub data Answer { question: Question, reply: Reply, date: Date? }
-  where reply != :yes or date is not none
+// What was typed where a date should be. It's written back in that place, so it can't be a date, or
+// have any of the characters that separate a record's parts.
+pub type Remark = Text
+  where it.trim() == it, not it.has('|'), not it.has('='), not it.has('\n'), Date.parse(it) is none
+
+pub spec fn is_remark(text: [u8]) -> Bool {
+  text.size <= Size.max_items()
+    and text.trim() == text
+    and not (text.has('|') or text.has('=') or text.has('\n'))
+    and is_utf8(text)
+    and time.parsed_date(text) is none
+}
+
+// `date` is none if it couldn't be read, and `remark` is then kept for whoever mends it.
+pub data Answer { question: Question, reply: Reply, date: Date?, remark: Remark = "" }
+  where reply != :yes or date is not none, date is none or remark.is_empty()
 
 const after_every_day = Int.max_value()
 

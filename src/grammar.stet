@@ -35,11 +35,27 @@ spec fn reply_in(field: [u8]) -> Reply? {
   none
 }
 
+// What's kept of an answer that has no date: all that follows a refusal's word, or else all of it.
+spec fn remark_in(field: [u8]) -> [u8] {
+  if date_in(field) is not none or value_in(field).size == 0 { return [] }
+  if reply_in(field) is some(reply) and reply != :yes {
+    (value_in(field).cut(' ').1 else []).trim()
+  } else {
+    "(".bytes + value_in(field) + ")"
+  }
+}
+
 spec fn answer_in(field: [u8]) -> Answer? {
   question = question_in(field) else return none
   date = date_in(field)
   reply = reply_in(field) else Reply.unreadable
-  Answer { question, reply: if reply == :yes and date is none { :unreadable } else { reply }, date }
+  Answer {
+    question,
+    reply: if reply == :yes and date is none { :unreadable } else { reply },
+    date,
+    // Only bytes that can't be a field of any record fail this test.
+    remark: if consent.is_remark(remark_in(field)) { remark_in(field) } else { "" },
+  }
 }
 
 spec fn is_asked(question: Question, version: Int) -> Bool {

@@ -4,8 +4,8 @@ import ./consent { Question }
 import ./samples { Child, Trip }
 import ./typed { Record }
 
-// `word` is how the merged file spells the reply.
-data Entry { is_ada: Bool, is_zoo: Bool, question: Question, word: Text, day: Int? }
+// `word` is how the merged file spells the reply, and `rest` is what it has after that.
+data Entry { is_ada: Bool, is_zoo: Bool, question: Question, word: Text, day: Int?, rest: Text }
 
 pub data Office { records: List<Record> = [], entries: Set<Entry> = Set() }
 
@@ -13,12 +13,15 @@ pub fn Office.merge(edit self, records: [Record], today: Int) {
   @records.extend(records)
   for record in records {
     for answer in record.answers {
+      date = "2020-09-{(answer.day else 31).zero_pad(2)}"
+      is_lost = not answer.word.is_known or (answer.word.is_yes and answer.day is none)
       entry = Entry {
         is_ada: record.child != :zoe,
         is_zoo: record.trip != :lakes,
         question: answer.question,
         word: answer.word.spelling.lower_ascii(),
         day: answer.day,
+        rest: if is_lost and answer.day is none { "({answer.word.spelling} {date})" } else { date },
       }
 
       is_doubtful = answer.word.is_yes and answer.flaw(record.version, today) is not none
@@ -26,7 +29,6 @@ pub fn Office.merge(edit self, records: [Record], today: Int) {
         @entries.add(Entry { ..entry, word: "unreadable" })
       }
 
-      is_lost = not answer.word.is_known or (answer.word.is_yes and answer.day is none)
       if not is_lost { @entries.add(entry) }
     }
   }
@@ -81,9 +83,13 @@ fn Office.fields(self, is_ada: Bool, is_zoo: Bool) -> Text {
   for question in Question.all {
     for day in days {
       for word in ["withdrawn", "no", "unreadable", "yes"] {
-        if not @entries.has(Entry { is_ada, is_zoo, question, word, day }) { continue }
-        text.add(" | {question.name}={word}")
-        if day is some(number) { text.add(" 2020-09-0{number}") }
+        rests = @entries.keys().map(entry => entry.rest).filter(rest => {
+          @entries.has(Entry { is_ada, is_zoo, question, word, day, rest })
+        })
+
+        for rest in Set.of(rests).keys().sorted().reversed() {
+          text.add(" | {question.name}={word} {rest}")
+        }
       }
     }
   }

@@ -108,7 +108,8 @@ fn in_order(answers: [Answer]) -> List<Answer> {
   claim every answer in answers { result.has(answer) }
   claim every answer in result { answers.has(answer) }
 
-  var ordered = answers.sorted_by(answer => (-Int(answer.question), answer.precedence()))
+  var ordered =
+    answers.sorted_by(answer => (-Int(answer.question), answer.precedence(), answer.remark[..]))
   ordered.dedup()
   ordered.reversed()
 }

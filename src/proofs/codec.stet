@@ -20,6 +20,17 @@ proof fn readings_give_answers(fields: [[u8]], readings: [Reading], version: Int
   }
 }
 
+proof fn readings_give_faults(fields: [[u8]], readings: [Reading], version: Int, today: Date) {
+  require fields.size == readings.size + 3, version_in(fields[0]) == some(version)
+  require every index, reading in readings {
+    field = fields[3..][index]
+    (reading.fault is none) == is_sound(field, version, today)
+      and if reading.fault is some(fault) { is_flaw_in(fault, field) }
+  }
+
+  claim are_flaws_in(fields, readings.filter_map(reading => reading.fault), today)
+}
+
 proof fn next_line_is_reported(
   lines: [[u8]],
   earlier: [Problem],
@@ -167,6 +178,8 @@ proof fn answer_has_parts(answer: Answer) {
     value.cut(' ').1 == some(time.date_text(date))
       and time.date_text(date).trim() == time.date_text(date)
       and time.parsed_date(time.date_text(date)) == some(date)
+  } else if answer.remark.size > 0 {
+    value.cut(' ').1 == some(answer.remark.bytes)
   } else {
     value.cut(' ').1 is none
   }
@@ -175,6 +188,8 @@ proof fn answer_has_parts(answer: Answer) {
   if answer.date is some(date) {
     date_is_plain(date)
     cut_join(word, ' ', time.date_text(date))
+  } else {
+    cut_join(word, ' ', answer.remark)
   }
 }
 
