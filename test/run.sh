@@ -37,6 +37,12 @@ expect_text out 'Swimming: permission withdrawn (2020-10-05)'
 expect_exit 2 "$PROGRAM" check missing
 expect_text err 'no such file or folder'
 
+# A report or a sheet that can't be written is a job that wasn't done.
+for command in check 'sheets --groups groups.txt'; do
+  expect_exit 2 sh -c '"$0" $1 old.slips > /dev/full' "$PROGRAM" "$command"
+  expect_text err 'the disk is full'
+done
+
 # These two zones never share a date. The day is read twice, in case midnight comes in between.
 for zone in LINT-14 AOE12; do
   before=$(TZ=$zone date +%F)
