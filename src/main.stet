@@ -53,9 +53,11 @@ fn read_files(files: [cli.File], today: Date) -> Intake {
 }
 
 fn check(intake: Intake) -> u8 {
-  for message in intake.messages { Console.print(printf.replace_control_chars(message)) }
+  var report = ""
+  for message in intake.messages { report.add("{printf.replace_control_chars(message)}\n") }
   problems = intake.messages.size.with_noun("problem", "problems")
-  Console.print("{intake.record_count.with_noun("record", "records")} read, {problems}")
+  report.add("{intake.record_count.with_noun("record", "records")} read, {problems}\n")
+  io.write_stdout(report)
   exit_code(intake.messages.size)
 }
 
