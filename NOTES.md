@@ -11,7 +11,18 @@
   withdrawal, or else every outdated copy would cancel the questions that its version lacks.
 - **What if a yes with a wrong, future date isn't merged until that date has come?** Nothing then
   tells it from fresh consent, so it counts, even against an earlier-dated withdrawal. Only a merge
-  records that a yes was from the future. `check` and `sheets` just report it.
+  records that a yes was from the future. `check` and `sheets` just report it. The alternative is a
+  new version whose records also say when the office received them.
+- **Should a yes with a wrong, future date block real consent?** It does: `yes 2062-09-01` is a
+  refusal until that day, unless it's mended in every copy. A merge on a machine whose clock is
+  behind marks good answers in the same way, and they too need mending by hand. The alternative is
+  to refuse such a merge.
+- **Should sheets be printed while a slip matches no child?** They are. A withdrawal for `Ada Biron`,
+  or under a name with a look-alike character, leaves Ada Byron's yes on her sheet, and only standard
+  error and the exit code say so. The alternative is to print the warning on the sheets, or no sheets.
+- **How old may an answer be?** Any age. So a withdrawal that's dated last year by mistake loses to
+  an earlier yes, and a trip that reuses a name inherits its consent, both with no warning. The
+  alternative is to give each trip a first day for answers.
 - **Who is a child?** A name. Two children who share one need telling apart in the files, as in
   `Sam Lee (4B)`. Guardians aren't told apart, so the latest answer counts, whoever gave it.
 

@@ -67,11 +67,12 @@ Proved, for all inputs:
   A yes is overruled on its own day unless it was written for that child, trip and question, in a
   version that asks it, and dated today or earlier. Any other answer is a refusal on its date, or
   else the file has a broken record. Text such as `swimming=withdrawn` gives a refusal or a broken
-  record wherever it is on a line.
+  record wherever it is on a line. No file makes the reader crash.
 - **Reports.** Each broken record and each flawed answer gets a message with its file and line, and
   the reader finds fault with nothing else. Which reason a message gives is only tested.
-- **Merging** keeps every answer that was read, with its own child and trip, and adds none. No
-  merged file is made once a broken record has been read.
+- **Merging** keeps every answer that was read, with its own child and trip, and adds none. That
+  includes what was typed for an answer with no readable date. No merged file is made once a broken
+  record has been read.
 - **A merged file reads back** with every answer and no broken record, on any day, even if it has a
   yes from the future. On the day of the merge or later, it has just the same answers, so merging it
   again changes no permission. On an earlier day it may gain refusals, and never allows more.
@@ -82,7 +83,8 @@ Proved, for all inputs:
   allowed it on that trip. The proof stops at the table's cells.
 
 Only tested:
-- Which spellings count as one name. The proofs of merging, groups and sheets take that as given.
+- Which spellings count as one name. The proofs of merging, groups and sheets take that as given, so
+  they don't protect a withdrawal whose name is misspelled. Read the warnings from `sheets`.
 - Which groups files are refused, and the warnings about slips that are on no sheet.
 - The wording of the headings, how the cells line up under them, and the notes below the table.
 - The order of a merged file's lines and answers, and that its bytes don't depend on the order of
