@@ -188,8 +188,6 @@ proof fn answer_has_parts(answer: Answer) {
   if answer.date is some(date) {
     date_is_plain(date)
     cut_join(word, ' ', time.date_text(date))
-  } else {
-    cut_join(word, ' ', answer.remark)
   }
 }
 
