@@ -17,9 +17,10 @@
   refusal until that day, unless it's mended in every copy. A merge on a machine whose clock is
   behind marks good answers in the same way, and they too need mending by hand. The alternative is
   to refuse such a merge.
-- **Should sheets be printed while a slip matches no child?** They are. A withdrawal for `Ada Biron`,
-  or under a name with a look-alike character, leaves Ada Byron's yes on her sheet, and only standard
-  error and the exit code say so. The alternative is to print the warning on the sheets, or no sheets.
+- **Should sheets be printed while a slip matches no child?** They are. A withdrawal for `Ada
+  Biron`, or under a name with a look-alike character, leaves Ada Byron's yes on her sheet, and only
+  standard error and the exit code say so. The alternative is to print the warning on the sheets, or
+  no sheets.
 - **How old may an answer be?** Any age. So a withdrawal that's dated last year by mistake loses to
   an earlier yes, and a trip that reuses a name inherits its consent, both with no warning. The
   alternative is to give each trip a first day for answers.
