@@ -1,4 +1,3 @@
-import extra/ucd/breaks
 import ./samples { Child, Trip }
 
 table Supervisor | spelling: Name {
@@ -58,18 +57,17 @@ test "a slip is reported exactly when its child is in no group for its trip" (
   expect unused_slips(groups, [slip]).size == if is_placed { 0 } else { 1 }
 }
 
-// Where a line ends is decided by Unicode's rules for laying out text, as it is in an editor.
+// A line break is any of Unicode's white space that isn't a tab or a space.
 test "what an editor shows as two groups is never read as one" {
   (before, after) = (each("", " "), each("", " "))
   zoo = Group { trip: "Zoo", supervisor: "Mr Okafor", children: ["Ada"] }
   lakes = Group { trip: "Lakes", supervisor: "Ms Hale", children: ["Ben"] }
   for code in 0..0x3100 {
-    between = "{before}{Char.of(u32(code)) else continue}{after}"
-    text = "Zoo | Mr Okafor | Ada{between}Lakes | Ms Hale | Ben"
-    is_split = breaks.line_segments(text)
-      .any(segment => segment.break_kind == :mandatory and not segment.text.ends_with("Ben"))
+    character = Char.of(u32(code)) else continue
+    is_along_the_line = character == '\t' or unicode.category(character) == :space_separator
+    if not character.is_space() or is_along_the_line { continue }
 
-    if not is_split { continue }
+    text = "Zoo | Mr Okafor | Ada{before}{character}{after}Lakes | Ms Hale | Ben"
     found = read("groups", text) catch e {
       expect e.messages == ["groups:1: expected TRIP | SUPERVISOR | CHILD | CHILD ..."]
       continue
