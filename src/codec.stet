@@ -177,7 +177,7 @@ fn read_record(text: Str, today: Date) -> Record {
   version = read_version(fields[0])
   child = read_name(fields[1])
   trip = read_name(fields[2])
-  readings = fields[3..].map(field => read_answer(field, version, today))
+  readings = read_answers(fields[3..], version, today)
   proof readings_give_answers(text.parts('|')[3..], readings, version, today)
   proof readings_give_faults(text.parts('|'), readings, version, today)
   answers = readings.map(reading => reading.answer) + readings.filter_map(doubt)
@@ -188,6 +188,10 @@ fn read_record(text: Str, today: Date) -> Record {
 }
 
 fn read_version(field: Str) -> Int {
+  claim succeeds == (version_in(field) is not none)
+  claim if succeeds { version_in(field) == some(result) }
+  claim if fails fault { fault.cause is :broken(_) }
+
   match field.trim() {
     "v1" => 1
     "v2" => 2
@@ -199,8 +203,18 @@ fn read_version(field: Str) -> Int {
 fn read_name(field: Str) -> Name {
   claim succeeds == names.is_name(field.trim())
   claim if succeeds { result == field.trim() }
+  claim if fails fault { fault.cause is :broken(_) }
 
   Name.of(field.trim()) else fail broken(field, :bad_name)
+}
+
+fn read_answers(fields: [Str], version: Int, today: Date) -> List<Reading> {
+  proved require every field in fields { not field.has('|') and not field.has('\n') }
+
+  claim succeeds == every field in fields { question_in(field) is not none }
+  claim if fails fault { fault.cause is :broken(_) }
+
+  fields.map(field => read_answer(field, version, today))
 }
 
 fn read_answer(field: Str, version: Int, today: Date) -> Reading {
