@@ -209,6 +209,66 @@ test "a withdrawal under a misspelled name doesn't go unnoticed" with scenarios 
   })
 }
 
+// Prints the sheets for Ada's consent and her group, with more lines in each file.
+fn print_with(slips: [Str], groups: [Str] = []) -> CommandResult {
+  consent = "v2 | Ada Byron | Lakes | travel=yes 2026-09-01 | swimming=yes 2026-09-01"
+  write_file("slips", "{consent}\n{slips.join("\n")}")
+  write_file("groups", "Lakes | Mr Okafor | Ada Byron\n{groups.join("\n")}")
+  run_command("sheets --groups groups slips")
+}
+
+const ada_row = "Ada Byron  yes     NO                   yes       NO      NO\n"
+const closing = "\nA child may do only what is marked yes.\n"
+
+test "a refusal with a misspelled name or trip is listed on the sheet" with scenarios {
+  with_tool(() => {
+    printed = print_with([
+      "v3 | Ada Biron | Lakes | travel=no 2026-08-31 | emergency=no 2026-10-05"
+        + " | swimming=withdrawn 2026-10-05 | photos=yes 2026-10-05 | overnight=no 2026-10-05",
+      "v2 | Ada Byron | Lake | swimming=withdrawn | travel=no 2026-09-01",
+    ])
+
+    expect printed.stdout.ends_with("""
+      {ada_row}
+      Unmatched refusals: ask the office
+      Ada Byron  Lake   Travel, Swimming
+      Ada Biron  Lakes  Swimming
+      {closing}
+      """)
+
+    expect printed.exit_code == 1
+    expect printed.stderr == """
+      slips:3: "swimming=withdrawn" has no readable date (YYYY-MM-DD), so it counts as no until it's mended
+      "Lake" has slips but no groups: is the trip's name misspelled?
+      "Ada Biron" has a slip for "Lakes" but no group: is the name misspelled?
+
+      """
+  })
+}
+
+test "a refusal isn't listed where it could overrule no yes" with scenarios {
+  with_tool(() => {
+    printed = print_with(
+      [
+        "v2 | Ben Okri | Lakes | swimming=yes 2026-10-06",
+        "v2 | Ada Biron | Lakes | swimming=no 2026-10-05",
+        "v2 | Dee Marsh | Lakes | swimming=no 2026-11-01 | swimming=yes 2026-11-02",
+      ],
+      ["Lakes | Ms Hale | Ben Okri"],
+    )
+
+    pages = printed.stdout.split('\u{c}').list()
+    expect printed.exit_code == 1 and pages.size == 2
+    expect pages[0].ends_with(
+      "{ada_row}\nUnmatched refusals: ask the office\nAda Biron  Lakes  Swimming\n{closing}"
+    )
+
+    expect pages[1].ends_with(
+      "Ben Okri  NO      NO                   yes       NO      NO\n{closing}"
+    )
+  })
+}
+
 test "a withdrawal counts when its name is typed another way" with scenarios {
   (name, retyped) = each(
     ("Zoë O'Neil", "Zoë O´Neil"),
