@@ -3,6 +3,7 @@ import ./codec
 import ./groups as groups_file
 import ./names { Name }
 import ./samples { Child, SampleSlip, Trip }
+import ./school { School }
 
 const today = Date { year: 2027, month: 1, day: 6 }
 
@@ -167,4 +168,37 @@ test "a note explains only the answer that stands" {
 
   register = register_of("v2 | Ada | Zoo | swimming=withdrawn 2026-10-05 | swimming={later}")
   expect notes_on("Ada", "Zoo", register).map(cells => cells[1]).join("\n") == note
+}
+
+fn sheets_of(school: School, file: [u8]) -> Text {
+  render(groups_file.read("groups", school.groups_file()), register_of(file), today)
+}
+
+test "a sheet lists just the slips that could turn one of its yeses into NO" (seed: u64) {
+  school = School(seed)
+  pages = sheets_of(school, school.slip_lines().join("")).split('\u{c}').map(page => "{page}")
+  expect pages.size == school.parties.size
+  for index, party in school.parties {
+    list = school.unmatched_refusals(party)
+    expect pages[index].ends_with("{list}\nA child may do only what is marked yes.\n")
+    expect pages[index].contains("Unmatched") == not list.is_empty()
+  }
+}
+
+test "the same records give the same sheets, merged or not, in any order" (seed: u64) {
+  school = School(seed)
+  lines = school.slip_lines()
+
+  // Some of the repeats have their names in capitals.
+  var rng = random.new(seed)
+  var shuffled = lines + lines.map(line => {
+    if rng.below(2) == 0 { line } else { line.replace("Ada", "ADA").replace("Lake", "LAKE") }
+  })
+
+  rng.shuffle(edit shuffled)
+  merged = codec.write(register_of(shuffled[..lines.size].join("")).slips())
+  expected = sheets_of(school, lines.join(""))
+  expect sheets_of(school, shuffled.join("")) == expected
+  expect sheets_of(school, merged + shuffled[lines.size..].join("").bytes) == expected
+  expect sheets_of(school, codec.write(register_of(shuffled.join("")).slips())) == expected
 }

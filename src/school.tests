@@ -1,0 +1,130 @@
+// A generated school, and a slow model of what its sheets say below their tables. It's written from
+// README.md, and shares no code with the program.
+import random
+import unicode
+import ./consent { Question, Reply }
+
+// Both lists are in the order of a merged file, which isn't the order of their bytes.
+const children: List<Text> = ["Ada Biron", "Ada Byron", "de Wet", "Zoë"]
+const trips: List<Text> = ["Lake", "Lakes", "lido", "Zoo"]
+
+const headings: List<Text> =
+  ["Travel", "Emergency treatment", "Swimming", "Photos", "Overnight stay"]
+
+// `day` is in September 2020, or none if the date can't be read.
+data Entry { question: Question, reply: Reply, day: Int? }
+data Record { child: Text, trip: Text, entries: List<Entry> }
+pub data Party { trip: Text, supervisor: Text, children: List<Text> }
+pub data School { parties: List<Party>, records: List<Record> }
+
+// Any trip may be missing from the groups, and any child from a trip. There's at least one group.
+pub fn School.new(seed: u64) -> School {
+  var rng = random.new(seed), parties = List<Party>(), records = List<Record>()
+  while parties.is_empty() {
+    for trip in trips {
+      if rng.below(2) == 0 { continue }
+      lots = children.map(child => (child, rng.below(3)))
+      for index, supervisor in ["Mr Okafor", "Ms Hale"] {
+        var members = lots.filter(lot => lot.1 == index).map(lot => lot.0)
+        rng.shuffle(edit members)
+        if not members.is_empty() { parties.push(Party { trip, supervisor, children: members }) }
+      }
+    }
+  }
+
+  for _ in 0..rng.below(30) {
+    (child, trip) = (children[rng.below(children.size)], trips[rng.below(trips.size)])
+    records.push(Record { child, trip, entries: List.filled_by(rng.below(9), _ => draw(edit rng)) })
+  }
+
+  School { parties, records }
+}
+
+// More than half are yeses, so that many of them stand.
+fn draw(edit rng: random.Rng) -> Entry {
+  reply = if rng.below(2) == 0 { Reply.yes } else { Reply.all[rng.below(Reply.all.size)] }
+  Entry {
+    question: Question.all[rng.below(Question.all.size)],
+    reply,
+    day: if reply != :yes and rng.below(10) == 0 { none } else { 1 + rng.below(4) },
+  }
+}
+
+fn date(day: Int?) -> Text {
+  if day is some(number) { "2020-09-0{number}" } else { "date unknown" }
+}
+
+pub fn School.slip_lines(self) -> List<Text> {
+  @records.map(record => {
+    fields =
+      record.entries.map(entry => " | {entry.question.name}={entry.reply.name} {date(entry.day)}")
+    "v3 | {record.child} | {record.trip}{fields.join("")}\n"
+  })
+}
+
+pub fn School.groups_file(self) -> Text {
+  @parties
+    .map(party => "{party.trip} | {party.supervisor} | {party.children.join(" | ")}\n")
+    .join("")
+}
+
+fn School.has_slip(self, child: Str, trip: Str) -> Bool {
+  @records.any(record => record.child == child and record.trip == trip)
+}
+
+fn School.is_on_no_sheet(self, child: Str, trip: Str) -> Bool {
+  @has_slip(child, trip)
+    and not @parties.any(party => party.trip == trip and party.children.any(one => one == child))
+}
+
+fn School.has_groups(self, trip: Str) -> Bool { @parties.any(party => party.trip == trip) }
+
+fn School.entries(self, child: Str, trip: Str, question: Question) -> List<Entry> {
+  @records
+    .filter(record => record.child == child and record.trip == trip)
+    .flat_map(record => record.entries.filter(entry => entry.question == question))
+}
+
+// The spec, told day by day: each day's refusals follow its yeses, and the last word stands.
+fn last_word(entries: [Entry]) -> Entry? {
+  days: List<Int?> = [1, 2, 3, 4, none]
+  var last: Entry? = none
+  for day in days {
+    for reply in [Reply.yes, :unreadable, :no, :withdrawn] {
+      last = entries.first_where(entry => entry.day == day and entry.reply == reply) else continue
+    }
+  }
+
+  last
+}
+
+fn is_yes(entries: [Entry]) -> Bool { last_word(entries)?.reply == :yes }
+
+// Tries the slip under each name that it could have been meant to have.
+fn School.could_overrule(self, child: Str, trip: Str, party: Party, question: Question) -> Bool {
+  party.children.any(meant => {
+    own = @entries(meant, party.trip, question)
+    (trip == party.trip or (child == meant and not @has_groups(trip)))
+      and is_yes(own)
+      and not is_yes(own + @entries(child, trip, question))
+  })
+}
+
+// Returns the list with the blank line before it, or nothing.
+pub fn School.unmatched_refusals(self, party: Party) -> Text {
+  var rows = List<List<Text>>()
+  for trip in trips {
+    for child in children {
+      questions = Question.all.filter(question => @could_overrule(child, trip, party, question))
+      if @is_on_no_sheet(child, trip) and not questions.is_empty() {
+        rows.push([child, trip, questions.map(question => headings[Int(question)]).join(", ")])
+      }
+    }
+  }
+
+  section("Unmatched refusals: ask the office", rows)
+}
+
+fn section(heading: Str, rows: [List<Text>]) -> Text {
+  if rows.is_empty() { "" } else { "\n{heading}\n{unicode.format_table(rows, [])}" }
+}
