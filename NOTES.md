@@ -17,10 +17,6 @@
   refusal until that day, unless it's mended in every copy. A merge on a machine whose clock is
   behind marks good answers in the same way, and they too need mending by hand. The alternative is
   to refuse such a merge.
-- **Should sheets be printed while a slip matches no child?** They are. A withdrawal for `Ada
-  Biron`, or under a name with a look-alike character, leaves Ada Byron's yes on her sheet, and only
-  standard error and the exit code say so. The alternative is to print the warning on the sheets, or
-  no sheets.
 - **How old may an answer be?** Any age. So a withdrawal that's dated last year by mistake loses to
   an earlier yes, and a trip that reuses a name inherits its consent, both with no warning. The
   alternative is to give each trip a first day for answers.
@@ -35,6 +31,9 @@
 4. A merged file reads back with every answer that went into it, withdrawals included.
 5. A supervisor's sheet shows each child in the group, with that child's answers for that trip.
 6. Every malformed record is reported with its file and line.
+7. A refusal that's on no sheet, with one name misspelled, is listed on each sheet where it could
+   overrule a yes.
+8. The same records give the same sheets, merged or not, in any order.
 
 ## Other rules
 - A plain `no` overrules an earlier yes, just as `withdrawn` does.
@@ -55,6 +54,8 @@
 - The files have no comments, since a merge would have to drop them or move them.
 - `sheets` reports each slip that's on no sheet, since its name may be misspelled, and exits with 1.
   That includes the slips of a trip that the groups file doesn't have.
+- An unmatched slip is all the records with its two names, so its own later yes takes a refusal off
+  the list. Rows are spelled and sorted as in a merged file. The list changes no cell or exit code.
 - No sheets are printed if the groups file is empty or malformed, or lists a child twice for a trip.
 - `check` reports on standard output, and the other commands on standard error. Line numbers in the
   file after `--into` are those from before the merge.

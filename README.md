@@ -31,6 +31,14 @@ Cy Twombly  no slip on file
 A child may do only what is marked yes.
 ```
 
+A slip that's on no sheet may have a misspelled name. `sheets` warns of it on standard error, and
+doesn't guess who was meant. A sheet considers each such slip that has its trip, or one of its
+children and a trip that the groups file lacks. If changing the other name could turn a yes on the
+sheet into NO, the slip is listed after the notes, with those questions:
+
+    Unmatched refusals: ask the office
+    Ada Biron  Lakes  Swimming
+
 The exit code is 0 if all is well, 1 if the job was done but something was reported, and 2 if the
 job wasn't done.
 

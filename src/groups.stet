@@ -111,17 +111,28 @@ fn is_line_break(character: Char) -> Bool {
   character is '\n'..='\r' | '\u{85}' | '\u{2028}' | '\u{2029}'
 }
 
+// The keys of the trips that have groups, and the ids of the slips that belong on a sheet.
+pub data Roll { trips: Set<Text>, placed: Set<SlipId> }
+
+pub fn Roll.new(groups: [Group]) -> Roll {
+  Roll {
+    trips: Set.of(groups.map(group => names.key(group.trip))),
+    placed: Set.of(
+      groups.flat_map(group => group.children.map(child => SlipId(child, group.trip)))
+    ),
+  }
+}
+
 // Describes the slips that are on no sheet. One with a misspelled name could hold a withdrawal that
 // the sheets have missed.
 pub fn unused_slips(groups: [Group], slips: [Slip]) -> List<Text> {
-  trips = Set.of(groups.map(group => names.key(group.trip)))
-  placed = Set.of(groups.flat_map(group => group.children.map(child => SlipId(child, group.trip))))
+  roll = Roll(groups)
   var messages = Set<Text>()
   for slip in slips {
     id = slip.id()
-    if not trips.has(id.trip) {
+    if not roll.trips.has(id.trip) {
       messages.add("\"{slip.trip}\" has slips but no groups: is the trip's name misspelled?")
-    } else if not placed.has(id) {
+    } else if not roll.placed.has(id) {
       messages.add(
         "\"{slip.child}\" has a slip for \"{slip.trip}\" but no group: is the name misspelled?"
       )

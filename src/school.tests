@@ -8,8 +8,13 @@ import ./consent { Question, Reply }
 const children: List<Text> = ["Ada Biron", "Ada Byron", "de Wet", "Zoë"]
 const trips: List<Text> = ["Lake", "Lakes", "lido", "Zoo"]
 
-const headings: List<Text> =
-  ["Travel", "Emergency treatment", "Swimming", "Photos", "Overnight stay"]
+const headings: List<Text> = [
+  "Travel",
+  "Emergency treatment",
+  "Swimming",
+  "Photos",
+  "Overnight stay",
+]
 
 // `day` is in September 2020, or none if the date can't be read.
 data Entry { question: Question, reply: Reply, day: Int? }

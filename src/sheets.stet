@@ -3,17 +3,22 @@ import printf
 import time { Date }
 import unicode
 import ./consent { Answer, Question }
-import ./groups { Group }
+import ./groups { Group, Roll }
 import ./slips { Register, SlipId }
+import ./unmatched { Listing, Unmatched }
 
 // A form feed puts each sheet on a page of its own.
 pub fn render(groups: [Group], register: Register, today: Date) -> Text {
-  claim result == groups.map(group => sheet(group, register, today)).join("\u{c}\n")
+  claim result
+    == groups
+      .map(group => sheet(group, register, Unmatched(Roll(groups), register), today))
+      .join("\u{c}\n")
 
-  groups.map(group => sheet(group, register, today)).join("\u{c}\n")
+  strays = Unmatched(Roll(groups), register)
+  groups.map(group => sheet(group, register, strays, today)).join("\u{c}\n")
 }
 
-fn sheet(group: Group, register: Register, today: Date) -> Text {
+fn sheet(group: Group, register: Register, strays: Unmatched, today: Date) -> Text {
   claim result.bytes.starts_with(
     "Trip:        ".bytes
       + printf.replace_control_chars(group.trip)
@@ -34,9 +39,15 @@ fn sheet(group: Group, register: Register, today: Date) -> Text {
     """
 
   notes = group.children.flat_map(child => notes_on(child, group.trip, register))
-  if not notes.is_empty() { page.add("\nNotes\n{unicode.format_table(notes, [])}") }
+  listed = strays.listings(group, register).map(listing => listing_row(listing, register))
+  page.add(section("Notes", notes))
+  page.add(section("Unmatched refusals: ask the office", listed))
   page.add("\nA child may do only what is marked yes.\n")
   page
+}
+
+fn section(heading: Str, lines: [List<Text>]) -> Text {
+  if lines.is_empty() { "" } else { "\n{heading}\n{unicode.format_table(lines, [])}" }
 }
 
 // The headings come first, and then there's a row for each child.
@@ -99,4 +110,9 @@ fn explanation(answer: Answer) -> Text? {
     :withdrawn => "permission withdrawn ({date})"
     :unreadable => "answer unreadable ({date})"
   }
+}
+
+fn listing_row(listing: Listing, register: Register) -> List<Text> {
+  (child, trip) = register.spelling(listing.id)
+  [child, trip, listing.questions.map(question => question.title).join(", ")]
 }

@@ -187,18 +187,14 @@ test "a sheet lists just the slips that could turn one of its yeses into NO" (se
 
 test "the same records give the same sheets, merged or not, in any order" (seed: u64) {
   school = School(seed)
-  lines = school.slip_lines()
-
-  // Some of the repeats have their names in capitals.
-  var rng = random.new(seed)
-  var shuffled = lines + lines.map(line => {
-    if rng.below(2) == 0 { line } else { line.replace("Ada", "ADA").replace("Lake", "LAKE") }
-  })
-
+  typed = school.slip_lines()
+  lines = typed + typed.map(line => line.replace("Ada", "ADA").replace("Lake", "LAKE"))
+  var rng = random.new(seed), shuffled = lines + typed
   rng.shuffle(edit shuffled)
-  merged = codec.write(register_of(shuffled[..lines.size].join("")).slips())
+
+  merged = codec.write(register_of(shuffled[..typed.size].join("")).slips())
   expected = sheets_of(school, lines.join(""))
   expect sheets_of(school, shuffled.join("")) == expected
-  expect sheets_of(school, merged + shuffled[lines.size..].join("").bytes) == expected
+  expect sheets_of(school, merged + shuffled[typed.size..].join("").bytes) == expected
   expect sheets_of(school, codec.write(register_of(shuffled.join("")).slips())) == expected
 }

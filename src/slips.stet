@@ -33,6 +33,15 @@ pub fn Register.new() -> Register {
 
 pub fn Register.has(self, id: SlipId) -> Bool { @by_id.has(id) }
 
+pub fn Register.ids(self) -> List<SlipId> { @by_id.keys() }
+
+// Returns the child's name and the trip's, as a merged file spells them.
+pub fn Register.spelling(self, id: SlipId) -> (Name, Name) {
+  require @has(id)
+
+  (@by_id[id].child, @by_id[id].trip)
+}
+
 pub fn Register.answers(self, id: SlipId) -> [Answer] {
   if @by_id.get(id) is some(slip) { slip.answers } else { [] }
 }

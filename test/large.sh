@@ -16,3 +16,15 @@ cmp one other
 
 "$PROGRAM" sheets --groups groups one old > sheets
 [ "$(grep -c '^Child [0-9]* *yes *NO *NO *NO *NO$' sheets)" = 50000 ]
+
+# Every name is misspelled, half of them the child's and half the trip's. Only one of the children's
+# refusals is late enough to overrule a yes, and it belongs on all 5,001 sheets.
+seq 25000 | sed 's/.*/v2 | Chlid & | Lakes | swimming=withdrawn 2020-08-05/' > typos
+seq 25000 | sed 's/.*/v2 | Child & | Lake | travel=no 2020-10-05/' >> typos
+echo 'v2 | Chlid 0 | Lakes | swimming=withdrawn 2020-10-05' >> typos
+code=0
+"$PROGRAM" sheets --groups groups old typos > sheets 2> warnings || code=$?
+[ "$code" = 1 ]
+[ "$(grep -c '^Child [0-9]* *Lake  *Travel$' sheets)" = 25000 ]
+[ "$(grep -c '^Chlid 0 *Lakes  Swimming$' sheets)" = 5001 ]
+[ "$(grep -c '^Chlid' sheets)" = 5001 ]
