@@ -42,6 +42,11 @@ pub fn Answer.precedence(self) -> (Int, Int) {
 pub fn standing_answer(answers: [Answer], question: Question) -> Answer? {
   claim (result is none) == every answer in answers { answer.question != question }
   claim if result is some(standing) { standing.question == question and answers.has(standing) }
+  claim if result is some(standing) {
+    every answer in answers {
+      if answer.question == question { answer.precedence() <= standing.precedence() }
+    }
+  }
 
   answers.filter(answer => answer.question == question).max_by(answer => answer.precedence())
 }

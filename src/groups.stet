@@ -114,13 +114,36 @@ fn is_line_break(character: Char) -> Bool {
 // The keys of the trips that have groups, and the ids of the slips that belong on a sheet.
 pub data Roll { trips: Set<Text>, placed: Set<SlipId> }
 
+pub spec fn has_trip(groups: [Group], trip: Str) -> Bool {
+  any group in groups { slips.has_key(group.trip, trip) }
+}
+
+pub spec fn is_placed(id: SlipId, groups: [Group]) -> Bool {
+  any group in groups {
+    slips.has_key(group.trip, id.trip)
+      and any child in group.children { slips.has_key(child, id.child) }
+  }
+}
+
 pub fn Roll.new(groups: [Group]) -> Roll {
+  claim every trip: Text { result.trips.has(trip) == has_trip(groups, trip) }
+  claim every id: SlipId { result.placed.has(id) == is_placed(id, groups) }
+
   Roll {
     trips: Set.of(groups.map(group => names.key(group.trip))),
-    placed: Set.of(
-      groups.flat_map(group => group.children.map(child => SlipId(child, group.trip)))
-    ),
+    placed: Set.of(groups.flat_map(group => group.ids())),
   }
+}
+
+// Returns the id of each child's slip for the group's trip.
+pub fn Group.ids(self) -> List<SlipId> {
+  claim result.size == @children.size
+  claim every index, id in result {
+    slips.has_key(@trip, id.trip) and slips.has_key(@children[index], id.child)
+  }
+
+  trip = names.key(@trip)
+  @children.map(child => SlipId { trip, child: names.key(child) })
 }
 
 // Describes the slips that are on no sheet. One with a misspelled name could hold a withdrawal that

@@ -5,7 +5,7 @@ import unicode
 import ./consent { Answer, Question }
 import ./groups { Group, Roll }
 import ./slips { Register, SlipId }
-import ./unmatched { Listing, Unmatched }
+import ./unmatched { Unmatched }
 
 // A form feed puts each sheet on a page of its own.
 pub fn render(groups: [Group], register: Register, today: Date) -> Text {
@@ -30,6 +30,11 @@ fn sheet(group: Group, register: Register, strays: Unmatched, today: Date) -> Te
       + unicode.format_table(rows(group, register), [])
   )
 
+  claim result.bytes.ends_with(
+    section("Unmatched refusals: ask the office", unmatched_rows(group, register, strays)).bytes
+      + "\nA child may do only what is marked yes.\n"
+  )
+
   var page = """
     Trip:        {printf.replace_control_chars(group.trip)}
     Supervisor:  {printf.replace_control_chars(group.supervisor)}
@@ -39,14 +44,16 @@ fn sheet(group: Group, register: Register, strays: Unmatched, today: Date) -> Te
     """
 
   notes = group.children.flat_map(child => notes_on(child, group.trip, register))
-  listed = strays.listings(group, register).map(listing => listing_row(listing, register))
   page.add(section("Notes", notes))
-  page.add(section("Unmatched refusals: ask the office", listed))
+  page.add(section("Unmatched refusals: ask the office", unmatched_rows(group, register, strays)))
   page.add("\nA child may do only what is marked yes.\n")
   page
 }
 
 fn section(heading: Str, lines: [List<Text>]) -> Text {
+  claim result.is_empty() == lines.is_empty()
+  claim lines.is_empty() or result.bytes.ends_with(unicode.format_table(lines, []))
+
   if lines.is_empty() { "" } else { "\n{heading}\n{unicode.format_table(lines, [])}" }
 }
 
@@ -112,7 +119,21 @@ fn explanation(answer: Answer) -> Text? {
   }
 }
 
-fn listing_row(listing: Listing, register: Register) -> List<Text> {
-  (child, trip) = register.spelling(listing.id)
-  [child, trip, listing.questions.map(question => question.title).join(", ")]
+fn unmatched_rows(group: Group, register: Register, strays: Unmatched) -> List<List<Text>> {
+  spec listings = strays.listings(group, register)
+  claim result.size == listings.size
+  claim every index, listing in listings {
+    result[index].size == 3
+      and slips.has_key(result[index][0], listing.id.child)
+      and slips.has_key(result[index][1], listing.id.trip)
+      and result[index][2] == titles(listing.questions)
+  }
+
+  strays.listings(group, register).map(listing => {
+    (child, trip) = register.spelling(listing.id)
+    cells: List<Text> = [child, trip, titles(listing.questions)]
+    cells
+  })
 }
+
+fn titles(questions: [Question]) -> Text { questions.map(question => question.title).join(", ") }

@@ -33,11 +33,17 @@ pub fn Register.new() -> Register {
 
 pub fn Register.has(self, id: SlipId) -> Bool { @by_id.has(id) }
 
-pub fn Register.ids(self) -> List<SlipId> { @by_id.keys() }
+pub fn Register.ids(self) -> List<SlipId> {
+  claim every id: SlipId { result.has(id) == @has(id) }
+
+  @by_id.keys()
+}
 
 // Returns the child's name and the trip's, as a merged file spells them.
 pub fn Register.spelling(self, id: SlipId) -> (Name, Name) {
   require @has(id)
+
+  claim has_key(result.0, id.child) and has_key(result.1, id.trip)
 
   (@by_id[id].child, @by_id[id].trip)
 }
