@@ -209,10 +209,11 @@ test "a withdrawal under a misspelled name doesn't go unnoticed" with scenarios 
   })
 }
 
+const ada_consent = "v2 | Ada Byron | Lakes | travel=yes 2026-09-01 | swimming=yes 2026-09-01"
+
 // Prints the sheets for Ada's consent and her group, with more lines in each file.
 fn print_with(slips: [Str], groups: [Str] = []) -> CommandResult {
-  consent = "v2 | Ada Byron | Lakes | travel=yes 2026-09-01 | swimming=yes 2026-09-01"
-  write_file("slips", "{consent}\n{slips.join("\n")}")
+  write_file("slips", "{ada_consent}\n{slips.join("\n")}")
   write_file("groups", "Lakes | Mr Okafor | Ada Byron\n{groups.join("\n")}")
   run_command("sheets --groups groups slips")
 }
@@ -266,6 +267,86 @@ test "a refusal isn't listed where it could overrule no yes" with scenarios {
     expect pages[1].ends_with(
       "Ben Okri  NO      NO                   yes       NO      NO\n{closing}"
     )
+  })
+}
+
+test "a refusal that has lost its separators is a broken record" with scenarios {
+  with_tool(() => {
+    write_file("a.slips", "{ada_consent}\nv2 | Ada Byron | Lakes swimming withdrawn 2026-10-05\n")
+    expect run_command("check a.slips") == CommandResult {
+      exit_code: 1,
+      stdout: """
+        a.slips:2: broken record: "Lakes swimming withdrawn 2026-10-05" has a refusal without its =
+        1 record read, 1 problem
+
+        """,
+    }
+
+    write_file(
+      "a.slips",
+      """
+        {ada_consent}
+        v2 | Ada Byron | Lakes | emergency=yes 2026-10-05, swimming: no
+        v1 | Ben Okri (PHOTOS - No) | Lakes | travel=yes 2026-09-01
+        v2 | Ada Byron | Lakes | swimming withdrawn 2026-10-05
+        """,
+    )
+
+    expect run_command("check a.slips") == CommandResult {
+      exit_code: 1,
+      stdout: """
+        a.slips:2: broken record: "emergency=yes 2026-10-05, swimming: no" has a refusal without its =
+        a.slips:3: broken record: "Ben Okri (PHOTOS - No)" has a refusal without its =
+        a.slips:4: broken record: "swimming withdrawn 2026-10-05" isn't one answer: expected QUESTION=ANSWER DATE
+        1 record read, 3 problems
+
+        """,
+    }
+  })
+}
+
+test "a name that only looks a little like a refusal is accepted" with scenarios {
+  with_tool(() => {
+    write_file(
+      "a.slips",
+      """
+        v3 | Ada Byron | Overnight Norway | overnight=no 2026-09-01
+        v2 | No Eun-ji | Swimming | swimming = no 2026-09-01
+        v2 | Ben Okri | Travel Noël market | travel=withdrawn 2026-09-01
+        v1 | Cy Twombly | Timetravel No 2
+        """,
+    )
+
+    expect run_command("check a.slips") == CommandResult { stdout: "4 records read, 0 problems\n" }
+  })
+}
+
+test "a refusal that an earlier merge buried in a remark stops the next merge" with scenarios {
+  field = "emergency=unreadable (yes 2026-10-05 swimming withdrawn 2026-10-05)"
+  with_tool(() => {
+    write_file("a.slips", ada_consent)
+    write_file("office.slips", "v3 | Ada Byron | Lakes | {field}\n")
+    expect run_command("merge --into office.slips a.slips")
+      == stopped_by("office.slips:1: broken record: \"{field}\" has a refusal without its =\n")
+    expect read_file("office.slips") == "v3 | Ada Byron | Lakes | {field}\n"
+  })
+}
+
+test "a groups line with a refusal in any of its names is malformed" with scenarios {
+  line = each(
+    "Lakes | Mr Okafor | Ada Byron (swimming: no)",
+    "Lakes | Mr Okafor, photos-no | Ada Byron",
+    "Lakes travel withdrawn | Mr Okafor | Ada Byron",
+  )
+
+  with_tool(() => {
+    write_file("a.slips", ada_consent)
+    write_file("groups.txt", line)
+    expect run_command("sheets --groups groups.txt a.slips") == CommandResult {
+      exit_code: 2,
+      stderr: "groups.txt:1: expected TRIP | SUPERVISOR | CHILD | CHILD ...\n"
+        + "slips: no sheets were printed, because the groups file needs mending\n",
+    }
   })
 }
 
