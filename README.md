@@ -64,6 +64,11 @@ A child may do something only if there's a `yes` from a later day than every ref
   mend one, correct it there and in the file that it came from, so it's easiest to `check` first.
 - **A broken record** has a version, a name or a question that can't be made out, or has lost a `|`
   or an `=`. It could hide a withdrawal, so nothing is merged or printed until it's mended.
+- **A refusal without its `=`** breaks the record, in any field, and even in a file that an earlier
+  merge wrote. That's a question's name, then spaces, tabs, colons or hyphens, then `no` or
+  `withdrawn`, in any ASCII case and with no letter directly before or after it all. So
+  `Lakes swimming withdrawn` and `(PHOTOS - No)` are refused, and `Overnight Norway` isn't. A groups
+  line with such a name is malformed.
 
 The groups file has lines of `TRIP | SUPERVISOR | CHILD | CHILD ...`.
 

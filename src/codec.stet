@@ -4,6 +4,7 @@
 part grammar, safety, proofs/codec
 
 import time { Date }
+import ./buried
 import ./consent { Answer, Question, Reply, is_future_yes, is_overruled }
 import ./names { Name }
 import ./slips { Slip }
@@ -18,6 +19,7 @@ pub table Damage   | message: Str {
   bad_name         | "isn't a name: a name can't be blank or have = in it"
   bad_field        | "isn't one answer: expected QUESTION=ANSWER DATE"
   unknown_question | "doesn't name a known question"
+  buried_refusal   | "has a refusal without its ="
 }
 
 // What's wrong with one answer, which then counts as a refusal.
@@ -205,7 +207,10 @@ fn read_name(field: Str) -> Name {
   claim if succeeds { result == field.trim() }
   claim if fails fault { fault.cause is :broken(_) }
 
-  Name.of(field.trim()) else fail broken(field, :bad_name)
+  Name.of(field.trim()) else {
+    is_buried = not field.has('=') and buried.has_refusal(field)
+    fail broken(field, if is_buried { :buried_refusal } else { :bad_name })
+  }
 }
 
 fn read_answers(fields: [Str], version: Int, today: Date) -> List<Reading> {
@@ -232,6 +237,7 @@ fn read_answer(field: Str, version: Int, today: Date) -> Reading {
   if value.has('=') { fail broken(field, :bad_field) }
   question =
     Question.from_name(name.trim().lower_ascii()) else fail broken(field, :unknown_question)
+  if buried.has_refusal(field.trim()) { fail broken(field, :buried_refusal) }
 
   (word, rest) = value.trim().cut(' ')
   written = Reply.from_name(word.lower_ascii())

@@ -76,7 +76,18 @@ test "a broken record is reported, and the lines around it are still read" {
   expect_damage("v2 | Ada | Zoo | swimming withdrawn 2026-09-01", :bad_field)
   expect_damage("v2 | Ada | Zoo | travel=yes 2026-09-01 swimming=no 2026-09-01", :bad_field)
   expect_damage("v2 | Ada | Zoo | travel=yes 2026-09-01v2 | Di | Zoo", :bad_field)
+  expect_damage("v2 | Ada | Zoo swimming withdrawn 2026-09-01", :buried_refusal)
+  expect_damage("v2 | Ada | Zoo | travel=yes 2026-09-01 swimming no", :buried_refusal)
   expect_damage("v2 | Ada | Zoo\rv2 | Di | Zoo | travel=yes 2026-09-01", :bad_field)
+}
+
+test "a field that's broken for another reason too keeps that reason, and the first field counts" {
+  expect_damage("v2 | Ada Zoo swimming no", :too_short)
+  expect_damage("v2 swimming no | Ada | Zoo", :bad_version)
+  expect_damage("v2 | Ada | Zoo swimming no travel=yes 2026-09-01", :bad_name)
+  expect_damage("v2 | Ada | Zoo | swimming no travel=yes 2026-09-01", :unknown_question)
+  expect_damage("v2 | Ada | Zoo | travel=yes swimming no photos=no", :bad_field)
+  expect_damage("v2 | Ada swimming no | Zoo | trvel=no 2026-09-01", :buried_refusal)
 }
 
 test "a withdrawal with any one byte damaged before its date still stops an older yes" {

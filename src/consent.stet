@@ -1,5 +1,6 @@
 // A guardian's answers, and the rule that turns them into a permission.
 import time { Date }
+import ./buried
 
 // `since` is the first version of the format that asks the question.
 pub table Question | since: Int | title: Str {
@@ -14,9 +15,14 @@ pub table Question | since: Int | title: Str {
 pub type Reply = yes | unreadable | no | withdrawn
 
 // What was typed where a date should be. It's written back in that place, so it can't be a date, or
-// have any of the characters that separate a record's parts.
+// have any of the characters that separate a record's parts, or a refusal that has lost them.
 pub type Remark = Text
-  where it.trim() == it, not it.has('|'), not it.has('='), not it.has('\n'), Date.parse(it) is none
+  where it.trim() == it,
+    not it.has('|'),
+    not it.has('='),
+    not it.has('\n'),
+    Date.parse(it) is none,
+    not buried.has_refusal(it)
 
 pub spec fn is_remark(text: [u8]) -> Bool {
   text.size <= Size.max_items()

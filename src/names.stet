@@ -1,14 +1,17 @@
 // The names of children, trips and supervisors.
 import unicode
+import ./buried
 
 // A name has none of the characters that separate a record's parts, so it's written as it is.
+// Nor can it hold a refusal whose separators were lost.
 pub type Name = Text
   where it.size > 0,
     it.trim() == it,
     not it.has('|'),
     not it.has('='),
     not it.has('\n'),
-    is_visible(it)
+    is_visible(it),
+    not buried.has_refusal(it)
 
 // A name that's all spaces and invisible characters is as blank as an empty one.
 fn is_visible(name: Str) -> Bool {

@@ -32,6 +32,7 @@ pub table Tear | text: Str             | report: Str {
   no_trip      | "v1|Al|travel=no"     | "\"travel=no\" isn't a name: a name can't be blank or have = in it"
   no_equals    | "v1|Al|Zoo|travel no" | "\"travel no\" isn't one answer: expected QUESTION=ANSWER DATE"
   typo         | "v1|Al|Zoo|trvel=no"  | "\"trvel=no\" doesn't name a known question"
+  run_together | "v1|Al|Zoo travel no" | "\"Zoo travel no\" has a refusal without its ="
 }
 
 // An answer with no day has a date that doesn't exist.
