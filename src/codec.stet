@@ -216,7 +216,7 @@ fn read_name(field: Str) -> Name {
 fn read_answers(fields: [Str], version: Int, today: Date) -> List<Reading> {
   proved require every field in fields { not field.has('|') and not field.has('\n') }
 
-  claim succeeds == every field in fields { question_in(field) is not none }
+  claim succeeds == every field in fields { is_answer(field) }
   claim if fails fault { fault.cause is :broken(_) }
 
   fields.map(field => read_answer(field, version, today))
@@ -225,7 +225,7 @@ fn read_answers(fields: [Str], version: Int, today: Date) -> List<Reading> {
 fn read_answer(field: Str, version: Int, today: Date) -> Reading {
   proved require not field.has('|'), not field.has('\n')
 
-  claim succeeds == (question_in(field) is not none)
+  claim succeeds == is_answer(field)
   claim if succeeds { answer_in(field) == some(result.answer) }
   claim if succeeds { result.answer.remark == remark_in(field) }
   claim if succeeds { (result.fault is none) == is_sound(field, version, today) }
@@ -238,6 +238,7 @@ fn read_answer(field: Str, version: Int, today: Date) -> Reading {
   question =
     Question.from_name(name.trim().lower_ascii()) else fail broken(field, :unknown_question)
   if buried.has_refusal(field.trim()) { fail broken(field, :buried_refusal) }
+  proof remark_buries_nothing(field)
 
   (word, rest) = value.trim().cut(' ')
   written = Reply.from_name(word.lower_ascii())

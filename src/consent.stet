@@ -30,6 +30,7 @@ pub spec fn is_remark(text: [u8]) -> Bool {
     and not (text.has('|') or text.has('=') or text.has('\n'))
     and is_utf8(text)
     and time.parsed_date(text) is none
+    and not buried.is_in(text)
 }
 
 // `date` is none if it couldn't be read, and `remark` is then kept for whoever mends it.

@@ -19,6 +19,10 @@ spec fn question_in(field: [u8]) -> Question? {
   none
 }
 
+spec fn is_answer(field: [u8]) -> Bool {
+  question_in(field) is not none and not buried.is_in(field.trim())
+}
+
 spec fn value_in(field: [u8]) -> [u8] { (field.trim().cut('=').1 else []).trim() }
 spec fn word_in(field: [u8]) -> [u8] { lowered(value_in(field).cut(' ').0) }
 
@@ -95,7 +99,7 @@ spec fn make_a_record(fields: [[u8]]) -> Bool {
     and version_in(fields[0]) is not none
     and names.is_name(fields[1].trim())
     and names.is_name(fields[2].trim())
-    and every field in fields[3..] { question_in(field) is not none }
+    and every field in fields[3..] { is_answer(field) }
 }
 
 spec fn answers_in(fields: [[u8]], version: Int, today: Date) -> [Answer] {

@@ -34,6 +34,7 @@ pub spec fn is_name(text: [u8]) -> Bool {
     and not (text.has('|') or text.has('=') or text.has('\n'))
     and is_utf8(text)
     and has_visible_character(text)
+    and not buried.is_in(text)
 }
 
 // Two spellings are the same name if they have the same key. It ignores the differences that are

@@ -112,4 +112,13 @@ pub proof fn no_withdrawal_is_overlooked(
   if is_record(line) { no_refusal_is_overlooked(file, today, line, field, question) }
 }
 
+// A refusal that has lost its = stops the work, whichever field it's in.
+pub proof fn no_buried_refusal_is_overlooked(file: List<u8>, today: Date, line: [u8], field: [u8]) {
+  require file.parts('\n').has(line), fields_on(line).has(field), buried.is_in(field.trim())
+
+  claim is_stopped(read(file, today).problems)
+
+  buried_refusal_breaks_the_line(line, field)
+}
+
 spec fn withdrawal_text(question: Question) -> [u8] { question.name.bytes + "=withdrawn" }

@@ -3,6 +3,17 @@ part of codec
 
 // ## The reader follows the grammar
 
+proof fn remark_buries_nothing(field: [u8]) {
+  require not buried.is_in(field.trim())
+
+  claim not buried.is_in("(".bytes + value_in(field) + ")")
+  claim not buried.is_in((value_in(field).cut(' ').1 else []).trim())
+
+  buried.none_after_a_cut(field.trim(), '=')
+  buried.none_after_a_cut(value_in(field), ' ')
+  buried.brackets_add_none(value_in(field))
+}
+
 proof fn readings_give_answers(fields: [[u8]], readings: [Reading], version: Int, today: Date) {
   require fields.size == readings.size
   require every index, reading in readings {
@@ -70,6 +81,14 @@ proof fn answer_is_in_a_record(line: [u8], field: [u8]) {
   require fields_on(line).has(field), field.trim().has('=')
 
   claim is_broken(line) or (is_record(line) and fields_on(line)[3..].has(field))
+}
+
+proof fn buried_refusal_breaks_the_line(line: [u8], field: [u8]) {
+  require fields_on(line).has(field), buried.is_in(field.trim())
+
+  claim is_broken(line)
+
+  buried.takes_room(field.trim())
 }
 
 // ## A withdrawal with anything around it
@@ -275,14 +294,31 @@ proof fn words_are_lower_case(question: Question, reply: Reply) {
   claim lowered(question.name) == question.name and lowered(reply.name) == reply.name
 }
 
+proof fn answer_buries_nothing(answer: Answer) {
+  claim not buried.is_in(answer_text(answer))
+
+  head = answer.question.name.bytes + "=" + answer.reply.name.bytes
+  if answer.date is some(date) {
+    date_is_plain(date)
+    buried.needs_a_letter(time.date_text(date))
+    buried.answer_adds_none(answer.question, answer.reply, time.date_text(date))
+    prove answer_text(answer) == head + " " + time.date_text(date)
+  } else {
+    buried.answer_adds_none(answer.question, answer.reply, answer.remark)
+    prove answer_text(answer)
+      == if answer.remark.size > 0 { head + " " + answer.remark } else { head }
+  }
+}
+
 proof fn field_reads_back(field: [u8], answer: Answer, today: Date) {
   require field.trim() == answer_text(answer)
 
-  claim question_in(field) == some(answer.question)
+  claim question_in(field) == some(answer.question) and is_answer(field)
   claim answer_in(field) == some(answer)
   claim refusal_for(field, 3, today) == refusal_if_future(answer, today)
 
   answer_has_parts(answer)
+  answer_buries_nothing(answer)
   words_are_lower_case(answer.question, answer.reply)
 }
 
@@ -291,7 +327,7 @@ proof fn fields_read_back(fields: [[u8]], answers: [Answer], today: Date) {
   require every index, answer in answers { fields[index].trim() == answer_text(answer) }
   decreases fields.size
 
-  claim every field in fields { question_in(field) is not none }
+  claim every field in fields { is_answer(field) }
   claim fields.filter_map(field => answer_in(field)) == answers
   claim fields.filter_map(field => refusal_for(field, 3, today))
     == answers.filter_map(answer => refusal_if_future(answer, today))
