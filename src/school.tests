@@ -105,6 +105,31 @@ fn last_word(entries: [Entry]) -> Entry? {
 
 fn is_yes(entries: [Entry]) -> Bool { last_word(entries)?.reply == :yes }
 
+fn note(entries: [Entry]) -> Text? {
+  last = try last_word(entries)
+  days = [1, 2, 3, 4].filter(day => entries.any(one => one.reply == :withdrawn and one.day == day))
+  match last.reply {
+    :withdrawn => "permission withdrawn ({date(last.day)})"
+    :unreadable => "answer unreadable ({date(last.day)})"
+    :yes if not days.is_empty() =>
+      "yes ({date(last.day)}) after withdrawal ({days.map(day => date(day)).join(", ")})"
+    else => none
+  }
+}
+
+fn School.notes(self, party: Party) -> Text {
+  var rows = List<List<Text>>()
+  for child in party.children {
+    if not @has_slip(child, party.trip) { rows.push([child, "no slip on file"]) }
+    for question in Question.all {
+      text = note(@entries(child, party.trip, question)) else continue
+      rows.push([child, "{headings[Int(question)]}: {text}"])
+    }
+  }
+
+  section("Notes", rows)
+}
+
 // Tries the slip under each name that it could have been meant to have.
 fn School.could_overrule(self, child: Str, trip: Str, party: Party, question: Question) -> Bool {
   party.children.any(meant => {
@@ -115,8 +140,7 @@ fn School.could_overrule(self, child: Str, trip: Str, party: Party, question: Qu
   })
 }
 
-// Returns the list with the blank line before it, or nothing.
-pub fn School.unmatched_refusals(self, party: Party) -> Text {
+fn School.unmatched_refusals(self, party: Party) -> Text {
   var rows = List<List<Text>>()
   for trip in trips {
     for child in children {
@@ -128,6 +152,10 @@ pub fn School.unmatched_refusals(self, party: Party) -> Text {
   }
 
   section("Unmatched refusals: ask the office", rows)
+}
+
+pub fn School.below_table(self, party: Party) -> Text {
+  "{@notes(party)}{@unmatched_refusals(party)}\nA child may do only what is marked yes.\n"
 }
 
 fn section(heading: Str, rows: [List<Text>]) -> Text {

@@ -174,14 +174,13 @@ fn sheets_of(school: School, file: [u8]) -> Text {
   render(groups_file.read("groups", school.groups_file()), register_of(file), today)
 }
 
-test "a sheet lists just the slips that could turn one of its yeses into NO" (seed: u64) {
+test "a sheet's notes and unmatched refusals are exactly a model's" (seed: u64) {
   school = School(seed)
   pages = sheets_of(school, school.slip_lines().join("")).split('\u{c}').map(page => "{page}")
   expect pages.size == school.parties.size
   for index, party in school.parties {
-    list = school.unmatched_refusals(party)
-    expect pages[index].ends_with("{list}\nA child may do only what is marked yes.\n")
-    expect pages[index].contains("Unmatched") == not list.is_empty()
+    after_table = pages[index].trim_start().lines()[5 + party.children.size..]
+    expect after_table.map(line => "{line}\n").join("") == school.below_table(party)
   }
 }
 
