@@ -56,6 +56,8 @@
 - A line ends in LF or CR LF. Records or groups that have only another kind of line break between
   them, such as a lone CR or a vertical tab, are malformed.
 - The files have no comments, since a merge would have to drop them or move them.
+- The note on a yes after withdrawals gives the latest yes, and each withdrawal's date once, oldest
+  first. It has its question's place among the child's notes, and doesn't change the exit code.
 - `sheets` reports each slip that's on no sheet, since its name may be misspelled, and exits with 1.
   That includes the slips of a trip that the groups file doesn't have.
 - An unmatched slip is all the records with its two names, so its own later yes takes a refusal off

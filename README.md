@@ -31,6 +31,9 @@ Cy Twombly  no slip on file
 A child may do only what is marked yes.
 ```
 
+A withdrawal that stands gets a note. So does a yes that stands over one, in case the withdrawal's
+year was mistyped: `Swimming: yes (2026-09-01) after withdrawal (2026-01-05)`.
+
 A slip that's on no sheet may have a misspelled name. `sheets` warns of it on standard error, and
 doesn't guess who was meant. A sheet considers each such slip that has its trip, or one of its
 children and a trip that the groups file lacks. If changing the other name could turn a yes on the

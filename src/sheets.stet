@@ -99,24 +99,41 @@ fn row(child: Str, trip: Str, register: Register) -> List<Text> {
   cells
 }
 
-// Explains each NO that a child or a guardian might not expect.
+// Explains each NO that a child or a guardian might not expect, and each yes that may be wrong.
 fn notes_on(child: Str, trip: Str, register: Register) -> List<List<Text>> {
   id = SlipId(child, trip)
   if not register.has(id) { return [[child, "no slip on file"]] }
   Question.all.filter_map(question => {
-    answer = try consent.standing_answer(register.answers(id), question)
-    note: List<Text> = [child, "{question.title}: {try explanation(answer)}"]
+    text = try explanation(register.answers(id), question)
+    note: List<Text> = [child, "{question.title}: {text}"]
     note
   })
 }
 
-fn explanation(answer: Answer) -> Text? {
+fn explanation(answers: [Answer], question: Question) -> Text? {
+  answer = try consent.standing_answer(answers, question)
   date = if answer.date is some(day) { "{day}" } else { "date unknown" }
   match answer.reply {
-    :yes | :no => none
+    :no => none
     :withdrawn => "permission withdrawn ({date})"
     :unreadable => "answer unreadable ({date})"
+    // The withdrawal may really be the later one, if its year was mistyped.
+    :yes => {
+      days = withdrawal_dates(answers, question).map(day => "{day}")
+      if days.is_empty() { none } else { "yes ({date}) after withdrawal ({days.join(", ")})" }
+    }
   }
+}
+
+// Lists each date once, oldest first.
+fn withdrawal_dates(answers: [Answer], question: Question) -> List<Date> {
+  var dates = answers.filter_map(answer => {
+    if answer.question == question and answer.reply == :withdrawn { answer.date } else { none }
+  })
+
+  dates.sort()
+  dates.dedup()
+  dates
 }
 
 fn unmatched_rows(group: Group, register: Register, strays: Unmatched) -> List<List<Text>> {

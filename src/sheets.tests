@@ -159,7 +159,7 @@ test "each child is on the right page and no other, with each answer under its h
 
 test "a note explains only the answer that stands" {
   (later, note) = each(
-    ("yes 2026-10-06", ""),
+    ("yes 2026-10-06", "Swimming: yes (2026-10-06) after withdrawal (2026-10-05)"),
     ("no 2026-10-06", ""),
     ("yes 2026-10-05", "Swimming: permission withdrawn (2026-10-05)"),
     ("withdrawn 2026-10-06", "Swimming: permission withdrawn (2026-10-06)"),
