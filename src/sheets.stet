@@ -19,8 +19,8 @@ pub fn render(groups: [Group], register: Register, today: Date) -> Text {
 }
 
 fn sheet(group: Group, register: Register, strays: Unmatched, today: Date) -> Text {
-  claim result.bytes.starts_with(
-    "Trip:        ".bytes
+  claim result
+    == "Trip:        ".bytes
       + printf.replace_control_chars(group.trip)
       + "\nSupervisor:  "
       + printf.replace_control_chars(group.supervisor)
@@ -28,12 +28,9 @@ fn sheet(group: Group, register: Register, strays: Unmatched, today: Date) -> Te
       + time.date_text(today)
       + "\n\n"
       + unicode.format_table(rows(group, register), [])
-  )
-
-  claim result.bytes.ends_with(
-    section("Unmatched refusals: ask the office", unmatched_rows(group, register, strays)).bytes
+      + section("Notes", notes(group, register))
+      + section("Unmatched refusals: ask the office", unmatched_rows(group, register, strays))
       + "\nA child may do only what is marked yes.\n"
-  )
 
   var page = """
     Trip:        {printf.replace_control_chars(group.trip)}
@@ -43,8 +40,7 @@ fn sheet(group: Group, register: Register, strays: Unmatched, today: Date) -> Te
     {unicode.format_table(rows(group, register), [])}
     """
 
-  notes = group.children.flat_map(child => notes_on(child, group.trip, register))
-  page.add(section("Notes", notes))
+  page.add(section("Notes", notes(group, register)))
   page.add(section("Unmatched refusals: ask the office", unmatched_rows(group, register, strays)))
   page.add("\nA child may do only what is marked yes.\n")
   page
@@ -99,18 +95,74 @@ fn row(child: Str, trip: Str, register: Register) -> List<Text> {
   cells
 }
 
+// `cells` is the note that a child's answers to the question call for, if a withdrawal is among
+// them.
+spec fn is_note(cells: [Text], child: Str, answers: [Answer], question: Question) -> Bool {
+  cells.size == 2
+    and cells[0] == child
+    and withdrawal_text(answers, question) is some(text)
+    and cells[1] == question.title.bytes + ": " + text
+}
+
+// What has to be said of a withdrawal that stands, or of a yes that stands over one.
+spec fn withdrawal_text(answers: [Answer], question: Question) -> [u8]? {
+  standing = consent.standing_answer(answers, question) else return none
+  date = if standing.date is some(day) { time.date_text(day) } else { "date unknown".bytes }
+  if standing.reply == :withdrawn { return "permission withdrawn (".bytes + date + ")" }
+  if standing.reply != :yes
+      or not any answer in answers { answer.question == question and answer.reply == :withdrawn } {
+    return none
+  }
+
+  "yes (".bytes + date + ") after withdrawal (" + joined(withdrawal_dates(answers, question)) + ")"
+}
+
+fn notes(group: Group, register: Register) -> List<List<Text>> {
+  claim every child in group.children {
+    every question: Question {
+      answers = register.answers(SlipId(child, group.trip))
+      withdrawal_text(answers, question) is none
+        or any cells in result { is_note(cells, child, answers, question) }
+    }
+  }
+
+  group.children.flat_map(child => notes_on(child, group.trip, register))
+}
+
 // Explains each NO that a child or a guardian might not expect, and each yes that may be wrong.
 fn notes_on(child: Str, trip: Str, register: Register) -> List<List<Text>> {
+  claim every question: Question {
+    answers = register.answers(SlipId(child, trip))
+    withdrawal_text(answers, question) is none
+      or any cells in result { is_note(cells, child, answers, question) }
+  }
+
   id = SlipId(child, trip)
   if not register.has(id) { return [[child, "no slip on file"]] }
-  Question.all.filter_map(question => {
-    text = try explanation(register.answers(id), question)
-    note: List<Text> = [child, "{question.title}: {text}"]
-    note
-  })
+  answers = register.answers(id)
+  found = Question.all.filter_map(question => note_on(child, answers, question))
+  prove every question: Question {
+    if note_on(child, answers, question) is some(cells) { found.has(cells) }
+  } by {
+    prove Question.all[Int(question)] == question
+  }
+
+  found
+}
+
+fn note_on(child: Str, answers: [Answer], question: Question) -> List<Text>? {
+  claim withdrawal_text(answers, question) is none
+    or (result is some(cells) and is_note(cells, child, answers, question))
+
+  cells: List<Text> = [child, "{question.title}: {try explanation(answers, question)}"]
+  cells
 }
 
 fn explanation(answers: [Answer], question: Question) -> Text? {
+  claim if withdrawal_text(answers, question) is some(text) {
+    result is some(said) and said == text
+  }
+
   answer = try consent.standing_answer(answers, question)
   date = if answer.date is some(day) { "{day}" } else { "date unknown" }
   match answer.reply {
@@ -119,14 +171,20 @@ fn explanation(answers: [Answer], question: Question) -> Text? {
     :unreadable => "answer unreadable ({date})"
     // The withdrawal may really be the later one, if its year was mistyped.
     :yes => {
-      days = withdrawal_dates(answers, question).map(day => "{day}")
-      if days.is_empty() { none } else { "yes ({date}) after withdrawal ({days.join(", ")})" }
+      days = withdrawal_dates(answers, question)
+      if days.is_empty() { none } else { "yes ({date}) after withdrawal ({joined(days)})" }
     }
   }
 }
 
 // Lists each date once, oldest first.
 fn withdrawal_dates(answers: [Answer], question: Question) -> List<Date> {
+  claim every date: Date {
+    result.has(date) == answers.has(Answer { question, reply: :withdrawn, date })
+  }
+
+  claim every index in 1..result.size { result[index - 1] < result[index] }
+
   var dates = answers.filter_map(answer => {
     if answer.question == question and answer.reply == :withdrawn { answer.date } else { none }
   })
@@ -135,6 +193,8 @@ fn withdrawal_dates(answers: [Answer], question: Question) -> List<Date> {
   dates.dedup()
   dates
 }
+
+fn joined(dates: [Date]) -> Text { dates.map(date => "{date}").join(", ") }
 
 fn unmatched_rows(group: Group, register: Register, strays: Unmatched) -> List<List<Text>> {
   spec listings = strays.listings(group, register)
