@@ -4,7 +4,7 @@
 //     Lakes | Mr Okafor | Ada Byron | Ben Okri
 import unicode
 import ./names { Name }
-import ./slips { Slip, SlipId }
+import ./slips { Register, SlipId }
 
 pub data Group { trip: Name, supervisor: Name, children: List<Name> }
 pub data BadGroups { messages: List<Text> }
@@ -148,21 +148,41 @@ pub fn Group.ids(self) -> List<SlipId> {
 
 // Describes the slips that are on no sheet. One with a misspelled name could hold a withdrawal that
 // the sheets have missed.
-pub fn unused_slips(groups: [Group], slips: [Slip]) -> List<Text> {
-  roll = Roll(groups)
-  var messages = Set<Text>()
-  for slip in slips {
-    id = slip.id()
-    if not roll.trips.has(id.trip) {
-      messages.add("\"{slip.trip}\" has slips but no groups: is the trip's name misspelled?")
-    } else if not roll.placed.has(id) {
-      messages.add(
-        "\"{slip.child}\" has a slip for \"{slip.trip}\" but no group: is the name misspelled?"
-      )
-    }
+pub fn unused_slips(groups: [Group], register: Register) -> List<Text> {
+  claim every id in register.ids() {
+    is_placed(id, groups) or result.has(warning(register, id, has_trip(groups, id.trip)))
   }
 
-  messages.keys()
+  claim result.is_empty() == every id in register.ids() { is_placed(id, groups) }
+
+  roll = Roll(groups)
+  unused = register.ids().filter(id => not roll.placed.has(id)).sorted()
+  prove every id in register.ids() { is_placed(id, groups) or unused.has(id) }
+  prove every id in unused { register.ids().has(id) and not is_placed(id, groups) }
+  messages = unused.map(id => warning(register, id, roll.trips.has(id.trip)))
+  prove every id in unused {
+    messages.has(warning(register, id, has_trip(groups, id.trip)))
+  } by {
+    prove roll.trips.has(id.trip) == has_trip(groups, id.trip)
+  }
+
+  once = Set.of(messages).keys()
+  prove every message in messages { once.has(message) }
+  prove once.is_empty() == unused.is_empty()
+  prove unused.is_empty() or not is_placed(unused[0], groups)
+  once
+}
+
+fn warning(register: Register, id: SlipId, has_groups: Bool) -> Text {
+  spec suspect = if has_groups { register.spelling(id).0 } else { register.spelling(id).1 }
+  claim result.bytes.starts_with("\"".bytes + suspect + "\"")
+
+  (child, trip) = register.spelling(id)
+  if has_groups {
+    "\"{child}\" has a slip for \"{trip}\" but no group: is the name misspelled?"
+  } else {
+    "\"{trip}\" has slips but no groups: is the trip's name misspelled?"
+  }
 }
 
 test "a group may take several lines, and a child may go on several trips" {

@@ -1,4 +1,5 @@
-import ./samples { Child, Trip }
+import ./samples { Child, SampleAnswer, Trip }
+import ./slips { Slip }
 
 table Supervisor | spelling: Name {
   okafor         | "Mr Okafor"
@@ -44,6 +45,7 @@ test "a slip is reported exactly when its child is in no group for its trip" (
   lines: SampleLines,
   child: Child,
   trip: Trip,
+  answers: List<SampleAnswer>,
 ) {
   groups = lines.map(line => Group {
     trip: line.trip.spelling,
@@ -53,8 +55,15 @@ test "a slip is reported exactly when its child is in no group for its trip" (
 
   is_placed =
     lines.any(line => line.children.any(one => identity(one, line.trip) == identity(child, trip)))
-  slip = Slip { child: child.spelling, trip: trip.spelling, answers: [] }
-  expect unused_slips(groups, [slip]).size == if is_placed { 0 } else { 1 }
+  slip = Slip {
+    child: child.spelling,
+    trip: trip.spelling,
+    answers: answers.map(one => one.answer()),
+  }
+
+  var register = Register()
+  register.add_all([slip])
+  expect unused_slips(groups, register).size == if is_placed { 0 } else { 1 }
 }
 
 // A line break is any of Unicode's white space that isn't a tab or a space.

@@ -85,7 +85,7 @@ fn print_sheets(intake: Intake, groups_file: cli.File, today: Date) -> u8 {
 
   register = intake.whole_register()
   io.write_stdout(sheets.render(all_groups, register, today))
-  unused = groups.unused_slips(all_groups, register.slips())
+  unused = groups.unused_slips(all_groups, register)
   warn(unused)
   exit_code(intake.messages.size + unused.size)
 }

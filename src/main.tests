@@ -4,6 +4,7 @@ import server/scenarios {
 }
 import ./office { Office }
 import ./samples { Day }
+import ./school { School }
 import ./typed { Line, Record }
 
 const september = """
@@ -498,6 +499,23 @@ test "each command reports every malformed record, and no other, by file and lin
       expect printed.exit_code == exit_code and printed.stderr == report
       expect merging == CommandResult { exit_code, stderr: report }
     }
+  })
+}
+
+test "sheets warns of every slip that's on no sheet, and prints every note and refusal" (seed: u64)
+    with scenarios {
+  school = School(seed)
+  with_tool(() => {
+    write_file("slips", school.slip_lines().join(""))
+    write_file("groups", school.groups_file())
+    printed = run_command("sheets --groups groups slips")
+    expect printed.stderr.lines().filter(line => not line.starts_with("slips:")).join("\n")
+      == school.warnings().join("\n")
+    expect printed.exit_code == if printed.stderr.is_empty() { 0 } else { 1 }
+
+    pages = printed.stdout.split('\u{c}').list()
+    expect pages.size == school.parties.size
+    for index, party in school.parties { expect pages[index].ends_with(school.below_table(party)) }
   })
 }
 

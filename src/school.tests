@@ -158,6 +158,25 @@ pub fn School.below_table(self, party: Party) -> Text {
   "{@notes(party)}{@unmatched_refusals(party)}\nA child may do only what is marked yes.\n"
 }
 
+// What standard error has to say of the slips that are on no sheet.
+pub fn School.warnings(self) -> List<Text> {
+  var found = List<Text>()
+  for trip in trips {
+    for child in children {
+      if not @is_on_no_sheet(child, trip) { continue }
+      _ = found.push_unique(
+        if @has_groups(trip) {
+          "\"{child}\" has a slip for \"{trip}\" but no group: is the name misspelled?"
+        } else {
+          "\"{trip}\" has slips but no groups: is the trip's name misspelled?"
+        }
+      )
+    }
+  }
+
+  found
+}
+
 fn section(heading: Str, rows: [List<Text>]) -> Text {
   if rows.is_empty() { "" } else { "\n{heading}\n{unicode.format_table(rows, [])}" }
 }

@@ -58,6 +58,8 @@ fn Register.add(edit self, slip: Slip) {
     other == slip.id() or @answers(other) == (old self).answers(other)
   }
 
+  claim every id: SlipId { @has(id) == (id == slip.id() or (old self).has(id)) }
+
   edit merged = @by_id.get_or_insert(slip.id(), Slip { ..slip, answers: [] })
   merged.answers.extend(slip.answers)
 
@@ -74,7 +76,12 @@ pub fn Register.add_all(edit self, slips: [Slip]) {
     @answers(id) == (old self).answers(id) + answers_for(slips, id)
   }
 
+  claim every slip in slips { @has(slip.id()) }
+  claim every id: SlipId { @has(id) or not (old self).has(id) }
+
   for index, slip in slips {
+    invariant every id: SlipId { @has(id) or not (old self).has(id) }
+    invariant every done in slips[..index] { @has(done.id()) }
     invariant every id: SlipId {
       @answers(id) == (old self).answers(id) + answers_for(slips[..index], id)
     }
