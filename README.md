@@ -75,6 +75,31 @@ A child may do something only if there's a `yes` from a later day than every ref
 
 The groups file has lines of `TRIP | SUPERVISOR | CHILD | CHILD ...`.
 
+## Limits
+- **One broken record stops the work,** for every child and trip, until it's mended.
+- **A missing answer cancels nothing.** To take back a yes, write `no` or `withdrawn`.
+- **A child is a name.** Two children who share one need telling apart in the files, as in
+  `Sam Lee (4B)`. The latest answer counts, whichever guardian gave it.
+- **An undated or future answer blocks consent.** `yes 2062-09-01` is a refusal until that day,
+  unless it's mended in every copy. A merge on a machine whose clock is behind marks good answers in
+  the same way.
+- **An unknown word with a good date merges as `unreadable`,** and the word is lost.
+- **A yes that's first merged after its wrong date counts,** even against a withdrawal that was
+  really later. Nothing then tells it from fresh consent.
+- **A reused trip name inherits consent,** so give each year's trip a name of its own.
+- **An unmatched refusal is only listed,** and the cell still says yes until the name is mended.
+  - A slip with both names misspelled is on no list, and only standard error warns of it.
+  - A trip that's mistyped as another in the groups file is taken for that other trip.
+  - A slip whose mistyped names are those of a child in a group, on that trip, is taken for that
+    child's, with no warning.
+- **A refusal without its `=` is only found in the form above.** `swiming withdrawn`,
+  `swimming, no`, `no swimming` and `swimmingno` still pass for part of a name or a remark, and so
+  does one with a long dash or a no-break space as its gap. A real name in that form, such as
+  `Travel No 2`, has to be written another way.
+- **Dates count as typed.** A withdrawal with too early a year still loses, and the cell says yes.
+  Its note looks just like that of a permission that was really restored. A `no` or an unreadable
+  answer that loses in this way gets no note.
+
 ## How sure it is
 Proved, for all inputs:
 - **Consent.** Something is allowed exactly when there's a yes that's dated after every refusal. So
@@ -83,7 +108,8 @@ Proved, for all inputs:
   A yes is overruled on its own day unless it was written for that child, trip and question, in a
   version that asks it, and dated today or earlier. Any other answer is a refusal on its date, or
   else the file has a broken record. Text such as `swimming=withdrawn` gives a refusal or a broken
-  record wherever it is on a line. No file makes the reader crash.
+  record wherever it is on a line. A refusal without its `=` gives a broken record, in any field. No
+  file makes the reader crash.
 - **Reports.** Each broken record and each flawed answer gets a message with its file and line, and
   the reader finds fault with nothing else. Which reason a message gives is only tested.
 - **Merging** keeps every answer that was read, with its own child and trip, and adds none. That
@@ -96,13 +122,24 @@ Proved, for all inputs:
   trip and supervisor, and no group has a child that wasn't listed for it.
 - **Sheets.** Each group gets one page, which begins with its trip, its supervisor, the date and a
   table. The table has a row for each child, with yes in a question's column just when that child is
-  allowed it on that trip. The proof stops at the table's cells.
+  allowed it on that trip. Then come the notes, the unmatched refusals and the closing sentence.
+- **Notes.** Each withdrawal that stands has its note, for every child and question. So does each yes
+  that stands over a withdrawal, and the dates that it's given are just those of the withdrawals,
+  once each and oldest first.
+- **Unmatched refusals.** A sheet lists a slip under a question exactly when the slip is on no
+  sheet, has this trip or else one of these children and a trip with no groups, and would turn that
+  yes into NO if its other name were changed.
+- **Warnings.** Each slip that's on no sheet has a warning that names its child, or its trip if that
+  has no groups. There are none if every slip is on a sheet.
 
 Only tested:
 - Which spellings count as one name. The proofs of merging, groups and sheets take that as given, so
-  they don't protect a withdrawal whose name is misspelled. Read the warnings from `sheets`.
-- Which groups files are refused, and the warnings about slips that are on no sheet.
-- The wording of the headings, how the cells line up under them, and the notes below the table.
+  a withdrawal whose name is misspelled changes no cell.
+- Which groups files are refused, and the rest of each warning's words.
+- The wording of the headings, and how the cells line up under them.
+- The other notes, that there are no extra ones, and their order. The order and spelling of the
+  unmatched refusals, and how a row's dates or questions are joined into text.
+- That the same records give the same sheets, byte for byte, merged or not and in any order.
 - The order of a merged file's lines and answers, and that its bytes don't depend on the order of
   the merges.
 - That "today" is the date in the machine's time zone. Each command is run on both sides of
