@@ -63,8 +63,6 @@ pub fn has_refusal(text: [u8]) -> Bool {
   claim result == is_in(text)
 
   for start in 0..text.size {
-    invariant every earlier in 0..start { not begins_at(text, earlier) }
-
     proof begins_a_word(text, start)
 
     // This only saves time, since a name can't begin here.
@@ -82,12 +80,6 @@ fn has_refusal_at(text: [u8], start: Size, name: [u8]) -> Bool {
 
   if not says(text, start, name) or follows_letter(text, start) { return false }
   at = text.skip(start + name.size, gaps)
-  prove every other in 0..text.size {
-    if is_refusal(text, start, name, other) { other == at }
-  } by {
-    prove text[other].lower_ascii() is 'n' | 'w'
-  }
-
   prove is_refusal(text, start, name, at)
     == (at > start + name.size
       and (is_last_word(text, at, "no") or is_last_word(text, at, "withdrawn")))
@@ -118,8 +110,5 @@ fn letter_size(text: [u8], at: Int) -> Int {
 
   (character, size) = text.decode_char(at) else return 0
   prove Int(character) == utf8_point(text, at)
-  prove Int(character) >= 128
-    or unicode.is_letter(character) == (65 <= Int(character) <= 90 or 97 <= Int(character) <= 122)
-  prove Char.of(u32(Int(character))) == some(character)
   if unicode.is_letter(character) { size } else { 0 }
 }

@@ -160,16 +160,8 @@ pub fn unused_slips(groups: [Group], register: Register) -> List<Text> {
   prove every id in register.ids() { is_placed(id, groups) or unused.has(id) }
   prove every id in unused { register.ids().has(id) and not is_placed(id, groups) }
   messages = unused.map(id => warning(register, id, roll.trips.has(id.trip)))
-  prove every id in unused {
-    messages.has(warning(register, id, has_trip(groups, id.trip)))
-  } by {
-    prove roll.trips.has(id.trip) == has_trip(groups, id.trip)
-  }
-
   once = Set.of(messages).keys()
   prove every message in messages { once.has(message) }
-  prove once.is_empty() == unused.is_empty()
-  prove unused.is_empty() or not is_placed(unused[0], groups)
   once
 }
 

@@ -61,7 +61,6 @@ pub proof fn lists_what_could_overrule(
       == (could_be(id, own, all_groups)
         and turns_to_no(register.answers(id), register.answers(own), question))
   } by {
-    prove roll.trips.has(own.trip)
     overrules_follows_the_rule(strays, roll, register, id, own, question)
   }
 }
@@ -84,7 +83,6 @@ pub fn Unmatched.new(roll: Roll, register: Register) -> Unmatched {
     }
   } by {
     prove register.ids().has(refusal.id)
-    prove register.ids().filter(id => not roll.placed.has(id)).has(refusal.id)
     prove refusals_on(refusal.id, roll, register).has(refusal)
   }
 
@@ -96,7 +94,6 @@ fn index_of(refusals: [Refusal]) -> Index {
   claim every refusal: Refusal { is_in(result, refusal) == refusals.has(refusal) }
 
   ordered = refusals.sorted_by(refusal => refusal.answer.precedence())
-  prove is_in_order(ordered)
   prove every refusal in ordered { refusals.has(refusal) }
   grouped = ordered.group_by(refusal => refusal.key())
   prove every key, list in grouped { list == ordered.filter(refusal => refusal.key() == key) }
@@ -105,7 +102,6 @@ fn index_of(refusals: [Refusal]) -> Index {
     every refusal in list { ordered.has(refusal) }
   }
 
-  prove is_index(grouped)
   grouped
 }
 
@@ -189,10 +185,6 @@ fn Unmatched.overruling(
 
   prove not is_index(@refusals) or every id: SlipId {
     by_child.has(id) == any one in consents { @has_later(id, :child(one.id.child), one.yes) }
-  }
-
-  prove not is_index(@refusals) or every id: SlipId {
-    by_trip.has(id) == any one in consents { @has_later(id, :trip(one.id.trip), one.yes) }
   }
 
   Set.of(by_trip + by_child)

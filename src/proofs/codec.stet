@@ -10,7 +10,6 @@ proof fn remark_buries_nothing(field: [u8]) {
   claim not buried.is_in((value_in(field).cut(' ').1 else []).trim())
 
   buried.none_after_a_cut(field.trim(), '=')
-  buried.none_after_a_cut(value_in(field), ' ')
   buried.brackets_add_none(value_in(field))
 }
 
@@ -87,8 +86,6 @@ proof fn buried_refusal_breaks_the_line(line: [u8], field: [u8]) {
   require fields_on(line).has(field), buried.is_in(field.trim())
 
   claim is_broken(line)
-
-  buried.takes_room(field.trim())
 }
 
 // ## A withdrawal with anything around it
@@ -297,16 +294,10 @@ proof fn words_are_lower_case(question: Question, reply: Reply) {
 proof fn answer_buries_nothing(answer: Answer) {
   claim not buried.is_in(answer_text(answer))
 
-  head = answer.question.name.bytes + "=" + answer.reply.name.bytes
   if answer.date is some(date) {
-    date_is_plain(date)
-    buried.needs_a_letter(time.date_text(date))
     buried.answer_adds_none(answer.question, answer.reply, time.date_text(date))
-    prove answer_text(answer) == head + " " + time.date_text(date)
   } else {
     buried.answer_adds_none(answer.question, answer.reply, answer.remark)
-    prove answer_text(answer)
-      == if answer.remark.size > 0 { head + " " + answer.remark } else { head }
   }
 }
 

@@ -24,9 +24,6 @@ proof fn part_is_in_order(refusals: [Refusal], key: (TrustedName, Question)) {
   if refusals.last() is some(last) {
     earlier = refusals[..refusals.size - 1]
     part_is_in_order(earlier, key)
-    prove every refusal in earlier.filter(one => one.key() == key) {
-      refusal.answer.precedence() <= last.answer.precedence()
-    }
   }
 }
 
