@@ -35,6 +35,10 @@ pub fn Intake.add_file(edit self, name: Str, file: [u8]) {
       == (old @register).answers(id) + slips.answers_for(codec.read(file, @today).slips, id)
   }
 
+  // That goes for slips too, even those with no answers.
+  claim every slip in codec.read(file, @today).slips { @register.has(slip.id()) }
+  claim every id: SlipId { @register.has(id) or not (old @register).has(id) }
+
   claim @has_broken_record
     == (old @has_broken_record
       or codec.read(file, @today).problems.any(problem => problem.fault.cause is :broken(_)))
