@@ -35,8 +35,8 @@
   invisible or control characters. The Turkish ı and İ count as i. Other accents count, and so does
   a break between two words: `Li Na` isn't `Lina`.
 - A name can't have `|`, `=` or a refusal in it, and is blank if none of it can be seen.
-- A broken record gets one message, for its first bad field. That says "has a refusal without its ="
-  only if nothing else is wrong with the field.
+- A broken record gets one message, for its first bad field. It's the one about a refusal without
+  its `=` only if nothing else is wrong with the field.
 - Beside a refusal without its `=`, a letter is one of any alphabet, so `Travel Noël` is a name. The
   spaces, colons and hyphens inside it are only the ASCII ones.
 - "The future" begins tomorrow, in the machine's time zone. A merge keeps a yes from the future, and

@@ -123,9 +123,8 @@ Proved, for all inputs:
 - **Sheets.** Each group gets one page, which begins with its trip, its supervisor, the date and a
   table. The table has a row for each child, with yes in a question's column just when that child is
   allowed it on that trip. Then come the notes, the unmatched refusals and the closing sentence.
-- **Notes.** Each withdrawal that stands has its note, for every child and question. So does each yes
-  that stands over a withdrawal, and the dates that it's given are just those of the withdrawals,
-  once each and oldest first.
+- **Notes.** Each withdrawal that stands has its note, for every child and question. So does each
+  yes that stands over a withdrawal, with the withdrawals' dates, once each and oldest first.
 - **Unmatched refusals.** A sheet lists a slip under a question exactly when the slip is on no
   sheet, has this trip or else one of these children and a trip with no groups, and would turn that
   yes into NO if its other name were changed.
