@@ -1,23 +1,29 @@
 # Notes
 
 ## Open questions
-- **Should a refusal be listed if its trip was mistyped as another trip that has groups?** It's
-  listed only on that other trip's sheets, since the ticket asks for a trip that the groups file
-  lacks. That reads rule 7's "misspelled" narrowly. The alternative would also put a child's refusal
-  for a trip that they've left on the sheets of their other trips.
+- **Should a sheet look for unmatched refusals under the names that are joined to its children?** It
+  doesn't, since other slips are to be listed "as now". So even once `Ada Biron | Lakes` is joined
+  to Ada Byron, a withdrawal under `Ada Biron | Lake` has both names misspelled, and is only warned
+  of.
 
 ## Rules that must always hold
 1. A child may do only what a guardian said yes to. A missing or unreadable answer is a no.
 2. A withdrawn permission stays withdrawn, whatever older copies are merged, in any order and
    however often.
 3. Consent dated after the withdrawal restores the permission. Consent on the same day doesn't.
-4. A merged file reads back with every answer that went into it, withdrawals included, and with no
-   broken record.
-5. A supervisor's sheet shows each child in the group, with that child's answers for that trip.
-6. Every malformed record is reported with its file and line.
+4. A merged file reads back with every answer, correction and undo that went into it, withdrawals
+   included. It has no broken record, unless it's read on a day before a redate's new date.
+5. A supervisor's sheet shows each child in the group, with that child's answers for that trip and
+   those of all the slips joined to it, as redated.
+6. Every malformed record is reported with its file and line, except an answer that a redate covers.
 7. A refusal that's on no sheet, with one name misspelled, is listed on each sheet where it could
-   overrule a yes.
+   overrule a yes. A trip that's mistyped as another that has groups is taken for that trip.
 8. The same records give the same sheets, merged that day or not, in any order.
+9. Whatever the corrections, a `no` or `withdrawn` with a readable date counts on that date, for the
+   names that it was typed under and all joined to them.
+10. A merged correction holds until it's undone, and an undo for good, whatever copies are merged,
+    in any order and however often.
+11. Files with no corrections give the same results as before there were corrections.
 
 ## Other rules
 - A broken record stops the work: nothing is merged or printed until it's mended, since it might be
@@ -25,8 +31,9 @@
 - A missing answer cancels nothing. Otherwise every outdated copy would cancel the questions that
   its version lacks.
 - A child is a name. Guardians aren't told apart, so the latest answer counts, whoever gave it.
-- An undated answer blocks consent until its date is written in. One from the future, even a yes,
-  blocks it until that date, unless it's mended in every copy.
+- An undated answer blocks consent until it's redated, or its date is written in every copy. One
+  from the future blocks it until that date, unless it's mended in every copy or is a yes that's
+  redated.
 - A yes that's first merged after its wrong date counts. Only a merge records that a yes was from
   the future, and `check` and `sheets` just report it.
 - Dates count as typed, however old, so a trip that reuses a name inherits its consent.
@@ -56,7 +63,21 @@
 - `sheets` reports each slip that's on no sheet, since its name may be misspelled, and exits with 1.
   That includes the slips of a trip that the groups file doesn't have.
 - An unmatched slip is all the records with its two names, so its own later yes takes a refusal off
-  the list. Rows are spelled and sorted as in a merged file. The list changes no cell or exit code.
+  the list, and that of a slip joined to it doesn't. Rows are spelled and sorted as in a merged
+  file, where a redate that counts is taken for a record. The list changes no cell or exit code.
 - No sheets are printed if the groups file is empty or malformed, or lists a child twice for a trip.
 - `check` reports on standard output, and the other commands on standard error. Line numbers in the
   file after `--into` are those from before the merge.
+- `same`, `redate` and `undo` are written in lower case, as a version is.
+- A `same` that names one slip twice is accepted, and does nothing.
+- Two joined names that are both in groups stop the sheets even if neither has a slip, and even if
+  they're one child on two trips. `check` and `merge` don't read the groups, so they accept the
+  join.
+- A yes with no readable date is one whose first word is `yes`, up to a space. So `yes, 5 Oct` is
+  redated to `unreadable`. So is `unreadable (yes 2026-09-01)`, which no merge writes for a yes.
+- The digit that a redated `no` or `withdrawn` needs is one of 0 to 9.
+- A redate of a dated yes to its own day is broken, since that isn't an earlier day.
+- An undo of a redate has to give the same new date, and leaves the answer's other redates alone.
+- A merged file has its joins, then its redates, and then the undos in that order. Each is spelled
+  as one of its copies was, by the same preference as a slip's names, and quotes its answer as a
+  merge writes it.
