@@ -1,13 +1,14 @@
 // The text format. A record is one line, which stands by itself:
 //
 //     v2 | Ada Byron | Lakes | travel=yes 2026-09-01 | swimming=withdrawn 2026-10-05
-part grammar, safety, proofs/codec
+part correction_lines, grammar, safety, proofs/codec
 
 import time { Date }
 import ./buried
 import ./consent { Answer, Question, Reply, is_future_yes, is_overruled }
+import ./corrections { Change, Correction }
 import ./names { Name }
-import ./slips { Slip }
+import ./slips { Slip, SlipName }
 
 const newest_version = 3
 
@@ -20,6 +21,7 @@ pub table Damage   | message: Str {
   bad_field        | "isn't one answer: expected QUESTION=ANSWER DATE"
   unknown_question | "doesn't name a known question"
   buried_refusal   | "has a refusal without its ="
+  bad_same         | "doesn't have the form same | CHILD | TRIP | CHILD | TRIP"
 }
 
 // What's wrong with one answer, which then counts as a refusal.
@@ -35,7 +37,12 @@ pub type Cause = broken(Damage) | flawed(Flaw)
 // `text` is the part of the line that's at fault.
 pub data Fault { text: Text, cause: Cause }
 pub data Problem { line_number: Int, fault: Fault }
-pub data Contents { slips: List<Slip> = [], problems: List<Problem> = [] }
+
+pub data Contents {
+  slips: List<Slip> = [],
+  corrections: List<Correction<SlipName>> = [],
+  problems: List<Problem> = [],
+}
 
 pub fn Problem.message(self) -> Text {
   match @fault.cause {
@@ -112,19 +119,22 @@ pub proof fn reads_back(slips: List<Slip>, today: Date) {
 // ## Reading
 
 data Record { slip: Slip, faults: List<Fault> }
+type Entry = record(Record) | correction(Correction<SlipName>)
 data Reading { answer: Answer, fault: Fault? }
 
 pub fn read(file: [u8], today: Date) -> Contents {
   spec lines = file.parts('\n')
   claim never panics
   claim are_slips_on(lines, result.slips, today)
+  claim result.corrections == lines.filter_map(line => correction_on(line))
   claim are_reported(lines, result.problems, today)
   claim every problem in result.problems { is_real(problem, lines, today) }
 
   var contents = Contents {}
   for index, line in file.split('\n').list() {
-    // The lines so far have given their slips, and had their faults reported.
+    // The lines so far have given their slips and corrections, and had their faults reported.
     invariant are_slips_on(lines[..index], contents.slips, today)
+    invariant contents.corrections == lines[..index].filter_map(done => correction_on(done))
     invariant are_reported(lines[..index], contents.problems, today)
 
     // The converse: no problem has been made up, or put under another line's number.
@@ -136,7 +146,8 @@ pub fn read(file: [u8], today: Date) -> Contents {
       continue
     }
 
-    if found is some(record) {
+    if found is some(:correction(correction)) { contents.corrections.push(correction) }
+    if found is some(:record(record)) {
       contents.slips.push(record.slip)
       for fault in record.faults {
         contents.problems.push(Problem { line_number: index + 1, fault })
@@ -150,20 +161,29 @@ pub fn read(file: [u8], today: Date) -> Contents {
 }
 
 // Returns none for a blank line. Any line may have a byte order mark, if files were joined.
-fn read_line(line: [u8], today: Date) -> Record? {
+fn read_line(line: [u8], today: Date) -> Entry? {
   proved require not line.has('\n')
 
   claim fails == is_broken(line)
-  claim if succeeds { (result is not none) == is_record(line) }
+  claim if succeeds { (result is some(:record(_))) == is_record(line) }
+  claim if succeeds {
+    correction_on(line) == if result is some(:correction(found)) { some(found) } else { none }
+  }
+
   claim if fails fault { fault.cause is :broken(_) }
-  claim if succeeds and result is some(record) {
+  claim if succeeds and result is some(:record(record)) {
     make_slip(fields_on(line), record.slip, today)
       and are_flaws_in(fields_on(line), record.faults, today)
   }
 
   marked = line.utf8() else fail broken(line.utf8_lossy(), :not_utf8)
   text = marked.trim_prefix("\u{feff}")
-  if text.trim().is_empty() { none } else { read_record(text, today) }
+  if text.trim().is_empty() { return none }
+  if is_correction(text) {
+    :correction(read_correction(text))
+  } else {
+    :record(read_record(text, today))
+  }
 }
 
 fn read_record(text: Str, today: Date) -> Record {
@@ -289,12 +309,13 @@ fn broken(text: Str, damage: Damage) -> Fault {
 
 // ## Writing
 
-// Writes the slips in the newest version.
-pub fn write(slips: [Slip]) -> List<u8> {
-  claim result == file_text(slips)
+// Writes the slips in the newest version, and then the corrections.
+pub fn write(slips: [Slip], corrections: [Correction<SlipName>] = []) -> List<u8> {
+  claim result == file_text(slips) + corrections_text(corrections)
 
   var file = List<u8>()
   for slip in slips { file.extend("{write_record(slip)}\n") }
+  for correction in corrections { file.extend("{write_correction(correction)}\n") }
 
   file
 }

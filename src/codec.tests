@@ -108,7 +108,7 @@ test "every line of any file is blank, read or reported as broken" (file: List<u
   broken_count = contents.problems.count(problem => problem.fault.cause is :broken(_))
   lines =
     file.split('\n').filter(line => not (line.strip_prefix("\u{feff}") else line).trim().is_empty())
-  expect contents.slips.size + broken_count == lines.size
+  expect contents.slips.size + contents.corrections.size + broken_count == lines.size
 }
 
 test "an old record is written in the newest version, with no answer made up" {
@@ -125,4 +125,15 @@ test "a misdated yes, once it's been written, doesn't come into force when its d
   text = "v2 | Ada | Zoo | swimming=yes 2027-02-01 | swimming=withdrawn 2027-01-05"
   later = read(write(read(text, today).slips), Date { year: 2027, month: 3, day: 1 })
   expect not consent.is_allowed(later.slips[0].answers, :swimming)
+}
+
+test "a join needs two slips, each with a child and a trip" {
+  expect_damage("same", :bad_same)
+  expect_damage("same | Ada | Zoo | Ida", :bad_same)
+  expect_damage("same | Ada | Zoo | Ida | Zoo | swimming=withdrawn 2026-10-05", :bad_same)
+  expect_damage("same | Ada | Zoo | Ida | Zoo\rsame | Al | Zoo | Cy | Zoo", :bad_same)
+  expect_damage("same | Ada | Zoo |  | Zoo", :bad_name)
+  expect_damage("same | Ada | Zoo | Ida | swimming=withdrawn 2026-10-05", :bad_name)
+  expect_damage("same | Ada | Zoo | Ida | Zoo swimming withdrawn", :buried_refusal)
+  expect_damage("Same | Ada | Zoo | Ida | Zoo", :bad_version)
 }

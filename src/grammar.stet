@@ -136,6 +136,26 @@ spec fn are_flaws_in(fields: [[u8]], faults: [Fault], today: Date) -> Bool {
     }
 }
 
+// ## A correction's fields
+
+spec fn slip_named(child: [u8], trip: [u8]) -> SlipName? {
+  if not (names.is_name(child.trim()) and names.is_name(trip.trim())) { return none }
+  SlipName { child: child.trim(), trip: trip.trim() }
+}
+
+spec fn change_in(fields: [[u8]]) -> Change<SlipName>? {
+  if fields.size != 5 { return none }
+  slip = slip_named(fields[1], fields[2]) else return none
+  if fields[0].trim() != "same" { return none }
+  other = slip_named(fields[3], fields[4]) else return none
+  :same(slip, other)
+}
+
+spec fn correction_in(fields: [[u8]]) -> Correction<SlipName>? {
+  change = change_in(fields) else return none
+  Correction { change }
+}
+
 // ## Lines
 
 spec fn unmarked(line: [u8]) -> [u8] {
@@ -149,7 +169,13 @@ spec fn is_record(line: [u8]) -> Bool {
   is_utf8(line) and not is_blank_line(line) and make_a_record(fields_on(line))
 }
 
-spec fn is_broken(line: [u8]) -> Bool { not is_blank_line(line) and not is_record(line) }
+spec fn correction_on(line: [u8]) -> Correction<SlipName>? {
+  if is_utf8(line) and not is_blank_line(line) { correction_in(fields_on(line)) } else { none }
+}
+
+spec fn is_broken(line: [u8]) -> Bool {
+  not is_blank_line(line) and not is_record(line) and correction_on(line) is none
+}
 
 // There's a slip for each record, in order, and there are no others.
 spec fn are_slips_on(lines: [[u8]], slips: [Slip], today: Date) -> Bool {

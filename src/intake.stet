@@ -4,11 +4,13 @@ part proofs/intake
 import time { Date }
 import ./codec
 import ./consent { Answer, Question }
+import ./corrections { Ledger }
 import ./slips { Register, Slip, SlipId }
 
 pub type Intake {
   today: Date,
   register: Register = Register(),
+  ledger: Ledger = Ledger(),
   has_broken_record: Bool = false,
   pub readonly record_count: Int = 0,
   pub readonly messages: Set<Text> = Set(),  // A file that's read twice is only reported once.
@@ -61,7 +63,8 @@ pub fn Intake.add_file(edit self, name: Str, file: [u8]) {
   }
 
   @register.add_all(contents.slips)
-  @record_count += contents.slips.size
+  @ledger.add_all(contents.corrections)
+  @record_count += contents.slips.size + contents.corrections.size
   for problem in contents.problems {
     @messages.add("{name}:{problem.line_number}: {problem.message()}")
   }
@@ -82,7 +85,7 @@ pub fn Intake.whole_register(self) -> read Register {
 pub fn Intake.merged_file(self) -> List<u8> {
   claim fails == @has_broken_record
 
-  codec.write(@whole_register().slips())
+  codec.write(@whole_register().slips(), @ledger.corrections())
 }
 
 // `add_file` adds `again` to the register when the merged file is read on `day`, whether that's to

@@ -32,3 +32,24 @@ test "whatever was typed for an answer with no readable date survives any number
   expect merged(once) == once
   expect merged(lines.reversed().join("") + once) == once
 }
+
+test "a merged file has each join once, after the slips, whatever its direction and spelling" {
+  lines = [
+    "same | ADA | Zoo | Ida | Zoo\n",
+    "\u{feff} same|Ida|Zoo|Ada|Zoo \r\n",
+    "same | al | Lakes | Al | LAKES\n",
+    "same | Al | LAKES | al | Lakes\n",
+    "v1 | Ida | Zoo\n",
+  ]
+
+  once = merged(lines.join(""))
+  expect once == """
+    v3 | Ida | Zoo
+    same | Al | LAKES | al | Lakes
+    same | Ada | Zoo | Ida | Zoo
+
+    """
+
+  expect merged(lines.reversed().join("")) == once
+  expect merged(once + lines[each(0..lines.size)]) == once
+}

@@ -16,6 +16,12 @@ pub fn SlipId.new(child: Str, trip: Str) -> SlipId {
 
 pub fn Slip.id(self) -> SlipId { SlipId(@child, @trip) }
 
+// How a correction names a slip.
+pub data SlipName { child: Name, trip: Name }
+
+pub fn SlipName.id(self) -> SlipId { SlipId(@child, @trip) }
+pub fn SlipName.rank(self) -> List<Rank> { [spelling_rank(@child), spelling_rank(@trip)] }
+
 pub type Register { by_id: Map<SlipId, Slip> }
   claim every id, slip in @by_id {
     has_key(slip.child, id.child) and has_key(slip.trip, id.trip)
@@ -67,9 +73,11 @@ fn Register.add(edit self, slip: Slip) {
   if spelling_rank(slip.trip) < spelling_rank(merged.trip) { merged.trip = slip.trip }
 }
 
+pub type Rank = (Bool, Int, Str)
+
 // The lowest spelling is kept, so that it doesn't matter which came first. "Ada Byron" is lower
 // than "ADA BYRON", "Ada  Byron" and "ada byron".
-fn spelling_rank(name: Str) -> (Bool, Int, Str) { (name == name.upper_ascii(), name.size, name) }
+fn spelling_rank(name: Str) -> Rank { (name == name.upper_ascii(), name.size, name) }
 
 pub fn Register.add_all(edit self, slips: [Slip]) {
   claim every id: SlipId {

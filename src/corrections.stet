@@ -1,0 +1,56 @@
+// The office's corrections, and the ledger that merges them. Like the register it only ever grows,
+// so that no copy can take a correction away.
+import ./slips { SlipId, SlipName }
+
+// `S` stands for a slip, by its names as they were typed or by their keys.
+pub type Change<S> = same(S, S)
+
+pub data Correction<S> { change: Change<S> }
+
+pub type Ledger { by_id: Map<Correction<SlipId>, Correction<SlipName>> }
+
+pub fn Ledger.new() -> Ledger { Ledger { by_id: Map() } }
+
+pub fn Ledger.add_all(edit self, corrections: [Correction<SlipName>]) {
+  for correction in corrections { @add(correction) }
+}
+
+// The copy with the lowest spelling is kept, so that it doesn't matter which came first.
+fn Ledger.add(edit self, correction: Correction<SlipName>) {
+  (id, spelled) = normalized(correction.change)
+  added = Correction { ..correction, change: spelled }
+  edit kept = @by_id.get_or_insert(Correction { change: id }, added)
+  if spelling_rank(spelled) < spelling_rank(kept.change) { kept = added }
+}
+
+// A join has no direction, so its slips are put in order.
+fn normalized(change: Change<SlipName>) -> (Change<SlipId>, Change<SlipName>) {
+  match change {
+    :same(one, other) => {
+      (one_id, other_id) = (one.id(), other.id())
+      if (one_id, one.rank()) <= (other_id, other.rank()) {
+        (:same(one_id, other_id), change)
+      } else {
+        (:same(other_id, one_id), :same(other, one))
+      }
+    }
+  }
+}
+
+fn spelling_rank(change: Change<SlipName>) -> List<slips.Rank> {
+  match change {
+    :same(one, other) => one.rank() + other.rank()
+  }
+}
+
+// Returns each correction once. The list is the same whatever order they were added in, and however
+// often.
+pub fn Ledger.corrections(self) -> List<Correction<SlipName>> {
+  @by_id.keys().sorted_by(id => place(id.change)).map(id => @by_id[id])
+}
+
+fn place(change: Change<SlipId>) -> List<SlipId> {
+  match change {
+    :same(one, other) => [one, other]
+  }
+}
