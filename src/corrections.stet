@@ -54,3 +54,9 @@ fn place(change: Change<SlipId>) -> List<SlipId> {
     :same(one, other) => [one, other]
   }
 }
+
+pub fn Ledger.joins(self) -> List<(SlipId, SlipId)> {
+  @by_id.map((id, _) => match id.change {
+    :same(one, other) => (one, other)
+  })
+}

@@ -5,6 +5,8 @@ import time { Date }
 import ./codec
 import ./consent { Answer, Question }
 import ./corrections { Ledger }
+import ./groups { Group }
+import ./joins
 import ./slips { Register, Slip, SlipId }
 
 pub type Intake {
@@ -74,18 +76,22 @@ pub fn Intake.add_file(edit self, name: Str, file: [u8]) {
   }
 }
 
-// This is the only way to the slips, so that nothing is merged or printed from a part of them.
-pub fn Intake.whole_register(self) -> read Register {
-  claim fails == @has_broken_record
-
-  if @has_broken_record { fail BrokenRecord {} }
-  @register
-}
-
+// These two are the only ways to the slips, so that nothing is merged or printed from a part of
+// them.
 pub fn Intake.merged_file(self) -> List<u8> {
   claim fails == @has_broken_record
 
-  codec.write(@whole_register().slips(), @ledger.corrections())
+  if @has_broken_record { fail BrokenRecord {} }
+  codec.write(@register.slips(), @ledger.corrections())
+}
+
+pub fn Intake.corrected_register(take self, all_groups: [Group]) -> Register {
+  claim (fails BrokenRecord) == @has_broken_record
+
+  if @has_broken_record { fail BrokenRecord {} }
+  var register = take @register
+  joins.apply(edit register, @ledger.joins(), all_groups)
+  register
 }
 
 // `add_file` adds `again` to the register when the merged file is read on `day`, whether that's to

@@ -7,6 +7,7 @@ import time { Date }
 import zone
 import ./groups
 import ./intake { Intake }
+import ./joins { JoinedChildren }
 import ./sheets
 
 // Checks and merges school trip permission slips, and prints sheets for supervisors.
@@ -75,19 +76,24 @@ fn merge(take intake: Intake, target: cli.File) -> u8 {
   exit_code(intake.messages.size)
 }
 
-fn print_sheets(intake: Intake, groups_file: cli.File, today: Date) -> u8 {
-  warn(intake.messages.keys())
+fn print_sheets(take intake: Intake, groups_file: cli.File, today: Date) -> u8 {
+  messages = intake.messages.keys()
+  warn(messages)
   text = io.read_text(groups_file.path())
   all_groups = groups.read(groups_file.text(), text) catch e {
     warn(e.messages)
     fail e
   }
 
-  register = intake.whole_register()
+  register = intake.corrected_register(all_groups) catch JoinedChildren(e) {
+    warn(e.messages)
+    fail e
+  }
+
   io.write_stdout(sheets.render(all_groups, register, today))
   unused = groups.unused_slips(all_groups, register)
   warn(unused)
-  exit_code(intake.messages.size + unused.size)
+  exit_code(messages.size + unused.size)
 }
 
 fn warn(messages: [Text]) {

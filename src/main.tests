@@ -400,6 +400,78 @@ test "a withdrawal counts when its name is typed another way" with scenarios {
   })
 }
 
+// ## Corrections
+
+test "a child's cells and notes come from every slip in a chain of joins" with scenarios {
+  with_tool(() => {
+    printed = print_with([
+      "same | A Byron | Lakes | ada byron | Lakes",
+      "v3 | Ada Biron | Lake | swimming=withdrawn 2026-10-05 | photos=yes 2026-10-05",
+      "same | A Byron | Lakes | Ada Biron | Lake",
+    ])
+
+    expect printed.exit_code == 0 and printed.stderr == ""
+    expect printed.stdout.ends_with("""
+      Ada Byron  yes     NO                   NO        yes     NO
+
+      Notes
+      Ada Byron  Swimming: permission withdrawn (2026-10-05)
+      {closing}
+      """)
+  })
+}
+
+test "a child has no slip on file only if none of the joined slips exists" with scenarios {
+  with_tool(() => {
+    printed = print_with(
+      [
+        "same | Ben Okri | Lakes | Ben Okry | Lakes",
+        "v1 | Ben Okry | Lakes",
+        "same | Cy Twombly | Lakes | Cy Twomly | Lakes",
+        "same | Cy Twombly | Lakes | Cy Twombly | Lakes",
+      ],
+      ["Lakes | Mr Okafor | Ben Okri | Cy Twombly"],
+    )
+
+    expect printed.exit_code == 0 and printed.stderr == ""
+    expect printed.stdout.ends_with("\nNotes\nCy Twombly  no slip on file\n{closing}")
+  })
+}
+
+test "slips that are joined only to each other are warned of and listed one by one" with scenarios {
+  slips = [
+    "v2 | Ada Biron | Lakes | swimming=withdrawn 2026-10-05",
+    "v2 | A Biron | Lakes | swimming=yes 2026-11-01 | travel=no 2026-11-01",
+  ]
+
+  with_tool(() => {
+    apart = print_with(slips)
+    expect apart.stdout.contains("A Biron    Lakes  Travel\nAda Biron  Lakes  Swimming\n")
+    expect print_with([slips[0], slips[1], "same | Ada Biron | Lakes | A Biron | Lakes"]) == apart
+  })
+}
+
+test "no sheets are printed if two joined slips are both in groups" with scenarios {
+  (child, trip) = each(("Al Byron", "Lakes"), ("Ada Byron", "Zoo"))
+  with_tool(() => {
+    printed = print_with(
+      ["same | Ada Byron | Lakes | A Byron | Lakes", "same | {child} | {trip} | A Byron | Lakes"],
+      ["{trip} | Ms Hale | {child}"],
+    )
+
+    expect printed == CommandResult {
+      exit_code: 2,
+      stderr: """
+        "Ada Byron" on "Lakes" and "{child}" on "{trip}" are joined, but both are in groups
+        slips: no sheets were printed, because joined children would get each other's permissions
+
+        """,
+    }
+  })
+}
+
+// ## The date
+
 // Each is a time zone, and the moment at which 2027-06-10 begins there.
 const midnights: List<(Text, Text)> = [
   ("UTC", "2027-06-10T00:00:00Z"),

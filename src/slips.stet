@@ -22,6 +22,10 @@ pub data SlipName { child: Name, trip: Name }
 pub fn SlipName.id(self) -> SlipId { SlipId(@child, @trip) }
 pub fn SlipName.rank(self) -> List<Rank> { [spelling_rank(@child), spelling_rank(@trip)] }
 
+pub fn SlipName.slip(self, answers: [Answer]) -> Slip {
+  Slip { child: @child, trip: @trip, answers }
+}
+
 pub type Register { by_id: Map<SlipId, Slip> }
   claim every id, slip in @by_id {
     has_key(slip.child, id.child) and has_key(slip.trip, id.trip)
@@ -96,6 +100,11 @@ pub fn Register.add_all(edit self, slips: [Slip]) {
 
     @add(slip)
   }
+}
+
+// This is only for applying corrections, to a register that won't be merged.
+pub fn Register.remove_all(edit self, ids: Set<SlipId>) {
+  @by_id.retain((id, _) => not ids.has(id))
 }
 
 pub spec fn answers_for(slips: [Slip], id: SlipId) -> [Answer] {
