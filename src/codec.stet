@@ -8,6 +8,7 @@ import ./buried
 import ./consent { Answer, Question, Reply, is_future_yes, is_overruled }
 import ./corrections { Change, Correction }
 import ./names { Name }
+import ./redates { Redate }
 import ./slips { Slip, SlipName }
 
 const newest_version = 3
@@ -22,6 +23,12 @@ pub table Damage   | message: Str {
   unknown_question | "doesn't name a known question"
   buried_refusal   | "has a refusal without its ="
   bad_same         | "doesn't have the form same | CHILD | TRIP | CHILD | TRIP"
+  bad_redate       | "doesn't have the form redate | CHILD | TRIP | QUESTION=ANSWER | DATE"
+  bad_new_date     | "isn't a readable new date (YYYY-MM-DD)"
+  future_new_date  | "can't be a new date: it's in the future"
+  dated_refusal    | "can't be redated: it has a readable date, and isn't a yes"
+  not_earlier      | "can't be redated: a yes with a date can only move to an earlier day"
+  bare_refusal     | "can't be redated: with no digit after its word, it can't be told from a new refusal"
 }
 
 // What's wrong with one answer, which then counts as a refusal.
@@ -126,7 +133,7 @@ pub fn read(file: [u8], today: Date) -> Contents {
   spec lines = file.parts('\n')
   claim never panics
   claim are_slips_on(lines, result.slips, today)
-  claim result.corrections == lines.filter_map(line => correction_on(line))
+  claim result.corrections == lines.filter_map(line => correction_on(line, today))
   claim are_reported(lines, result.problems, today)
   claim every problem in result.problems { is_real(problem, lines, today) }
 
@@ -134,7 +141,7 @@ pub fn read(file: [u8], today: Date) -> Contents {
   for index, line in file.split('\n').list() {
     // The lines so far have given their slips and corrections, and had their faults reported.
     invariant are_slips_on(lines[..index], contents.slips, today)
-    invariant contents.corrections == lines[..index].filter_map(done => correction_on(done))
+    invariant contents.corrections == lines[..index].filter_map(done => correction_on(done, today))
     invariant are_reported(lines[..index], contents.problems, today)
 
     // The converse: no problem has been made up, or put under another line's number.
@@ -164,10 +171,11 @@ pub fn read(file: [u8], today: Date) -> Contents {
 fn read_line(line: [u8], today: Date) -> Entry? {
   proved require not line.has('\n')
 
-  claim fails == is_broken(line)
+  claim fails == is_broken(line, today)
   claim if succeeds { (result is some(:record(_))) == is_record(line) }
   claim if succeeds {
-    correction_on(line) == if result is some(:correction(found)) { some(found) } else { none }
+    correction_on(line, today)
+      == if result is some(:correction(found)) { some(found) } else { none }
   }
 
   claim if fails fault { fault.cause is :broken(_) }
@@ -180,7 +188,7 @@ fn read_line(line: [u8], today: Date) -> Entry? {
   text = marked.trim_prefix("\u{feff}")
   if text.trim().is_empty() { return none }
   if is_correction(text) {
-    :correction(read_correction(text))
+    :correction(read_correction(text, today))
   } else {
     :record(read_record(text, today))
   }

@@ -137,3 +137,45 @@ test "a join needs two slips, each with a child and a trip" {
   expect_damage("same | Ada | Zoo | Ida | Zoo swimming withdrawn", :buried_refusal)
   expect_damage("Same | Ada | Zoo | Ida | Zoo", :bad_version)
 }
+
+fn redate_line(value: Str, date: Str) -> Text { "redate | Ada | Zoo | swimming={value} | {date}" }
+
+test "a redate may quote a yes from a later day, or an answer with no readable date" {
+  (value, answer) = each(
+    ("yes 2027-01-07", swimming(:yes, "2027-01-07")),
+    ("yes 1/9/2026", undated(:unreadable, "(yes 1/9/2026)")),
+    ("unreadable (yes 1/9/2026)", undated(:unreadable, "(yes 1/9/2026)")),
+    ("Withdrawn  5 Oct", undated(:withdrawn, "5 Oct")),
+    ("no 0", undated(:no, "0")),
+    ("maybe", undated(:unreadable, "(maybe)")),
+    ("", undated(:unreadable, "")),
+  )
+
+  change = Change.redate(SlipName { child: "Ada", trip: "Zoo" }, Redate { answer, date: today })
+  expect read(redate_line(value, "2027-01-06"), today)
+    == Contents { corrections: [Correction { change }] }
+}
+
+test "any other redate is broken, and the message says why" {
+  for word in ["no", "withdrawn", "unreadable", "yse"] {
+    expect_damage(redate_line("{word} 2026-10-05", "2026-08-01"), :dated_refusal)
+    expect_damage(redate_line("{word} 2062-10-05", "2026-10-05"), :dated_refusal)
+  }
+
+  for value in ["no", "withdrawn", "withdrawn by phone"] {
+    expect_damage(redate_line(value, "2026-10-05"), :bare_refusal)
+  }
+
+  expect_damage(redate_line("yes 2026-09-01", "2026-09-01"), :not_earlier)
+  expect_damage(redate_line("yes 2026-09-01", "2026-09-02"), :not_earlier)
+  expect_damage(redate_line("yes 2062-09-01", "2027-01-07"), :future_new_date)
+  expect_damage(redate_line("no 7 Jan", "2027-01-07"), :future_new_date)
+  expect_damage(redate_line("yes", "1/9/2026"), :bad_new_date)
+  expect_damage(redate_line("yes", ""), :bad_new_date)
+  expect_damage(redate_line("yes, photos: no", "2026-09-01"), :buried_refusal)
+  expect_damage(redate_line("yes", "2026-09-01 | photos=no 2026-09-01"), :bad_redate)
+  expect_damage("redate | Ada | Zoo | swimming=yes 2026-09-01", :bad_redate)
+  expect_damage("redate | Ada | Zoo | swiming=yes | 2026-09-01", :unknown_question)
+  expect_damage("redate | Ada | Zoo | swimming | 2026-09-01", :bad_field)
+  expect_damage("redate |  | Zoo | swimming=yes | 2026-09-01", :bad_name)
+}

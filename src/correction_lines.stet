@@ -1,6 +1,7 @@
 // Reading and writing the records that correct the others:
 //
 //     same | Ada Biron | Lakes | Ada Byron | Lakes
+//     redate | Ada Byron | Lakes | swimming=yes 1/9/2026 | 2026-09-01
 part of codec
 
 // ## What they look like in a written file
@@ -10,6 +11,12 @@ spec fn name_text(slip: SlipName) -> [u8] { slip.child.bytes + " | " + slip.trip
 spec fn change_text(change: Change<SlipName>) -> [u8] {
   match change {
     :same(one, other) => "same | ".bytes + name_text(one) + " | " + name_text(other)
+    :redate(slip, Redate { answer, date }) => "redate | ".bytes
+      + name_text(slip)
+      + " | "
+      + answer_text(answer)
+      + " | "
+      + time.date_text(date)
   }
 }
 
@@ -22,20 +29,40 @@ spec fn corrections_text(all: [Correction<SlipName>]) -> [u8] {
 
 // ## Reading
 
-fn is_correction(text: Str) -> Bool { text.cut('|').0.trim() is "same" }
+fn is_correction(text: Str) -> Bool { text.cut('|').0.trim() is "same" | "redate" }
 
-fn read_correction(text: Str) -> Correction<SlipName> {
-  claim succeeds == (correction_in(text.parts('|')) is not none)
-  claim if succeeds { correction_in(text.parts('|')) == some(result) }
+fn read_correction(text: Str, today: Date) -> Correction<SlipName> {
+  proved require not text.has('\n')
+
+  claim succeeds == (correction_in(text.parts('|'), today) is not none)
+  claim if succeeds { correction_in(text.parts('|'), today) == some(result) }
   claim if fails fault { fault.cause is :broken(_) }
 
-  Correction { change: read_change(text, text.split('|').list()) }
+  Correction { change: read_change(text, text.split('|').list(), today) }
 }
 
 // `text` is the whole line, for a message.
-fn read_change(text: Str, fields: [Str]) -> Change<SlipName> {
-  if fields.size != 5 { fail broken(text, :bad_same) }
-  :same(read_slip_name(fields[1], fields[2]), read_slip_name(fields[3], fields[4]))
+fn read_change(text: Str, fields: [Str], today: Date) -> Change<SlipName> {
+  if fields[0].trim() == "same" {
+    if fields.size != 5 { fail broken(text, :bad_same) }
+    :same(read_slip_name(fields[1], fields[2]), read_slip_name(fields[3], fields[4]))
+  } else {
+    if fields.size != 5 { fail broken(text, :bad_redate) }
+    :redate(read_slip_name(fields[1], fields[2]), read_redate(fields[3], fields[4], today))
+  }
+}
+
+// The quoted answer is read as a record's is, and its flaw is what's being mended.
+fn read_redate(quote: Str, new_date: Str, today: Date) -> Redate {
+  answer = read_answer(quote, newest_version, today).answer
+  date = Date.parse(new_date.trim()) else fail broken(new_date, :bad_new_date)
+  if date > today { fail broken(new_date, :future_new_date) }
+  match redates.obstacle(answer, date) {
+    none => Redate { answer, date }
+    some(:dated_refusal) => fail broken(quote, :dated_refusal)
+    some(:not_earlier) => fail broken(quote, :not_earlier)
+    some(:bare_refusal) => fail broken(quote, :bare_refusal)
+  }
 }
 
 fn read_slip_name(child: Str, trip: Str) -> SlipName {
@@ -49,5 +76,7 @@ fn write_correction(correction: Correction<SlipName>) -> Text {
 
   match correction.change {
     :same(one, other) => "same | {one.child} | {one.trip} | {other.child} | {other.trip}"
+    :redate(slip, Redate { answer, date }) =>
+      "redate | {slip.child} | {slip.trip} | {write_answer(answer)} | {date}"
   }
 }

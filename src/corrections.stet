@@ -1,9 +1,10 @@
 // The office's corrections, and the ledger that merges them. Like the register it only ever grows,
 // so that no copy can take a correction away.
+import ./redates { Redate }
 import ./slips { SlipId, SlipName }
 
 // `S` stands for a slip, by its names as they were typed or by their keys.
-pub type Change<S> = same(S, S)
+pub type Change<S> = same(S, S) | redate(S, Redate)
 
 pub data Correction<S> { change: Change<S> }
 
@@ -26,6 +27,7 @@ fn Ledger.add(edit self, correction: Correction<SlipName>) {
 // A join has no direction, so its slips are put in order.
 fn normalized(change: Change<SlipName>) -> (Change<SlipId>, Change<SlipName>) {
   match change {
+    :redate(slip, redate) => (:redate(slip.id(), redate), change)
     :same(one, other) => {
       (one_id, other_id) = (one.id(), other.id())
       if (one_id, one.rank()) <= (other_id, other.rank()) {
@@ -40,6 +42,7 @@ fn normalized(change: Change<SlipName>) -> (Change<SlipId>, Change<SlipName>) {
 fn spelling_rank(change: Change<SlipName>) -> List<slips.Rank> {
   match change {
     :same(one, other) => one.rank() + other.rank()
+    :redate(slip, _) => slip.rank()
   }
 }
 
@@ -49,14 +52,17 @@ pub fn Ledger.corrections(self) -> List<Correction<SlipName>> {
   @by_id.keys().sorted_by(id => place(id.change)).map(id => @by_id[id])
 }
 
-fn place(change: Change<SlipId>) -> List<SlipId> {
+// The joins come first. No two changes have the same place.
+fn place(change: Change<SlipId>) -> (Int, List<SlipId>, List<Int>, Text) {
   match change {
-    :same(one, other) => [one, other]
+    :same(one, other) => (0, [one, other], [], "")
+    :redate(id, Redate { answer, date }) => {
+      (day, reply) = answer.precedence()
+      (1, [id], [Int(answer.question), day, reply, date.day_number()], answer.remark)
+    }
   }
 }
 
 pub fn Ledger.joins(self) -> List<(SlipId, SlipId)> {
-  @by_id.map((id, _) => match id.change {
-    :same(one, other) => (one, other)
-  })
+  @by_id.filter_map((id, _) => if id.change is :same(one, other) { (one, other) } else { none })
 }

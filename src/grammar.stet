@@ -143,16 +143,38 @@ spec fn slip_named(child: [u8], trip: [u8]) -> SlipName? {
   SlipName { child: child.trim(), trip: trip.trim() }
 }
 
-spec fn change_in(fields: [[u8]]) -> Change<SlipName>? {
-  if fields.size != 5 { return none }
-  slip = slip_named(fields[1], fields[2]) else return none
-  if fields[0].trim() != "same" { return none }
-  other = slip_named(fields[3], fields[4]) else return none
-  :same(slip, other)
+spec fn can_be_redated(answer: Answer, date: Date) -> Bool {
+  match answer.reply {
+    :yes => answer.date is some(old_date) and date < old_date
+    :unreadable => answer.date is none
+    :no | :withdrawn => answer.date is none
+      and any byte in answer.remark.bytes { byte is '0'..='9' }
+  }
 }
 
-spec fn correction_in(fields: [[u8]]) -> Correction<SlipName>? {
-  change = change_in(fields) else return none
+spec fn redate_in(quote: [u8], new_date: [u8], today: Date) -> Redate? {
+  answer = answer_in(quote) else return none
+  date = time.parsed_date(new_date.trim()) else return none
+  if not (is_answer(quote) and can_be_redated(answer, date) and date <= today) { return none }
+  Redate { answer, date }
+}
+
+spec fn change_in(fields: [[u8]], today: Date) -> Change<SlipName>? {
+  if fields.size != 5 { return none }
+  slip = slip_named(fields[1], fields[2]) else return none
+  if fields[0].trim() == "same" and slip_named(fields[3], fields[4]) is some(other) {
+    return :same(slip, other)
+  }
+
+  if fields[0].trim() == "redate" and redate_in(fields[3], fields[4], today) is some(redate) {
+    return :redate(slip, redate)
+  }
+
+  none
+}
+
+spec fn correction_in(fields: [[u8]], today: Date) -> Correction<SlipName>? {
+  change = change_in(fields, today) else return none
   Correction { change }
 }
 
@@ -169,12 +191,16 @@ spec fn is_record(line: [u8]) -> Bool {
   is_utf8(line) and not is_blank_line(line) and make_a_record(fields_on(line))
 }
 
-spec fn correction_on(line: [u8]) -> Correction<SlipName>? {
-  if is_utf8(line) and not is_blank_line(line) { correction_in(fields_on(line)) } else { none }
+spec fn correction_on(line: [u8], today: Date) -> Correction<SlipName>? {
+  if is_utf8(line) and not is_blank_line(line) {
+    correction_in(fields_on(line), today)
+  } else {
+    none
+  }
 }
 
-spec fn is_broken(line: [u8]) -> Bool {
-  not is_blank_line(line) and not is_record(line) and correction_on(line) is none
+spec fn is_broken(line: [u8], today: Date) -> Bool {
+  not is_blank_line(line) and not is_record(line) and correction_on(line, today) is none
 }
 
 // There's a slip for each record, in order, and there are no others.
@@ -188,7 +214,7 @@ spec fn are_slips_on(lines: [[u8]], slips: [Slip], today: Date) -> Bool {
 
 // All that's wrong with the line is among the problems, under the line's number.
 spec fn is_reported(line: [u8], line_number: Int, problems: [Problem], today: Date) -> Bool {
-  if is_broken(line) {
+  if is_broken(line, today) {
     return any problem in problems {
       problem.line_number == line_number and problem.fault.cause is :broken(_)
     }
@@ -208,7 +234,7 @@ spec fn are_reported(lines: [[u8]], problems: [Problem], today: Date) -> Bool {
 // The line that the problem names really has that fault. Lines are counted from 1.
 spec fn is_real(problem: Problem, lines: [[u8]], today: Date) -> Bool {
   line = lines.get(problem.line_number - 1) else return false
-  if problem.fault.cause is :broken(_) { return is_broken(line) }
+  if problem.fault.cause is :broken(_) { return is_broken(line, today) }
   is_record(line)
     and any field in flawed_among(fields_on(line), today) { is_flaw_in(problem.fault, field) }
 }

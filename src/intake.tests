@@ -53,3 +53,27 @@ test "a merged file has each join once, after the slips, whatever its direction 
   expect merged(lines.reversed().join("")) == once
   expect merged(once + lines[each(0..lines.size)]) == once
 }
+
+test "a merged file keeps its slips uncorrected, and has each redate once, after the joins" {
+  lines = [
+    "redate | ADA | Zoo | travel=yes 1/9 | 2026-09-02\n",
+    "redate | Ada | Zoo | Travel = unreadable (yes 1/9) | 2026-09-02\n",
+    "redate | Ada | Zoo | travel=yes 1/9 | 2026-09-01\n",
+    "redate | Ada | Zoo | travel=Yes 1/9 | 2026-09-01\n",
+    "same | Ida | Zoo | Ada | Zoo\n",
+    "v1 | Ada | Zoo | travel=yes 1/9\n",
+  ]
+
+  once = merged(lines.join(""))
+  expect once == """
+    v3 | Ada | Zoo | travel=unreadable (yes 1/9)
+    same | Ada | Zoo | Ida | Zoo
+    redate | Ada | Zoo | travel=unreadable (Yes 1/9) | 2026-09-01
+    redate | Ada | Zoo | travel=unreadable (yes 1/9) | 2026-09-01
+    redate | Ada | Zoo | travel=unreadable (yes 1/9) | 2026-09-02
+
+    """
+
+  expect merged(lines.reversed().join("")) == once
+  expect merged(once + lines[each(0..lines.size)]) == once
+}

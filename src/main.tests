@@ -470,6 +470,39 @@ test "no sheets are printed if two joined slips are both in groups" with scenari
   })
 }
 
+test "a redate of a withdrawal that has a readable date stops the merge" with scenarios {
+  with_tool(() => {
+    write_file(
+      "a.slips",
+      """
+        same | Ada Biron | Lakes | Ada Byron | Lakes
+        {ada_consent}
+        v2 | Ada Byron | Lakes | swimming=withdrawn 2026-10-05
+        redate | Ada Byron | Lakes | swimming=withdrawn 2026-10-05 | 2026-08-01
+        """,
+    )
+
+    expect run_command("merge --into office.slips a.slips") == stopped_by(
+      "a.slips:4: broken record: \"swimming=withdrawn 2026-10-05\" can't be redated:"
+        + " it has a readable date, and isn't a yes\n"
+    )
+
+    expect read_file("office.slips") is none
+  })
+}
+
+test "a new date in the future is a broken record, even in a merged file" with scenarios {
+  with_tool(() => {
+    start_on(2)
+    write_file("fix", "redate | Ada Byron | Lakes | swimming=no 2 Sept | 2020-09-02")
+    expect run_command("merge --into office fix") == CommandResult {}
+    start_on(1)
+    expect run_command("sheets --groups groups office") == stopped_by(
+      "office:1: broken record: \"2020-09-02\" can't be a new date: it's in the future\n"
+    )
+  })
+}
+
 // ## The date
 
 // Each is a time zone, and the moment at which 2027-06-10 begins there.

@@ -76,7 +76,7 @@ pub proof fn no_refusal_is_overlooked(
     }
   }
 
-  answer_is_in_a_record(line, field)
+  answer_is_in_a_record(line, field, today)
   if is_record(line) {
     line_has_a_slip(file.parts('\n'), contents.slips, line, today)
     prove every slip in contents.slips {
@@ -108,7 +108,7 @@ pub proof fn no_withdrawal_is_overlooked(
 
   field = field_around(start, question, end)
   withdrawal_is_in_a_field(start, question, end)
-  answer_is_in_a_record(line, field)
+  answer_is_in_a_record(line, field, today)
   if is_record(line) { no_refusal_is_overlooked(file, today, line, field, question) }
 }
 
@@ -118,7 +118,7 @@ pub proof fn no_buried_refusal_is_overlooked(file: List<u8>, today: Date, line: 
 
   claim is_stopped(read(file, today).problems)
 
-  buried_refusal_breaks_the_line(line, field)
+  buried_refusal_breaks_the_line(line, field, today)
 }
 
 spec fn withdrawal_text(question: Question) -> [u8] { question.name.bytes + "=withdrawn" }

@@ -76,16 +76,16 @@ proof fn yes_has_a_field(line: [u8], slip: Slip, answer: Answer, today: Date) {
 }
 
 // A field with an = in it can't pass for a blank line, a version or a name.
-proof fn answer_is_in_a_record(line: [u8], field: [u8]) {
+proof fn answer_is_in_a_record(line: [u8], field: [u8], today: Date) {
   require fields_on(line).has(field), field.trim().has('=')
 
-  claim is_broken(line) or (is_record(line) and fields_on(line)[3..].has(field))
+  claim is_broken(line, today) or (is_record(line) and fields_on(line)[3..].has(field))
 }
 
-proof fn buried_refusal_breaks_the_line(line: [u8], field: [u8]) {
+proof fn buried_refusal_breaks_the_line(line: [u8], field: [u8], today: Date) {
   require fields_on(line).has(field), buried.is_in(field.trim())
 
-  claim is_broken(line)
+  claim is_broken(line, today)
 }
 
 // ## A withdrawal with anything around it
@@ -348,7 +348,7 @@ proof fn line_reads_back(slip: Slip, today: Date) {
 proof fn file_reads_back(slips: [Slip], again: [Slip], today: Date) {
   require are_slips_on(file_text(slips).parts('\n'), again, today)
 
-  claim every line in file_text(slips).parts('\n') { not is_broken(line) }
+  claim every line in file_text(slips).parts('\n') { not is_broken(line, today) }
   claim again.size == slips.size
   claim every index, slip in slips { is_read_back(again[index], slip, today) }
 
