@@ -1,6 +1,6 @@
 // The office's corrections, and the ledger that merges them. Like the register it only ever grows,
 // so that no copy can take a correction away.
-import ./redates { Redate }
+import ./redates { Redate, SlipRedate }
 import ./slips { SlipId, SlipName }
 
 // `S` stands for a slip, by its names as they were typed or by their keys.
@@ -65,4 +65,11 @@ fn place(change: Change<SlipId>) -> (Int, List<SlipId>, List<Int>, Text) {
 
 pub fn Ledger.joins(self) -> List<(SlipId, SlipId)> {
   @by_id.filter_map((id, _) => if id.change is :same(one, other) { (one, other) } else { none })
+}
+
+pub fn Ledger.redates(self) -> List<SlipRedate> {
+  @by_id.filter_map((id, spelled) => {
+    (:redate(slip, redate), :redate(name, _)) = (id.change, spelled.change) else return none
+    SlipRedate { id: slip, name, redate }
+  })
 }

@@ -7,6 +7,7 @@ import ./consent { Answer, Question }
 import ./corrections { Ledger }
 import ./groups { Group }
 import ./joins
+import ./redates
 import ./slips { Register, Slip, SlipId }
 
 pub type Intake {
@@ -90,6 +91,7 @@ pub fn Intake.corrected_register(take self, all_groups: [Group]) -> Register {
 
   if @has_broken_record { fail BrokenRecord {} }
   var register = take @register
+  redates.apply(edit register, @ledger.redates())
   joins.apply(edit register, @ledger.joins(), all_groups)
   register
 }

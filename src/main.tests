@@ -470,6 +470,96 @@ test "no sheets are printed if two joined slips are both in groups" with scenari
   })
 }
 
+// Returns Ada's cell for swimming and any note on it, given her answers and their redates.
+fn swimming_after(answers: [Str], redates: [Str]) -> Text {
+  lines = answers.map(answer => "v2 | Ada Byron | Lakes | swimming={answer}")
+    + redates.map(redate => "redate | Ada Byron | Lakes | swimming={redate}")
+  write_file("slips", lines.join("\n"))
+  page = run_command("sheets --groups groups slips").stdout.lines()
+  notes = page.filter_map(line => line.strip_prefix("Ada Byron  Swimming:"))
+  "{page[5].words().list()[4]}{notes.join("")}"
+}
+
+test "a redated answer counts on its new date, as what it was meant to be" with scenarios {
+  with_tool(() => {
+    for yes in ["yes 1/9/2026", "YES", "yes 2062-09-01", "unreadable (yes 2026-09-01 if shallow)"] {
+      expect swimming_after([yes, "withdrawn 2026-08-31"], ["{yes} | 2026-09-01"])
+        == "yes yes (2026-09-01) after withdrawal (2026-08-31)"
+    }
+
+    for other in ["", "maybe", "yes, 1/9", "unreadable (yes 2026-09-01)", "unreadable (yes )"] {
+      expect swimming_after([other], ["{other} | 2026-09-01"])
+        == "NO answer unreadable (2026-09-01)"
+      expect swimming_after([other, "yes 2026-09-02"], ["{other} | 2026-09-01"]) == "yes"
+    }
+
+    expect swimming_after(["no 5 Oct", "yes 2026-10-05"], ["no 5 Oct | 2026-10-05"]) == "NO"
+    expect swimming_after(["no 5 Oct", "yes 2026-10-06"], ["no 5 Oct | 2026-10-05"]) == "yes"
+  })
+}
+
+test "of several new dates, a yes takes the earliest and a refusal the latest" with scenarios {
+  with_tool(() => {
+    expect swimming_after(
+      ["yes ?", "withdrawn 5?"],
+      [
+        "yes ? | 2026-09-04",
+        "yes ? | 2026-09-03",
+        "withdrawn 5? | 2026-09-01",
+        "withdrawn 5? | 2026-09-02",
+      ],
+    ) == "yes yes (2026-09-03) after withdrawal (2026-09-02)"
+  })
+}
+
+test "a moved yes covers an unreadable on its old day, and no other refusal" with scenarios {
+  moved: List<Str> = ["yes 2026-10-05 | 2026-09-01"]
+  with_tool(() => {
+    expect swimming_after(["yes 2026-10-05", "yse 2026-10-05"], moved) == "yes"
+    expect swimming_after(["yes 2026-10-05", "no 2026-10-05"], moved) == "NO"
+    expect swimming_after(["yes 2026-10-05", "yse 2026-10-04"], moved)
+      == "NO answer unreadable (2026-10-04)"
+    expect swimming_after(["yes 2026-10-05", "withdrawn 2026-10-05"], moved)
+      == "NO permission withdrawn (2026-10-05)"
+  })
+}
+
+test "one redate's outcome isn't redated by another" with scenarios {
+  moved = "yes 2026-10-05 | 2026-09-01"
+  with_tool(() => {
+    expect swimming_after(["yes ?", "no 2026-09-02"], ["yes ? | 2026-10-05", moved]) == "yes"
+    expect swimming_after(["yes 2026-10-05", ""], [" | 2026-10-05", moved])
+      == "NO answer unreadable (2026-10-05)"
+  })
+}
+
+test "a redate that matches nothing counts, unless it's of a yes" with scenarios {
+  with_tool(() => {
+    expect swimming_after(["yes 1/9"], ["Yes 1/9 | 2026-09-01"])
+      == "NO answer unreadable (date unknown)"
+    expect swimming_after(["yse 2026-10-05"], ["yes 2026-10-05 | 2026-09-01"])
+      == "NO answer unreadable (2026-10-05)"
+    expect swimming_after([], ["withdrawn 5 Oct | 2026-10-05"])
+      == "NO permission withdrawn (2026-10-05)"
+
+    expect print_with(["redate | Ada Biron | Lakes | photos=yes | 2026-09-01"]) == print_with([])
+    expect print_with(["redate | Ada Biron | Lakes | swimming=no 5 Oct | 2026-10-05"])
+      == print_with(["v2 | Ada Biron | Lakes | swimming=no 2026-10-05"])
+  })
+}
+
+test "a redate covers only what was typed under its own names" with scenarios {
+  with_tool(() => {
+    printed = print_with([
+      "v2 | Ada Biron | Lakes | swimming=no 5 Aug",
+      "same | Ada Biron | Lakes | Ada Byron | Lakes",
+      "redate | Ada Byron | Lakes | swimming=no 5 Aug | 2026-08-05",
+    ])
+
+    expect printed.stdout.contains("Ada Byron  yes     NO                   NO ")
+  })
+}
+
 test "a redate of a withdrawal that has a readable date stops the merge" with scenarios {
   with_tool(() => {
     write_file(

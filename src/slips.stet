@@ -102,7 +102,11 @@ pub fn Register.add_all(edit self, slips: [Slip]) {
   }
 }
 
-// This is only for applying corrections, to a register that won't be merged.
+// These two are only for applying corrections, to a register that won't be merged.
+pub fn Register.remove_answers(edit self, answers: Set<(SlipId, Answer)>) {
+  for id, edit slip in @by_id { slip.answers.retain(answer => not answers.has((id, answer))) }
+}
+
 pub fn Register.remove_all(edit self, ids: Set<SlipId>) {
   @by_id.retain((id, _) => not ids.has(id))
 }
