@@ -41,9 +41,10 @@ pub table Flaw   | message: Str {
 
 pub type Cause = broken(Damage) | flawed(Flaw)
 
-// `text` is the part of the line that's at fault.
-pub data Fault { text: Text, cause: Cause }
-pub data Problem { line_number: Int, fault: Fault }
+// `text` is the part of the line that's at fault. A flaw also has its answer and that answer's
+// slip, since a redate may cover it.
+pub data Fault { text: Text, cause: Cause, answer: Answer? = none }
+pub data Problem { line_number: Int, fault: Fault, slip: SlipName? = none }
 
 pub data Contents {
   slips: List<Slip> = [],
@@ -157,7 +158,8 @@ pub fn read(file: [u8], today: Date) -> Contents {
     if found is some(:record(record)) {
       contents.slips.push(record.slip)
       for fault in record.faults {
-        contents.problems.push(Problem { line_number: index + 1, fault })
+        slip = SlipName { child: record.slip.child, trip: record.slip.trip }
+        contents.problems.push(Problem { line_number: index + 1, fault, slip })
       }
 
       proof next_line_is_reported(lines[..index + 1], earlier, contents.problems, today)
@@ -293,7 +295,8 @@ fn read_answer(field: Str, version: Int, today: Date) -> Reading {
     flaw_in(answer, version, today)
   }
 
-  Reading { answer, fault: flaw.map(found => Fault { text: field.trim(), cause: :flawed(found) }) }
+  fault = flaw.map(found => Fault { text: field.trim(), cause: :flawed(found), answer })
+  Reading { answer, fault }
 }
 
 fn flaw_in(answer: Answer, version: Int, today: Date) -> Flaw? {

@@ -122,7 +122,7 @@ spec fn flawed_among(fields: [[u8]], today: Date) -> [[u8]] {
 }
 
 spec fn is_flaw_in(fault: Fault, field: [u8]) -> Bool {
-  fault.cause is :flawed(_) and fault.text == field.trim()
+  fault.cause is :flawed(_) and fault.text == field.trim() and fault.answer == answer_in(field)
 }
 
 // There's a fault for each flawed field, and there are no others.
@@ -234,7 +234,8 @@ spec fn are_reported(lines: [[u8]], problems: [Problem], today: Date) -> Bool {
 // The line that the problem names really has that fault. Lines are counted from 1.
 spec fn is_real(problem: Problem, lines: [[u8]], today: Date) -> Bool {
   line = lines.get(problem.line_number - 1) else return false
-  if problem.fault.cause is :broken(_) { return is_broken(line, today) }
+  if problem.fault.cause is :broken(_) { return is_broken(line, today) and problem.slip is none }
   is_record(line)
+    and problem.slip == slip_named(fields_on(line)[1], fields_on(line)[2])
     and any field in flawed_among(fields_on(line), today) { is_flaw_in(problem.fault, field) }
 }

@@ -2,12 +2,12 @@
 part proofs/intake
 
 import time { Date }
-import ./codec
+import ./codec { Problem }
 import ./consent { Answer, Question }
 import ./corrections { Ledger }
 import ./groups { Group }
 import ./joins
-import ./redates
+import ./redates { SlipAnswer }
 import ./slips { Register, Slip, SlipId }
 
 pub type Intake {
@@ -16,12 +16,14 @@ pub type Intake {
   ledger: Ledger = Ledger(),
   has_broken_record: Bool = false,
   pub readonly record_count: Int = 0,
-  pub readonly messages: Set<Text> = Set(),  // A file that's read twice is only reported once.
+  reports: List<Report> = [],
 }
   // Nothing is merged or printed on the strength of a yes from the future.
   claim every id: SlipId {
     consent.overrules_every_future_yes(@register.answers(id), @today)
   }
+
+data Report { file_name: Text, problem: Problem }
 
 pub data BrokenRecord {}
 
@@ -49,10 +51,9 @@ pub fn Intake.add_file(edit self, name: Str, file: [u8]) {
       or codec.read(file, @today).problems.any(problem => problem.fault.cause is :broken(_)))
 
   claim @today == old @today
-  claim every message in old @messages { @messages.has(message) }
-  claim every problem in codec.read(file, @today).problems {
-    @messages.has("{name}:{problem.line_number}: {problem.message()}")
-  }
+  claim @reports
+    == old @reports
+      + codec.read(file, @today).problems.map(problem => Report { file_name: name, problem })
 
   contents = codec.read(file, @today)
   proof codec.no_future_yes_stands(file, @today)
@@ -68,14 +69,31 @@ pub fn Intake.add_file(edit self, name: Str, file: [u8]) {
   @register.add_all(contents.slips)
   @ledger.add_all(contents.corrections)
   @record_count += contents.slips.size + contents.corrections.size
-  for problem in contents.problems {
-    @messages.add("{name}:{problem.line_number}: {problem.message()}")
-  }
-
+  @reports.append(contents.problems.map(problem => Report { file_name: name, problem }))
   if contents.problems.any(problem => problem.fault.cause is :broken(_)) {
     @has_broken_record = true
   }
 }
+
+// A redate in any file may cover an answer in any other, so call this once they've all been added.
+// A file that's read twice is only reported once.
+pub fn Intake.messages(self) -> List<Text> {
+  covered = redates.covered(@ledger.redates(), @register)
+  open = @reports.filter_map(report => {
+    if is_covered(report.problem, covered) { none } else { report.message() }
+  })
+
+  Set.of(open).into_list()
+}
+
+fn is_covered(problem: Problem, covered: Set<SlipAnswer>) -> Bool {
+  not covered.is_empty()  // This only saves time, since a name's key is slow to work out.
+    and problem.slip is some(slip)
+    and problem.fault.answer is some(answer)
+    and covered.has((slip.id(), answer))
+}
+
+fn Report.message(self) -> Text { "{@file_name}:{@problem.line_number}: {@problem.message()}" }
 
 // These two are the only ways to the slips, so that nothing is merged or printed from a part of
 // them.

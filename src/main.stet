@@ -54,12 +54,13 @@ fn read_files(files: [cli.File], today: Date) -> Intake {
 }
 
 fn check(intake: Intake) -> u8 {
+  messages = intake.messages()
   var report = ""
-  for message in intake.messages { report.add("{printf.replace_control_chars(message)}\n") }
-  problems = intake.messages.size.with_noun("problem", "problems")
+  for message in messages { report.add("{printf.replace_control_chars(message)}\n") }
+  problems = messages.size.with_noun("problem", "problems")
   report.add("{intake.record_count.with_noun("record", "records")} read, {problems}\n")
   io.write_stdout(report)
-  exit_code(intake.messages.size)
+  exit_code(messages.size)
 }
 
 // What the target already holds is merged too, so that saving can't overwrite a withdrawal.
@@ -68,16 +69,17 @@ fn merge(take intake: Intake, target: cli.File) -> u8 {
     if existing is some(file) { intake.add_file(target.text(), file) }
     intake.merged_file()
   }) catch e {
-    warn(intake.messages.keys())
+    warn(intake.messages())
     fail e
   }
 
-  warn(intake.messages.keys())
-  exit_code(intake.messages.size)
+  messages = intake.messages()
+  warn(messages)
+  exit_code(messages.size)
 }
 
 fn print_sheets(take intake: Intake, groups_file: cli.File, today: Date) -> u8 {
-  messages = intake.messages.keys()
+  messages = intake.messages()
   warn(messages)
   text = io.read_text(groups_file.path())
   all_groups = groups.read(groups_file.text(), text) catch e {

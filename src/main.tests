@@ -560,6 +560,50 @@ test "a redate covers only what was typed under its own names" with scenarios {
   })
 }
 
+const old_slips = """
+  v2 | Ada Byron | Lakes | travel=yes 2062-09-01 | swimming=yes 1/9/2026
+  v2 | Ben Okri | Lakes | emergency= | swimming=withdrawn 5 Oct
+  v2 | Cy Twombly | Lakes | swimming=yes 1/9/2026
+  """
+
+const fix_slips = """
+  redate | ADA BYRON | Lakes | travel=yes 2062-09-01 | 2026-09-01
+  redate | Ada Byron | Lakes | swimming=unreadable (yes 1/9/2026) | 2026-09-01
+  redate | Ben Okri | Lakes | emergency= | 2026-09-02
+  redate | Ben Okri | Lakes | swimming=withdrawn 5 Oct | 2026-10-05
+  same | Ada Biron | Lakes | Ada Byron | Lakes
+  """
+
+const more_slips = """
+  redate | Cy Twombly | Lakes | swimming=yes 1/9/2026 | 2026-09-01
+  same | ada byron | Lakes | Ada Biron | Lakes
+  redate | Ada Byron | Lakes | swimming=yes 1/9/2026 | 2026-09-01
+  """
+
+test "a covered answer isn't reported, whichever file has the redate" with scenarios {
+  with_tool(() => {
+    write_file("old.slips", old_slips)
+    write_file("fix.slips", fix_slips)
+    write_file("more.slips", more_slips)
+    expect run_command("check old.slips fix.slips") == CommandResult {
+      exit_code: 1,
+      stdout: """
+        old.slips:3: "swimming=yes 1/9/2026" has no readable date (YYYY-MM-DD), so it counts as no until it's mended
+        8 records read, 1 problem
+
+        """,
+    }
+
+    expect run_command("merge --into office.slips more.slips old.slips fix.slips")
+      == CommandResult {}
+    expect run_command("check old.slips office.slips")
+      == CommandResult { stdout: "12 records read, 0 problems\n" }
+
+    // Only the target has the redates now.
+    expect run_command("merge --into office.slips old.slips") == CommandResult {}
+  })
+}
+
 test "a redate of a withdrawal that has a readable date stops the merge" with scenarios {
   with_tool(() => {
     write_file(
