@@ -29,6 +29,8 @@ pub table Damage   | message: Str {
   dated_refusal    | "can't be redated: it has a readable date, and isn't a yes"
   not_earlier      | "can't be redated: a yes with a date can only move to an earlier day"
   bare_refusal     | "can't be redated: with no digit after its word, it can't be told from a new refusal"
+  bad_undo         | "doesn't have a same or a redate after its undo"
+  undone_undo      | "undoes an undo, and an undo can't be undone"
 }
 
 // What's wrong with one answer, which then counts as a refusal.

@@ -179,3 +179,13 @@ test "any other redate is broken, and the message says why" {
   expect_damage("redate | Ada | Zoo | swimming | 2026-09-01", :bad_field)
   expect_damage("redate |  | Zoo | swimming=yes | 2026-09-01", :bad_name)
 }
+
+test "an undo has to be followed by a join or a redate that fits the rules" {
+  expect_damage("undo", :bad_undo)
+  expect_damage("undo |", :bad_undo)
+  expect_damage("undo | v2 | Ada | Zoo | swimming=withdrawn 2026-10-05", :bad_undo)
+  expect_damage("undo | undo | same | Ada | Zoo | Ida | Zoo", :undone_undo)
+  expect_damage("undo | same | Ada | Zoo", :bad_same)
+  expect_damage("undo | {redate_line("withdrawn", "2026-10-05")}", :bare_refusal)
+  expect_damage("undo | {redate_line("yes", "2027-01-07")}", :future_new_date)
+}

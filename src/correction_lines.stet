@@ -2,6 +2,7 @@
 //
 //     same | Ada Biron | Lakes | Ada Byron | Lakes
 //     redate | Ada Byron | Lakes | swimming=yes 1/9/2026 | 2026-09-01
+//     undo | same | Ada Biron | Lakes | Ada Byron | Lakes
 part of codec
 
 // ## What they look like in a written file
@@ -20,7 +21,13 @@ spec fn change_text(change: Change<SlipName>) -> [u8] {
   }
 }
 
-spec fn correction_text(correction: Correction<SlipName>) -> [u8] { change_text(correction.change) }
+spec fn correction_text(correction: Correction<SlipName>) -> [u8] {
+  if correction.is_undo {
+    "undo | ".bytes + change_text(correction.change)
+  } else {
+    change_text(correction.change)
+  }
+}
 
 spec fn corrections_text(all: [Correction<SlipName>]) -> [u8] {
   last = all.last() else return []
@@ -29,7 +36,7 @@ spec fn corrections_text(all: [Correction<SlipName>]) -> [u8] {
 
 // ## Reading
 
-fn is_correction(text: Str) -> Bool { text.cut('|').0.trim() is "same" | "redate" }
+fn is_correction(text: Str) -> Bool { text.cut('|').0.trim() is "same" | "redate" | "undo" }
 
 fn read_correction(text: Str, today: Date) -> Correction<SlipName> {
   proved require not text.has('\n')
@@ -38,17 +45,28 @@ fn read_correction(text: Str, today: Date) -> Correction<SlipName> {
   claim if succeeds { correction_in(text.parts('|'), today) == some(result) }
   claim if fails fault { fault.cause is :broken(_) }
 
-  Correction { change: read_change(text, text.split('|').list(), today) }
+  fields = text.split('|').list()
+  if fields[0].trim() != "undo" {
+    return Correction { change: read_change(text, fields, today) }
+  }
+
+  if fields.size == 1 { fail broken(text, :bad_undo) }
+  Correction { change: read_change(text, fields[1..], today), is_undo: true }
 }
 
 // `text` is the whole line, for a message.
 fn read_change(text: Str, fields: [Str], today: Date) -> Change<SlipName> {
-  if fields[0].trim() == "same" {
-    if fields.size != 5 { fail broken(text, :bad_same) }
-    :same(read_slip_name(fields[1], fields[2]), read_slip_name(fields[3], fields[4]))
-  } else {
-    if fields.size != 5 { fail broken(text, :bad_redate) }
-    :redate(read_slip_name(fields[1], fields[2]), read_redate(fields[3], fields[4], today))
+  match fields[0].trim() {
+    "same" => {
+      if fields.size != 5 { fail broken(text, :bad_same) }
+      :same(read_slip_name(fields[1], fields[2]), read_slip_name(fields[3], fields[4]))
+    }
+    "redate" => {
+      if fields.size != 5 { fail broken(text, :bad_redate) }
+      :redate(read_slip_name(fields[1], fields[2]), read_redate(fields[3], fields[4], today))
+    }
+    "undo" => fail broken(text, :undone_undo)
+    else => fail broken(text, :bad_undo)
   }
 }
 
@@ -74,7 +92,14 @@ fn read_slip_name(child: Str, trip: Str) -> SlipName {
 fn write_correction(correction: Correction<SlipName>) -> Text {
   claim result == correction_text(correction)
 
-  match correction.change {
+  change = write_change(correction.change)
+  if correction.is_undo { "undo | {change}" } else { change }
+}
+
+fn write_change(change: Change<SlipName>) -> Text {
+  claim result == change_text(change)
+
+  match change {
     :same(one, other) => "same | {one.child} | {one.trip} | {other.child} | {other.trip}"
     :redate(slip, Redate { answer, date }) =>
       "redate | {slip.child} | {slip.trip} | {write_answer(answer)} | {date}"

@@ -1,12 +1,12 @@
 // The office's corrections, and the ledger that merges them. Like the register it only ever grows,
-// so that no copy can take a correction away.
+// so that no copy can take away a correction or an undo.
 import ./redates { Redate, SlipRedate }
 import ./slips { SlipId, SlipName }
 
 // `S` stands for a slip, by its names as they were typed or by their keys.
 pub type Change<S> = same(S, S) | redate(S, Redate)
 
-pub data Correction<S> { change: Change<S> }
+pub data Correction<S> { change: Change<S>, is_undo: Bool = false }
 
 pub type Ledger { by_id: Map<Correction<SlipId>, Correction<SlipName>> }
 
@@ -20,7 +20,7 @@ pub fn Ledger.add_all(edit self, corrections: [Correction<SlipName>]) {
 fn Ledger.add(edit self, correction: Correction<SlipName>) {
   (id, spelled) = normalized(correction.change)
   added = Correction { ..correction, change: spelled }
-  edit kept = @by_id.get_or_insert(Correction { change: id }, added)
+  edit kept = @by_id.get_or_insert(Correction { change: id, is_undo: correction.is_undo }, added)
   if spelling_rank(spelled) < spelling_rank(kept.change) { kept = added }
 }
 
@@ -46,10 +46,10 @@ fn spelling_rank(change: Change<SlipName>) -> List<slips.Rank> {
   }
 }
 
-// Returns each correction once. The list is the same whatever order they were added in, and however
-// often.
+// Returns each correction once, undone or not, and then each undo. The list is the same whatever
+// order they were added in, and however often.
 pub fn Ledger.corrections(self) -> List<Correction<SlipName>> {
-  @by_id.keys().sorted_by(id => place(id.change)).map(id => @by_id[id])
+  @by_id.keys().sorted_by(id => (id.is_undo, place(id.change))).map(id => @by_id[id])
 }
 
 // The joins come first. No two changes have the same place.
@@ -63,13 +63,23 @@ fn place(change: Change<SlipId>) -> (Int, List<SlipId>, List<Int>, Text) {
   }
 }
 
+// The change has been made, and has never been undone.
+pub fn Ledger.holds(self, change: Change<SlipId>) -> Bool {
+  @by_id.has(Correction { change }) and not @by_id.has(Correction { change, is_undo: true })
+}
+
+fn Ledger.holding(self) -> List<Change<SlipId>> {
+  @by_id.keys().map(id => id.change).filter(change => @holds(change))
+}
+
 pub fn Ledger.joins(self) -> List<(SlipId, SlipId)> {
-  @by_id.filter_map((id, _) => if id.change is :same(one, other) { (one, other) } else { none })
+  @holding().filter_map(change => if change is :same(one, other) { (one, other) } else { none })
 }
 
 pub fn Ledger.redates(self) -> List<SlipRedate> {
-  @by_id.filter_map((id, spelled) => {
-    (:redate(slip, redate), :redate(name, _)) = (id.change, spelled.change) else return none
-    SlipRedate { id: slip, name, redate }
+  @holding().filter_map(change => {
+    :redate(id, redate) = change else return none
+    :redate(name, _) = @by_id[Correction { change }].change else panic("its key is a redate")
+    SlipRedate { id, name, redate }
   })
 }

@@ -174,8 +174,9 @@ spec fn change_in(fields: [[u8]], today: Date) -> Change<SlipName>? {
 }
 
 spec fn correction_in(fields: [[u8]], today: Date) -> Correction<SlipName>? {
-  change = change_in(fields, today) else return none
-  Correction { change }
+  is_undo = fields.size > 0 and fields[0].trim() == "undo"
+  change = change_in(if is_undo { fields[1..] } else { fields }, today) else return none
+  Correction { change, is_undo }
 }
 
 // ## Lines

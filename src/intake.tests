@@ -77,3 +77,23 @@ test "a merged file keeps its slips uncorrected, and has each redate once, after
   expect merged(lines.reversed().join("")) == once
   expect merged(once + lines[each(0..lines.size)]) == once
 }
+
+test "the undos come last, and a merge keeps what they undo" {
+  lines = [
+    "undo | redate | Ada | Zoo | travel=yes | 2026-09-01\n",
+    "undo | same | Ida | Zoo | Ada | Zoo\n",
+    "undo | same | ADA | Zoo | Ida | Zoo\n",
+    "same | Ida | Zoo | Ada | Zoo\n",
+  ]
+
+  once = merged(lines.join(""))
+  expect once == """
+    same | Ada | Zoo | Ida | Zoo
+    undo | same | Ada | Zoo | Ida | Zoo
+    undo | redate | Ada | Zoo | travel=unreadable (yes) | 2026-09-01
+
+    """
+
+  expect merged(lines.reversed().join("")) == once
+  expect merged(once + lines[each(0..lines.size)]) == once
+}

@@ -604,6 +604,106 @@ test "a covered answer isn't reported, whichever file has the redate" with scena
   })
 }
 
+test "an answer is reported again once its redate is undone" with scenarios {
+  with_tool(() => {
+    write_file("all.slips", "{more_slips}\n{old_slips}\n{fix_slips}")
+    write_file(
+      "undo.slips",
+      "undo | redate | Ada Byron | Lakes | travel=yes 2062-09-01 | 2026-09-01",
+    )
+    expect run_command("merge --into office.slips all.slips") == CommandResult {}
+    expect run_command("check undo.slips office.slips") == CommandResult {
+      exit_code: 1,
+      stdout: """
+        office.slips:1: "travel=unreadable 2062-09-01" is dated in the future, so it counts as no
+        office.slips:1: "travel=yes 2062-09-01" is dated in the future, so it counts as no
+        10 records read, 2 problems
+
+        """,
+    }
+  })
+}
+
+const corrected_slips = """
+  v3 | Ada Byron | Lakes | travel=yes 2062-09-01 | swimming=yes 1/9/2026 | photos=yes 2026-09-01
+  v3 | Ada Biron | Lakes | photos=withdrawn 2026-10-05
+  v1 | Ada Biron | Lake | emergency=yes 2026-09-01
+  v2 | Ben Okry | Lakes | swimming=withdrawn 5 Oct | swimming=yes 2026-11-01
+  same | Ada Biron | Lakes | Ada Byron | Lakes
+  same | Ada Biron | Lakes | Ada Biron | Lake
+  same | Ben Okri | Lakes | Ben Okry | Lakes
+  redate | Ada Byron | Lakes | travel=yes 2062-09-01 | 2026-09-01
+  redate | Ada Byron | Lakes | swimming=yes 1/9/2026 | 2026-09-01
+  redate | Ben Okry | Lakes | swimming=withdrawn 5 Oct | 2026-10-05
+  redate | Ben Okry | Lakes | travel=yes 1/9/2026 | 2026-09-01
+  """
+
+// The merged file has to give the same, by itself and with the lines again.
+fn print_merged_or_not(slips: Str) -> CommandResult {
+  write_file("slips", slips)
+  printed = run_command("sheets --groups groups slips")
+  expect run_command("merge --into office slips") == CommandResult {}
+  for files in ["office", "office slips", "slips office"] {
+    expect run_command("sheets --groups groups {files}") == printed
+  }
+
+  printed
+}
+
+test "joins and redates mend a sheet together, merged or not" with scenarios {
+  with_tool(() => {
+    printed = print_merged_or_not(corrected_slips)
+    expect printed.exit_code == 0 and printed.stderr == ""
+    expect printed.stdout.ends_with("""
+      Ada Byron  yes     yes                  yes       NO      NO
+      Ben Okri   NO      NO                   yes       NO      NO
+
+      Notes
+      Ada Byron  Photos: permission withdrawn (2026-10-05)
+      Ben Okri   Swimming: yes (2026-11-01) after withdrawal (2026-10-05)
+      {closing}
+      """)
+  })
+}
+
+test "an undo cancels a join that comes after it, merged or not" with scenarios {
+  with_tool(() => {
+    printed = print_merged_or_not("""
+      undo | same | Ada Byron | Lakes | ADA BIRON | Lakes
+      redate | Ben Okry | Lakes | swimming=withdrawn 5 Oct | 2026-11-01
+      redate | Ada Byron | Lakes | swimming=no 6 Oct | 2026-10-06
+      {corrected_slips}
+      """)
+
+    expect printed.stdout.ends_with("""
+      Ada Byron  yes     NO                   NO        yes     NO
+      Ben Okri   NO      NO                   NO        NO      NO
+
+      Notes
+      Ben Okri  Swimming: permission withdrawn (2026-11-01)
+
+      Unmatched refusals: ask the office
+      Ada Biron  Lakes  Photos
+      {closing}
+      """)
+
+    expect printed.exit_code == 1
+    expect printed.stderr == """
+      "Lake" has slips but no groups: is the trip's name misspelled?
+      "Ada Biron" has a slip for "Lakes" but no group: is the name misspelled?
+
+      """
+  })
+}
+
+test "a correction and its undo that are merged at once are both kept" with scenarios {
+  with_tool(() => {
+    write_file("join", "same | Ada Biron | Lakes | Ada Byron | Lakes")
+    write_file("undo", "undo | same | Ada Biron | Lakes | Ada Byron | Lakes")
+    check_concurrent("merge --into office join", "merge --into office undo")
+  })
+}
+
 test "a redate of a withdrawal that has a readable date stops the merge" with scenarios {
   with_tool(() => {
     write_file(
