@@ -1,7 +1,9 @@
 // These tests run the real main on a simulated machine.
+import random
 import server/scenarios {
   CommandResult, check_all_or_nothing, check_concurrent, read_file, run_command, write_file,
 }
+import ./mended { Mended }
 import ./office { Office }
 import ./samples { Day }
 import ./school { School }
@@ -855,6 +857,68 @@ test "sheets warns of every slip that's on no sheet, and prints every note and r
     pages = printed.stdout.split('\u{c}').list()
     expect pages.size == school.parties.size
     for index, party in school.parties { expect pages[index].ends_with(school.below_table(party)) }
+  })
+}
+
+fn expect_sheets(printed: CommandResult, model: Mended) {
+  warnings = printed.stderr.lines().filter(line => not line.starts_with("slips:"))
+  if not model.clashing().is_empty() {
+    expect printed.exit_code == 2 and printed.stdout == ""
+    for child in model.clashing() { expect warnings.any(line => line.contains(child)) }
+    return
+  }
+
+  school = model.by_hand()
+  expect warnings.join("\n") == school.warnings().join("\n")
+  expect printed.exit_code
+    == if warnings.is_empty() and model.flawed_lines().is_empty() { 0 } else { 1 }
+
+  pages = printed.stdout.split('\u{c}').list()
+  expect pages.size == school.parties.size
+  for index, party in school.parties {
+    lines = pages[index].trim_start().lines()[5..]
+    for row, child in party.children {
+      expect lines[row].trim_prefix(child).words().list().join(" ")
+        == school.cells(child, party.trip).join(" ")
+    }
+
+    expect lines[party.children.size..].map(line => "{line}\n").join("")
+      == school.below_table(party)
+  }
+}
+
+test "corrections give the reports and sheets of a model that mends the slips by hand" (seed: u64)
+    with scenarios {
+  model = Mended(seed)
+  with_tool(() => {
+    start_on(mended.today)
+    write_file("slips", model.lines().join(""))
+    write_file("groups", model.by_hand().groups_file())
+    report = run_command("check slips").stdout.lines()
+    expect report.filter_map(line => line.split(':').get(1)?.to_int()) == model.flawed_lines()
+    expect report[report.size - 1].starts_with(model.lines().size.with_noun("record", "records"))
+    expect_sheets(run_command("sheets --groups groups slips"), model)
+  })
+}
+
+test "corrections and undos outlast old copies, merged in any order and however often" (seed: u64)
+    with scenarios {
+  model = Mended(seed)
+  var rng = random.new(seed), lines = model.lines()
+  rng.shuffle(edit lines)
+  cut = rng.below(lines.size)
+  with_tool(() => {
+    start_on(mended.today)
+    write_file("all", model.lines().join(""))
+    write_file("early", lines[..cut].join(""))
+    write_file("late", lines[cut..].join(""))
+    write_file("groups", model.by_hand().groups_file())
+    for merge in ["once all", "old early", "slips late", "slips old", "old slips", "slips early"] {
+      expect run_command("merge --into {merge}").exit_code < 2
+    }
+
+    expect read_file("slips") == read_file("once") and read_file("old") == read_file("once")
+    expect_sheets(run_command("sheets --groups groups slips"), model)
   })
 }
 

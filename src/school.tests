@@ -5,8 +5,8 @@ import unicode
 import ./consent { Question, Reply }
 
 // Both lists are in the order of a merged file, which isn't the order of their bytes.
-const children: List<Text> = ["Ada Biron", "Ada Byron", "de Wet", "Zoë"]
-const trips: List<Text> = ["Lake", "Lakes", "lido", "Zoo"]
+pub const children: List<Text> = ["Ada Biron", "Ada Byron", "de Wet", "Zoë"]
+pub const trips: List<Text> = ["Lake", "Lakes", "lido", "Zoo"]
 
 const headings: List<Text> = [
   "Travel",
@@ -17,8 +17,8 @@ const headings: List<Text> = [
 ]
 
 // `day` is in September 2020, or none if the date can't be read.
-data Entry { question: Question, reply: Reply, day: Int? }
-data Record { child: Text, trip: Text, entries: List<Entry> }
+pub data Entry { question: Question, reply: Reply, day: Int? }
+pub data Record { child: Text, trip: Text, entries: List<Entry> }
 pub data Party { trip: Text, supervisor: Text, children: List<Text> }
 pub data School { parties: List<Party>, records: List<Record> }
 
@@ -104,6 +104,11 @@ fn last_word(entries: [Entry]) -> Entry? {
 }
 
 fn is_yes(entries: [Entry]) -> Bool { last_word(entries)?.reply == :yes }
+
+// Returns a child's cells, from left to right.
+pub fn School.cells(self, child: Str, trip: Str) -> List<Text> {
+  Question.all.map(question => if is_yes(@entries(child, trip, question)) { "yes" } else { "NO" })
+}
 
 fn note(entries: [Entry]) -> Text? {
   last = try last_word(entries)
