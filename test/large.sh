@@ -28,3 +28,28 @@ code=0
 [ "$(grep -c '^Child [0-9]* *Lake  *Travel$' sheets)" = 25000 ]
 [ "$(grep -c '^Chlid 0 *Lakes  Swimming$' sheets)" = 5001 ]
 [ "$(grep -c '^Chlid' sheets)" = 5001 ]
+
+# Every child's slip is under another name, with an undated yes. Each is joined and redated, and
+# every tenth redate is undone.
+seq 50000 | sed 's/.*/v2 | Chlid & | Lakes | travel=yes 1\/9/' > undated
+seq 50000 | sed 's/.*/same | Chlid & | Lakes | Child & | Lakes/' > fixes
+seq 50000 | sed 's/.*/redate | Chlid & | Lakes | travel=yes 1\/9 | 2020-09-01/' >> fixes
+grep '^redate | Chlid [0-9]*0 ' fixes | sed 's/^/undo | /' > undos
+"$PROGRAM" merge --into mended fixes undated
+code=0
+"$PROGRAM" sheets --groups groups undos mended > sheets 2> warnings || code=$?
+[ "$code" = 1 ]
+[ "$(grep -c '^Child [0-9]* *yes *NO *NO *NO *NO$' sheets)" = 45000 ]
+[ "$(grep -c 'has no readable date' warnings)" = 5000 ]
+
+# One chain joins them all to one child, who has 50,000 redates of her own.
+seq 50000 | awk '{ print "same | Child " $1 " | Lakes | Child " $1 - 1 " | Lakes" }' > chain
+seq 50000 | sed 's/.*/v1 | Child 0 | Lakes | emergency=yes &/' >> chain
+seq 50000 | sed 's/.*/redate | Child 0 | Lakes | emergency=yes & | 2020-09-01/' >> chain
+echo 'Lakes | Mr Okafor | Child 0' > group
+"$PROGRAM" sheets --groups group old new chain > sheets
+grep -q '^Child 0 *yes *yes *NO *NO *NO$' sheets
+code=0
+"$PROGRAM" sheets --groups groups old chain > sheets 2> warnings || code=$?
+[ "$code" = 2 ]
+[ "$(grep -c 'are joined, but both are in groups' warnings)" = 49999 ]
