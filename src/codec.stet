@@ -1,12 +1,12 @@
 // The text format. A record is one line, which stands by itself:
 //
 //     v2 | Ada Byron | Lakes | travel=yes 2026-09-01 | swimming=withdrawn 2026-10-05
-part correction_lines, grammar, safety, proofs/codec
+part correction_lines, grammar, safety, proofs/codec, proofs/correction_lines
 
 import time { Date }
 import ./buried
 import ./consent { Answer, Question, Reply, is_future_yes, is_overruled }
-import ./corrections { Change, Correction }
+import ./corrections { Change, Correction, is_from_the_future }
 import ./names { Name }
 import ./redates { Redate }
 import ./slips { Slip, SlipName }
@@ -105,14 +105,20 @@ pub spec fn is_read_back(again: Slip, slip: Slip, today: Date) -> Bool {
 }
 
 // Writing and reading again loses nothing, on any day. All that it adds is a refusal for each yes
-// from the future.
-pub proof fn reads_back_on_any_day(slips: List<Slip>, today: Date) {
-  spec again = read(write(slips), today).slips
-  claim again.size == slips.size
-  claim every index, slip in slips { is_read_back(again[index], slip, today) }
-  claim not is_stopped(read(write(slips), today).problems)
+// from the future. Only a new date that's in the future can break a record.
+pub proof fn reads_back_on_any_day(
+  slips: List<Slip>,
+  corrections: List<Correction<SlipName>>,
+  today: Date,
+) {
+  spec again = read(write(slips, corrections), today)
+  claim again.slips.size == slips.size
+  claim every index, slip in slips { is_read_back(again.slips[index], slip, today) }
+  claim if every correction in corrections { not is_from_the_future(correction, today) } {
+    again.corrections == corrections and not is_stopped(again.problems)
+  }
 
-  file_reads_back(slips, again, today)
+  file_reads_back(slips, corrections, again.slips, today)
 }
 
 pub proof fn reads_back(slips: List<Slip>, today: Date) {
@@ -120,7 +126,7 @@ pub proof fn reads_back(slips: List<Slip>, today: Date) {
 
   claim read(write(slips), today).slips == slips
 
-  reads_back_on_any_day(slips, today)
+  reads_back_on_any_day(slips, [], today)
   prove every slip in slips {
     slip.answers.filter_map(answer => refusal_if_future(answer, today)).size == 0
   }

@@ -36,7 +36,12 @@ spec fn corrections_text(all: [Correction<SlipName>]) -> [u8] {
 
 // ## Reading
 
-fn is_correction(text: Str) -> Bool { text.cut('|').0.trim() is "same" | "redate" | "undo" }
+fn is_correction(text: Str) -> Bool {
+  claim if result { not make_a_record(text.parts('|')) }
+  claim result or every today: Date { correction_in(text.parts('|'), today) is none }
+
+  text.cut('|').0.trim() is "same" | "redate" | "undo"
+}
 
 fn read_correction(text: Str, today: Date) -> Correction<SlipName> {
   proved require not text.has('\n')
@@ -56,6 +61,13 @@ fn read_correction(text: Str, today: Date) -> Correction<SlipName> {
 
 // `text` is the whole line, for a message.
 fn read_change(text: Str, fields: [Str], today: Date) -> Change<SlipName> {
+  proved require fields.size > 0
+  proved require every field in fields { not field.has('|') and not field.has('\n') }
+
+  claim succeeds == (change_in(fields, today) is not none)
+  claim if succeeds { change_in(fields, today) == some(result) }
+  claim if fails fault { fault.cause is :broken(_) }
+
   match fields[0].trim() {
     "same" => {
       if fields.size != 5 { fail broken(text, :bad_same) }
@@ -72,6 +84,12 @@ fn read_change(text: Str, fields: [Str], today: Date) -> Change<SlipName> {
 
 // The quoted answer is read as a record's is, and its flaw is what's being mended.
 fn read_redate(quote: Str, new_date: Str, today: Date) -> Redate {
+  proved require not quote.has('|'), not quote.has('\n')
+
+  claim succeeds == (redate_in(quote, new_date, today) is not none)
+  claim if succeeds { redate_in(quote, new_date, today) == some(result) }
+  claim if fails fault { fault.cause is :broken(_) }
+
   answer = read_answer(quote, newest_version, today).answer
   date = Date.parse(new_date.trim()) else fail broken(new_date, :bad_new_date)
   if date > today { fail broken(new_date, :future_new_date) }
@@ -84,6 +102,10 @@ fn read_redate(quote: Str, new_date: Str, today: Date) -> Redate {
 }
 
 fn read_slip_name(child: Str, trip: Str) -> SlipName {
+  claim succeeds == (slip_named(child, trip) is not none)
+  claim if succeeds { slip_named(child, trip) == some(result) }
+  claim if fails fault { fault.cause is :broken(_) }
+
   SlipName { child: read_name(child), trip: read_name(trip) }
 }
 

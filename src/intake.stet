@@ -4,7 +4,7 @@ part proofs/intake
 import time { Date }
 import ./codec { Problem }
 import ./consent { Answer, Question }
-import ./corrections { Ledger }
+import ./corrections { Change, Correction, Ledger }
 import ./groups { Group }
 import ./joins
 import ./redates { SlipAnswer }
@@ -22,6 +22,8 @@ pub type Intake {
   claim every id: SlipId {
     consent.overrules_every_future_yes(@register.answers(id), @today)
   }
+
+  claim @ledger.has_no_future_date(@today)
 
 data Report { file_name: Text, problem: Problem }
 
@@ -46,6 +48,22 @@ pub fn Intake.add_file(edit self, name: Str, file: [u8]) {
   claim every slip in codec.read(file, @today).slips { @register.has(slip.id()) }
   claim every id: SlipId { @register.has(id) or not (old @register).has(id) }
 
+  // The same goes for corrections and undos.
+  claim every id: Correction<SlipId> {
+    @ledger.has(id)
+      == ((old @ledger).has(id) or corrections.is_among(id, codec.read(file, @today).corrections))
+  }
+
+  // So a correction holds until a file undoes it, and no file brings it back.
+  claim every change: Change<SlipId> {
+    undo = Correction { change, is_undo: true }
+    if (old @ledger).has(undo) or corrections.is_among(undo, codec.read(file, @today).corrections) {
+      not @ledger.holds(change)
+    } else {
+      @ledger.holds(change) or not (old @ledger).holds(change)
+    }
+  }
+
   claim @has_broken_record
     == (old @has_broken_record
       or codec.read(file, @today).problems.any(problem => problem.fault.cause is :broken(_)))
@@ -57,6 +75,7 @@ pub fn Intake.add_file(edit self, name: Str, file: [u8]) {
 
   contents = codec.read(file, @today)
   proof codec.no_future_yes_stands(file, @today)
+  proof codec.no_future_date_is_given(file, @today)
   prove every id: SlipId {
     consent.overrules_every_future_yes(
       @register.answers(id) + slips.answers_for(contents.slips, id),
@@ -122,8 +141,15 @@ pub proof fn merged_file_reads_back(intake: Intake, day: Date, id: SlipId) {
   spec contents = codec.read(intake.merged_file(), day)
   spec merged = intake.register.answers(id)
   spec again = slips.answers_for(contents.slips, id)
-  claim not codec.is_stopped(contents.problems)
   claim every answer in merged { again.has(answer) }
+
+  // Only a day before one of the new dates can break a record, or lose a correction.
+  claim day < intake.today or intake.ledger.has_no_future_date(day)
+  claim if intake.ledger.has_no_future_date(day) {
+    not codec.is_stopped(contents.problems) and every correction: Correction<SlipId> {
+      corrections.is_among(correction, contents.corrections) == intake.ledger.has(correction)
+    }
+  }
 
   // Only a clock that has gone back can add anything, and that never allows more.
   claim if day >= intake.today {
@@ -135,7 +161,13 @@ pub proof fn merged_file_reads_back(intake: Intake, day: Date, id: SlipId) {
   }
 
   written = intake.register.slips()
-  codec.reads_back_on_any_day(written, day)
+  codec.reads_back_on_any_day(written, intake.ledger.corrections(), day)
+  prove if intake.ledger.has_no_future_date(day) {
+    every correction in intake.ledger.corrections() {
+      not corrections.is_from_the_future(correction, day)
+    }
+  }
+
   prove every answer in merged { slips.answers_for(written, id).has(answer) }
   prove every answer in slips.answers_for(written, id) { merged.has(answer) }
   answers_read_back(written, contents.slips, id, day)

@@ -54,11 +54,26 @@ pub proof fn no_future_yes_stands(file: List<u8>, today: Date) {
   }
 }
 
+pub proof fn no_future_date_is_given(file: List<u8>, today: Date) {
+  claim every correction in read(file, today).corrections {
+    not is_from_the_future(correction, today)
+  }
+}
+
 pub spec fn is_stopped(problems: [Problem]) -> Bool {
   any problem in problems { problem.fault.cause is :broken(_) }
 }
 
+// The line is a redate, or the undo of one, of an answer to the question that has no readable date.
+spec fn quotes_undated(line: [u8], question: Question, today: Date) -> Bool {
+  correction_on(line, today) is some(correction)
+    and correction.change is :redate(_, redate)
+    and redate.answer.question == question
+    and redate.answer.date is none
+}
+
 // Any word but yes is a refusal, on the date that's written, or else the file has a broken record.
+// A redate may only quote one if it has no readable date.
 pub proof fn no_refusal_is_overlooked(
   file: List<u8>,
   today: Date,
@@ -70,7 +85,8 @@ pub proof fn no_refusal_is_overlooked(
   require question_in(field) == some(question), word_in(field) != "yes"
 
   spec contents = read(file, today)
-  claim is_stopped(contents.problems) or any slip in contents.slips {
+  spec is_quoted = quotes_undated(line, question, today) and date_in(field) is none
+  claim is_stopped(contents.problems) or is_quoted or any slip in contents.slips {
     is_about(line, slip) and any answer in slip.answers {
       answer.question == question and answer.reply != :yes and answer.date == date_in(field)
     }
@@ -101,7 +117,8 @@ pub proof fn no_withdrawal_is_overlooked(
   require file.parts('\n').has(line)
 
   spec contents = read(file, today)
-  claim is_stopped(contents.problems) or any slip in contents.slips {
+  spec is_quoted = quotes_undated(line, question, today)
+  claim is_stopped(contents.problems) or is_quoted or any slip in contents.slips {
     is_about(line, slip)
       and any answer in slip.answers { answer.question == question and answer.reply != :yes }
   }
@@ -109,7 +126,7 @@ pub proof fn no_withdrawal_is_overlooked(
   field = field_around(start, question, end)
   withdrawal_is_in_a_field(start, question, end)
   answer_is_in_a_record(line, field, today)
-  if is_record(line) { no_refusal_is_overlooked(file, today, line, field, question) }
+  if not is_broken(line, today) { no_refusal_is_overlooked(file, today, line, field, question) }
 }
 
 // A refusal that has lost its = stops the work, whichever field it's in.

@@ -22,6 +22,10 @@ pub data SlipName { child: Name, trip: Name }
 pub fn SlipName.id(self) -> SlipId { SlipId(@child, @trip) }
 pub fn SlipName.rank(self) -> List<Rank> { [spelling_rank(@child), spelling_rank(@trip)] }
 
+pub spec fn is_name_of(name: SlipName, id: SlipId) -> Bool {
+  has_key(name.child, id.child) and has_key(name.trip, id.trip)
+}
+
 pub fn SlipName.slip(self, answers: [Answer]) -> Slip {
   Slip { child: @child, trip: @trip, answers }
 }

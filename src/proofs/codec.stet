@@ -75,17 +75,53 @@ proof fn yes_has_a_field(line: [u8], slip: Slip, answer: Answer, today: Date) {
   }
 }
 
-// A field with an = in it can't pass for a blank line, a version or a name.
+proof fn date_holds_no_answer(text: [u8]) {
+  claim time.parsed_date(text) is none or not (text.has('=') or buried.is_in(text))
+}
+
+spec fn is_quote(field: [u8], change: Change<SlipName>) -> Bool {
+  is_answer(field) and change is :redate(_, redate) and answer_in(field) == some(redate.answer)
+}
+
+proof fn change_hides_nothing(fields: [[u8]], field: [u8], today: Date) {
+  require fields.has(field), field.trim().has('=') or buried.is_in(field.trim())
+
+  claim if change_in(fields, today) is some(change) { is_quote(field, change) }
+
+  date_holds_no_answer(field.trim())
+}
+
+proof fn correction_hides_nothing(line: [u8], field: [u8], today: Date) {
+  require fields_on(line).has(field), field.trim().has('=') or buried.is_in(field.trim())
+
+  claim if correction_on(line, today) is some(correction) { is_quote(field, correction.change) }
+
+  fields = fields_on(line)
+  if fields[0].trim() == "undo" {
+    prove fields[1..].has(field)
+    change_hides_nothing(fields[1..], field, today)
+  } else {
+    change_hides_nothing(fields, field, today)
+  }
+}
+
+// A field with an = in it can't pass for a blank line, a version, a name or a date.
 proof fn answer_is_in_a_record(line: [u8], field: [u8], today: Date) {
   require fields_on(line).has(field), field.trim().has('=')
 
-  claim is_broken(line, today) or (is_record(line) and fields_on(line)[3..].has(field))
+  claim is_broken(line, today)
+    or (is_record(line) and fields_on(line)[3..].has(field))
+    or (correction_on(line, today) is some(correction) and is_quote(field, correction.change))
+
+  correction_hides_nothing(line, field, today)
 }
 
 proof fn buried_refusal_breaks_the_line(line: [u8], field: [u8], today: Date) {
   require fields_on(line).has(field), buried.is_in(field.trim())
 
   claim is_broken(line, today)
+
+  correction_hides_nothing(line, field, today)
 }
 
 // ## A withdrawal with anything around it
@@ -151,12 +187,6 @@ proof fn withdrawal_is_in_a_field(start: [u8], question: Question, end: [u8]) {
 }
 
 // ## How the reader's cuts fall in what the writer wrote
-
-spec fn are_lines_of(lines: [[u8]], slips: [Slip]) -> Bool {
-  lines.size == slips.size + 1
-    and lines[slips.size].size == 0
-    and every index, slip in slips { lines[index] == slip_text(slip) }
-}
 
 spec fn are_fields_of(fields: [[u8]], child: Name, trip: Name, answers: [Answer]) -> Bool {
   fields.size == answers.size + 3
@@ -264,14 +294,6 @@ proof fn record_is_one_line(child: Name, trip: Name, answers: [Answer]) {
   }
 }
 
-proof fn file_has_lines(slips: [Slip]) {
-  decreases slips.size
-
-  claim are_lines_of(file_text(slips).parts('\n'), slips)
-
-  lines_before(slips, [])
-}
-
 proof fn lines_before(slips: [Slip], rest: [u8]) {
   decreases slips.size
 
@@ -332,7 +354,7 @@ proof fn fields_read_back(fields: [[u8]], answers: [Answer], today: Date) {
 
 proof fn line_reads_back(slip: Slip, today: Date) {
   spec line = slip_text(slip)
-  claim is_record(line)
+  claim is_record(line) and correction_on(line, today) is none
   claim every again: Slip {
     if make_slip(fields_on(line), again, today) { is_read_back(again, slip, today) }
   }
@@ -345,18 +367,39 @@ proof fn line_reads_back(slip: Slip, today: Date) {
   fields_read_back(fields_on(line)[3..], slip.answers, today)
 }
 
-proof fn file_reads_back(slips: [Slip], again: [Slip], today: Date) {
-  require are_slips_on(file_text(slips).parts('\n'), again, today)
+proof fn slip_lines_read_back(slips: [Slip], lines: [[u8]], today: Date) {
+  require lines == slips.map(slip => slip_text(slip))
 
-  claim every line in file_text(slips).parts('\n') { not is_broken(line, today) }
+  claim every line in lines { is_record(line) and correction_on(line, today) is none }
+  claim lines.filter(line => is_record(line)) == lines
+  claim lines.filter_map(line => correction_on(line, today)).size == 0
+
+  prove every slip in slips {
+    is_record(slip_text(slip)) and correction_on(slip_text(slip), today) is none
+  } by {
+    line_reads_back(slip, today)
+  }
+}
+
+proof fn file_reads_back(slips: [Slip], all: [Correction<SlipName>], again: [Slip], today: Date) {
+  spec lines = (file_text(slips) + corrections_text(all)).parts('\n')
+
+  require are_slips_on(lines, again, today)
+
   claim again.size == slips.size
   claim every index, slip in slips { is_read_back(again[index], slip, today) }
+  claim if every correction in all { not is_from_the_future(correction, today) } {
+    lines.filter_map(line => correction_on(line, today)) == all
+      and every line in lines { not is_broken(line, today) }
+  }
 
-  lines = file_text(slips).parts('\n')
-  file_has_lines(slips)
-  prove every slip in slips { is_record(slip_text(slip)) } by { line_reads_back(slip, today) }
-  prove not is_record(lines[slips.size])
-  prove lines.filter(line => is_record(line)) == lines[..slips.size]
+  first = slips.map(slip => slip_text(slip))
+  rest = corrections_text(all).parts('\n')
+  lines_before(slips, corrections_text(all))
+  prove lines == first + rest
+  slip_lines_read_back(slips, first, today)
+  corrections_read_back(all, today)
+  prove lines.filter(line => is_record(line)) == first
   prove every index, slip in slips { is_read_back(again[index], slip, today) } by {
     line_reads_back(slip, today)
   }
