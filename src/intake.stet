@@ -97,6 +97,11 @@ pub fn Intake.add_file(edit self, name: Str, file: [u8]) {
 // A redate in any file may cover an answer in any other, so call this once they've all been added.
 // A file that's read twice is only reported once.
 pub fn Intake.messages(self) -> List<Text> {
+  claim every report in @reports { @covers(report.problem) or result.has(report.message()) }
+  claim every message in result {
+    any report in @reports { not @covers(report.problem) and message == report.message() }
+  }
+
   covered = redates.covered(@ledger.redates(), @register)
   open = @reports.filter_map(report => {
     if is_covered(report.problem, covered) { none } else { report.message() }
@@ -105,14 +110,29 @@ pub fn Intake.messages(self) -> List<Text> {
   Set.of(open).into_list()
 }
 
+spec fn Intake.covers(self, problem: Problem) -> Bool {
+  problem.slip is some(slip) and problem.fault.answer is some(answer) and any id: SlipId {
+    slips.is_name_of(slip, id) and redates.is_covered(id, answer, @ledger.redates(), @register)
+  }
+}
+
 fn is_covered(problem: Problem, covered: Set<SlipAnswer>) -> Bool {
+  claim result
+    == (problem.slip is some(slip)
+      and problem.fault.answer is some(answer)
+      and any id: SlipId { slips.is_name_of(slip, id) and covered.has((id, answer)) })
+
   not covered.is_empty()  // This only saves time, since a name's key is slow to work out.
     and problem.slip is some(slip)
     and problem.fault.answer is some(answer)
     and covered.has((slip.id(), answer))
 }
 
-fn Report.message(self) -> Text { "{@file_name}:{@problem.line_number}: {@problem.message()}" }
+fn Report.message(self) -> Text {
+  claim result == "{@file_name}:{@problem.line_number}: {@problem.message()}"
+
+  "{@file_name}:{@problem.line_number}: {@problem.message()}"
+}
 
 // These two are the only ways to the slips, so that nothing is merged or printed from a part of
 // them.
@@ -127,8 +147,7 @@ pub fn Intake.corrected_register(take self, all_groups: [Group]) -> Register {
   claim (fails BrokenRecord) == @has_broken_record
 
   if @has_broken_record { fail BrokenRecord {} }
-  var register = take @register
-  redates.apply(edit register, @ledger.redates())
+  var register = redates.applied(take @register, @ledger.redates())
   joins.apply(edit register, @ledger.joins(), all_groups)
   register
 }

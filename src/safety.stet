@@ -54,6 +54,15 @@ pub proof fn no_future_yes_stands(file: List<u8>, today: Date) {
   }
 }
 
+// A redate can only make a yes of an answer that was typed as one. A field whose word is
+// `unreadable` is how a merge wrote some other field, and reads back as that did.
+pub proof fn only_a_yes_is_redated_to_yes(field: List<u8>, answer: Answer) {
+  require answer_in(field) == some(answer), consent.is_remark(remark_in(field))
+  require word_in(field) != "unreadable"
+
+  claim redates.is_yes(answer) == (word_in(field) == "yes")
+}
+
 pub proof fn no_future_date_is_given(file: List<u8>, today: Date) {
   claim every correction in read(file, today).corrections {
     not is_from_the_future(correction, today)

@@ -93,10 +93,15 @@ pub fn Register.add_all(edit self, slips: [Slip]) {
   }
 
   claim every slip in slips { @has(slip.id()) }
-  claim every id: SlipId { @has(id) or not (old self).has(id) }
+  claim every id: SlipId {
+    @has(id) == ((old self).has(id) or any slip in slips { has_id(slip, id) })
+  }
 
   for index, slip in slips {
-    invariant every id: SlipId { @has(id) or not (old self).has(id) }
+    invariant every id: SlipId {
+      @has(id) == ((old self).has(id) or any done in slips[..index] { has_id(done, id) })
+    }
+
     invariant every done in slips[..index] { @has(done.id()) }
     invariant every id: SlipId {
       @answers(id) == (old self).answers(id) + answers_for(slips[..index], id)
@@ -108,6 +113,14 @@ pub fn Register.add_all(edit self, slips: [Slip]) {
 
 // These two are only for applying corrections, to a register that won't be merged.
 pub fn Register.remove_answers(edit self, answers: Set<(SlipId, Answer)>) {
+  claim every id: SlipId { @has(id) == (old self).has(id) }
+  claim every id: SlipId {
+    every answer: Answer {
+      @answers(id).has(answer)
+        == ((old self).answers(id).has(answer) and not answers.has((id, answer)))
+    }
+  }
+
   for id, edit slip in @by_id { slip.answers.retain(answer => not answers.has((id, answer))) }
 }
 
