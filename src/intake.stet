@@ -147,9 +147,8 @@ pub fn Intake.corrected_register(take self, all_groups: [Group]) -> Register {
   claim (fails BrokenRecord) == @has_broken_record
 
   if @has_broken_record { fail BrokenRecord {} }
-  var register = redates.applied(take @register, @ledger.redates())
-  joins.apply(edit register, @ledger.joins(), all_groups)
-  register
+  redated = redates.applied(take @register, @ledger.redates())
+  joins.applied(redated, @ledger.joins(), all_groups)
 }
 
 // `add_file` adds `again` to the register when the merged file is read on `day`, whether that's to

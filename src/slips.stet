@@ -125,6 +125,14 @@ pub fn Register.remove_answers(edit self, answers: Set<(SlipId, Answer)>) {
 }
 
 pub fn Register.remove_all(edit self, ids: Set<SlipId>) {
+  claim every id: SlipId {
+    if ids.has(id) {
+      not @has(id)
+    } else {
+      @has(id) == (old self).has(id) and @answers(id) == (old self).answers(id)
+    }
+  }
+
   @by_id.retain((id, _) => not ids.has(id))
 }
 
