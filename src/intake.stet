@@ -145,10 +145,80 @@ pub fn Intake.merged_file(self) -> List<u8> {
 
 pub fn Intake.corrected_register(take self, all_groups: [Group]) -> Register {
   claim (fails BrokenRecord) == @has_broken_record
+  claim fails == (@has_broken_record or joins.has_clash(@ledger.joins(), all_groups))
+
+  // The redates come before the joins.
+  claim if succeeds {
+    redated = redates.applied(old @register, @ledger.redates())
+    identical(result, joins.applied(redated, @ledger.joins(), all_groups))
+  }
+
+  // If there are no corrections, or all are undone, the sheets get the slips as they were read.
+  claim if not @has_broken_record and every change: Change<SlipId> { not @ledger.holds(change) } {
+    succeeds and identical(result, old @register)
+  }
 
   if @has_broken_record { fail BrokenRecord {} }
+  prove if @ledger.joins().first() is some(join) { @ledger.holds(:same(join.0, join.1)) }
+  prove if @ledger.redates().first() is some(one) { @ledger.holds(:redate(one.id, one.redate)) }
   redated = redates.applied(take @register, @ledger.redates())
   joins.applied(redated, @ledger.joins(), all_groups)
+}
+
+// Whatever the corrections, a `no` or `withdrawn` with a date counts on that date for the child
+// that it was typed for or is joined to. If there's no such child, it stays on its own slip.
+pub proof fn no_correction_hides_a_dated_refusal(
+  intake: Intake,
+  all_groups: [Group],
+  typed_under: SlipId,
+  refusal: Answer,
+) {
+  require intake.corrected_register(all_groups) succeeds
+  require intake.register.answers(typed_under).has(refusal)
+  require refusal.reply is :no | :withdrawn, refusal.date is not none
+
+  spec corrected = intake.corrected_register(all_groups)
+  spec all_joins = intake.ledger.joins()
+  claim every child: SlipId {
+    if groups.is_placed(child, all_groups) and joins.is_joined(typed_under, child, all_joins) {
+      corrected.answers(child).has(refusal)
+    }
+  }
+
+  claim joins.is_on_a_sheet(typed_under, all_joins, all_groups)
+    or corrected.answers(typed_under).has(refusal)
+
+  prove not redates.is_covered(typed_under, refusal, intake.ledger.redates(), intake.register)
+  prove redates.applied(intake.register, intake.ledger.redates()).answers(typed_under).has(refusal)
+}
+
+// Whatever the corrections, a yes on a slip was typed on that slip or on one that's joined to it.
+pub proof fn no_correction_makes_up_a_yes(
+  intake: Intake,
+  all_groups: [Group],
+  id: SlipId,
+  yes: Answer,
+) {
+  require intake.corrected_register(all_groups) succeeds
+  require intake.corrected_register(all_groups).answers(id).has(yes), yes.reply == :yes
+
+  claim any typed_under: SlipId {
+    joins.is_joined(typed_under, id, intake.ledger.joins())
+      and any typed in intake.register.answers(typed_under) { redates.backs(typed, yes) }
+  }
+
+  redated = redates.applied(intake.register, intake.ledger.redates())
+  prove any from: SlipId {
+    redated.answers(from).has(yes) and joins.is_joined(from, id, intake.ledger.joins())
+  }
+
+  prove every from: SlipId {
+    if redated.answers(from).has(yes) {
+      any typed in intake.register.answers(from) { redates.backs(typed, yes) }
+    }
+  } by {
+    redates.every_yes_was_typed(intake.register, intake.ledger.redates(), from, yes)
+  }
 }
 
 // `add_file` adds `again` to the register when the merged file is read on `day`, whether that's to

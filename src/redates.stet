@@ -284,3 +284,26 @@ pub fn applied(take register: Register, redates: [SlipRedate]) -> Register {
 
   register
 }
+
+// `typed` is a yes to the same question, and has no date or one that's no earlier.
+pub spec fn backs(typed: Answer, yes: Answer) -> Bool {
+  is_yes(typed) and typed.question == yes.question and not consent.is_later(yes, typed)
+}
+
+pub proof fn every_yes_was_typed(
+  register: Register,
+  redates: [SlipRedate],
+  id: SlipId,
+  yes: Answer,
+) {
+  require yes.reply == :yes
+
+  claim if register.answers(id).has(yes) or is_outcome(id, yes, redates, register) {
+    any typed in register.answers(id) { backs(typed, yes) }
+  }
+
+  prove backs(yes, yes)
+  prove every one in redates {
+    if is_outcome_of(yes, one.redate) { backs(one.redate.answer, yes) }
+  }
+}
