@@ -11,7 +11,7 @@ Build it with `stet build`, which writes tmp/main. Then:
 
 - `check` reports each malformed record by file and line.
 - `merge` adds the files to the one after `--into`, which keeps the answers that it already has. It
-  ends up with one record for each child and trip, in the newest version.
+  ends up with one record for each child and trip, in the newest version, and then the corrections.
 - `sheets` takes one slip file or several, and prints a page for each group:
 
 ```
@@ -64,7 +64,7 @@ A child may do something only if there's a `yes` from a later day than every ref
   date in the future, or a question that the record's version lacks. If the date can't be read, the
   refusal outlasts every `yes`. A merged file records these refusals, most as `unreadable`, and
   keeps what was typed if there's no readable date: `withdrawn 5 Oct`, `unreadable (yes 5 Oct)`. To
-  mend one, correct it there and in the file that it came from, so it's easiest to `check` first.
+  mend one, redate it as shown below, or edit it in every copy. It's easiest to `check` first.
 - **A broken record** has a version, a name or a question that can't be made out, or has lost a `|`
   or an `=`. It could hide a withdrawal, so nothing is merged or printed until it's mended.
 - **A refusal without its `=`** breaks the record, in any field, and even in a file that an earlier
@@ -75,20 +75,60 @@ A child may do something only if there's a `yes` from a later day than every ref
 
 The groups file has lines of `TRIP | SUPERVISOR | CHILD | CHILD ...`.
 
+## Correcting a mistake
+If you edit a mistake out of a file, the next old copy brings it back. So leave it, and add a
+correction to any slip file:
+
+    same | Ada Biron | Lakes | Ada Byron | Lakes
+    redate | Ada Byron | Lakes | swimming=yes 1/9/2026 | 2026-09-01
+
+Corrections count as records, and apply to all the files that are read with them, in any order.
+Merge them into the office's file to make them last. It keeps the slips uncorrected, and then has
+each correction and undo once.
+
+**`same`** joins two slips, each named by child and trip. Either can come first, and joins carry
+through chains. A child's cells and notes come from all the slips joined to theirs. If two joined
+slips are both in groups, `sheets` names both children, prints no sheets and exits with 2.
+
+**`redate`** gives an answer a new date. Use the names that it was typed under, even if they're
+misspelled, and quote it as it was typed or as a merge writes it. It's then no longer reported. Only
+these can be redated:
+
+| Answer | Example | What it becomes |
+|-|-|-|
+| A yes with no readable date | `yes 1/9/2026` | A yes on the new date |
+| A yes with a date | `yes 2062-09-01` | A yes on the new date, which has to be earlier |
+| `no` or `withdrawn` with a digit, but no readable date | `no 5 Oct` | That word, on the new date |
+| Any other word, or a blank, with no readable date | `maybe` | `unreadable` on the new date |
+
+Given several new dates, a yes takes the earliest, and any other answer the latest. One redate's
+result isn't redated by another. A redated yes that matches nothing does nothing. Any other redate
+counts even so, as if it had been typed in a record.
+
+**`undo`** cancels the correction that follows it on the line, for good, even one that's merged
+later:
+
+    undo | same | Ada Biron | Lakes | Ada Byron | Lakes
+
+A correction or an undo that doesn't fit these rules is a broken record. So is one whose new date is
+unreadable or in the future, even in a merged file.
+
 ## Limits
 - **One broken record stops the work,** for every child and trip, until it's mended.
 - **A missing answer cancels nothing.** To take back a yes, write `no` or `withdrawn`.
 - **A child is a name.** Two children who share one need telling apart in the files, as in
   `Sam Lee (4B)`. The latest answer counts, whichever guardian gave it.
 - **An undated or future answer blocks consent.** `yes 2062-09-01` is a refusal until that day,
-  unless it's mended in every copy. A merge on a machine whose clock is behind marks good answers in
-  the same way.
+  unless it's redated, or mended in every copy. A merge on a machine whose clock is behind marks
+  good answers in the same way.
 - **An unknown word with a good date merges as `unreadable`,** and the word is lost.
 - **A yes that's first merged after its wrong date counts,** even against a withdrawal that was
   really later. Nothing then tells it from fresh consent.
 - **A reused trip name inherits consent,** so give each year's trip a name of its own.
-- **An unmatched refusal is only listed,** and the cell still says yes until the name is mended.
-  - A slip with both names misspelled is on no list, and only standard error warns of it.
+- **An unmatched refusal is only listed,** and the cell still says yes until the slip is joined to
+  the child's, or its name is mended.
+  - A slip with both names misspelled is on no list, and only standard error warns of it. That's so
+    even if another slip with one of those spellings is joined to a child.
   - A trip that's mistyped as another in the groups file is taken for that other trip.
   - A slip whose mistyped names are those of a child in a group, on that trip, is taken for that
     child's, with no warning.
@@ -99,6 +139,21 @@ The groups file has lines of `TRIP | SUPERVISOR | CHILD | CHILD ...`.
 - **Dates count as typed.** A withdrawal with too early a year still loses, and the cell says yes.
   Its note looks just like that of a permission that was really restored. A `no` or an unreadable
   answer that loses in this way gets no note.
+- **A later answer that's typed just like a redated one is redated too,** if it has the same names
+  and question. A second blank or `withdrawn 5 Oct` takes the first one's date, isn't reported, and
+  loses to any yes after that date. So give each new answer a readable date.
+- **Corrections are taken on trust,** and a sheet doesn't show them. A wrong join gives a child
+  somebody else's consent, and a wrong new date can put a yes after a withdrawal.
+- **Some mistakes still have to be mended in every copy.** A refusal with a readable date can't be
+  redated, even from the future, and nor can a `no` or `withdrawn` with no digit after it. No
+  correction takes an answer away from a child in a group whose names it was typed under.
+- **Moving a yes drops any `unreadable` for that question on its old day,** even one that was typed
+  as `withdrwn`. And a redated yes counts even if its record's version lacks the question.
+- **An undo can't be undone.** That answer can never be redated to that day again, though a new
+  record can say the same. Those two slips can only be joined again through a third name.
+- **A correction or an undo that matches nothing isn't reported,** since its match may be merged
+  later. So look at the sheets after you add one.
+- **A release from before corrections** takes each one for a broken record.
 
 ## How sure it is
 Proved, for all inputs:
@@ -108,16 +163,29 @@ Proved, for all inputs:
   A yes is overruled on its own day unless it was written for that child, trip and question, in a
   version that asks it, and dated today or earlier. Any other answer is a refusal on its date, or
   else the file has a broken record. Text such as `swimming=withdrawn` gives a refusal or a broken
-  record wherever it is on a line. A refusal without its `=` gives a broken record, in any field. No
+  record wherever it is on a line. The exception to both is a redate, or its undo, that quotes an
+  answer with no readable date. A refusal without its `=` gives a broken record, in any field. No
   file makes the reader crash.
-- **Reports.** Each broken record and each flawed answer gets a message with its file and line, and
-  the reader finds fault with nothing else. Which reason a message gives is only tested.
+- **Reports.** Each broken record, and each flawed answer that no redate covers, gets a message with
+  its file and line, and nothing else in a slip file does. Which reason a message gives is only
+  tested.
 - **Merging** keeps every answer that was read, with its own child and trip, and adds none. That
   includes what was typed for an answer with no readable date. No merged file is made once a broken
   record has been read.
-- **A merged file reads back** with every answer and no broken record, on any day, even if it has a
-  yes from the future. On the day of the merge or later, it has just the same answers, so merging it
-  again changes no permission. On an earlier day it may gain refusals, and never allows more.
+- **A merged file reads back** with every answer, on any day, even if it has a yes from the future.
+  On the day of the merge or later, it has just the same answers, corrections and undos, and no
+  broken record. On an earlier day it may gain refusals, but no yes, and has a broken record only if
+  one of its new dates is then in the future.
+- **A correction holds** once it's been read, unless its undo is read too, before it or after.
+- **Redates** take away just the answers that they cover, and add just those that the rules above
+  give. They come before the joins.
+- **Joins.** A child in a group gets the answers of just their own slip and those joined to it,
+  through any chain, and other slips stay as they are. Joins stop the sheets exactly when two
+  children in groups are joined.
+- **Whatever the corrections,** a `no` or `withdrawn` with a readable date counts on that date for
+  the child that it was typed for or is joined to, or else stays on its own slip. Each yes that a
+  child gets was read as a yes to that question on one of their slips, and is never moved to a later
+  day. With no corrections, the sheets are made from the slips just as they were read.
 - **Groups.** If the groups file is accepted, each child on a line is in a group with that line's
   trip and supervisor, and no group has a child that wasn't listed for it.
 - **Sheets.** Each group gets one page, which begins with its trip, its supervisor, the date and a
@@ -131,21 +199,25 @@ Proved, for all inputs:
 - **Warnings.** Each slip that's on no sheet has a warning that names its child, or its trip if that
   has no groups. There are none if every slip is on a sheet.
 
+The last four are about the slips once they've been corrected.
+
 Only tested:
-- Which spellings count as one name. The proofs of merging, groups and sheets take that as given, so
-  a withdrawal whose name is misspelled changes no cell.
+- Which spellings count as one name. The proofs of merging, corrections, groups and sheets take that
+  as given, so a withdrawal whose name is misspelled changes no cell until it's joined.
 - Which groups files are refused, and the rest of each warning's words.
+- That both children are named when a join stops the sheets.
 - The wording of the headings, and how the cells line up under them.
 - The other notes, that there are no extra ones, and their order. The order and spelling of the
   unmatched refusals, and how a row's dates or questions are joined into text.
 - That the same records give the same sheets, byte for byte, merged or not and in any order.
-- The order of a merged file's lines and answers, and that its bytes don't depend on the order of
-  the merges.
+- The order of a merged file's lines and answers, that it has each correction only once, and that
+  its bytes don't depend on the order of the merges.
 - That "today" is the date in the machine's time zone. Each command is run on both sides of
   midnight, in five zones.
 - That the commands join these parts up: they read every file and the merge's target, print the
   messages, stop at a broken record and give the right exit code. Generated hand-typed files are
-  checked, merged over several days and printed, and the results are compared with a model's.
+  checked, merged over several days and printed, and the results are compared with a model's. So are
+  those of generated files with corrections.
 - That a crash leaves the old merged file or the new one, and that two merges at once lose nothing.
 
 Checked as the program runs: that it reads only the files on its command line and the time zone's,
