@@ -48,13 +48,7 @@ pub fn Ledger.add_all(edit self, corrections: [Correction<SlipName>]) {
     @has(id) == ((old self).has(id) or is_among(id, corrections))
   }
 
-  for index, correction in corrections {
-    invariant every id: Correction<SlipId> {
-      @has(id) == ((old self).has(id) or is_among(id, corrections[..index]))
-    }
-
-    @add(correction)
-  }
+  for correction in corrections { @add(correction) }
 }
 
 // The copy with the lowest spelling is kept, so that it doesn't matter which came first.

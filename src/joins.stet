@@ -178,15 +178,16 @@ fn chains(joins: [Join]) -> Map<SlipId, Int> {
   claim are_chains_of(result, joins)
 
   ids = Set.of(joins.flat_map(join => [join.0, join.1]))
-  prove every join in joins { ids.has(join.0) and ids.has(join.1) }
   labels = lowest_joined(ids, joins)
   chain_of = Map.of(ids.keys(), id => (id, Int(labels[number(id, ids)])))
   prove every id: SlipId { chain_of.has(id) == ids.has(id) }
-  prove every id, chain in chain_of { ids.position(id) is some(at) and chain == labels[at] }
+
+  // A chain's number is the position of one of its slips, so no two chains have the same.
   prove every id, chain in chain_of {
     0 <= chain < ids.size and is_joined(id, ids.key_at(chain), joins)
   }
 
+  // No join leads out of a chain.
   prove every join in joins { chain_of[join.0] == chain_of[join.1] }
   prove are_chains_of(chain_of, joins) by { numbers_are_chains(chain_of, ids.keys(), joins) }
   chain_of
@@ -214,7 +215,6 @@ fn lowest_joined(ids: Set<SlipId>, joins: [Join]) -> List<Size> {
       sets.smallest_in_set(number(done.0, ids)) == sets.smallest_in_set(number(done.1, ids))
     }
 
-    prove is_joined(join.0, join.1, joins)
     _ = sets.union(number(join.0, ids), number(join.1, ids))
   }
 
@@ -241,10 +241,6 @@ fn members_by_chain(chain_of: Map<SlipId, Int>, all_groups: [Group]) -> Map<Int,
   by_chain = joined.group_by(member => chain_of[member.id])
   prove every chain, list in by_chain {
     every member in list { joined.has(member) and chain_of[member.id] == chain }
-  }
-
-  prove every chain, list in by_chain {
-    list == joined.filter(member => chain_of[member.id] == chain)
   }
 
   prove every chain, list in by_chain {

@@ -209,7 +209,6 @@ fn winners(redates: [SlipRedate], register: Register) -> List<SlipRedate> {
     }
   }
 
-  prove every one in redates { counted.has(one) == counts(one, register) }
   kept
 }
 
@@ -237,13 +236,6 @@ fn outcomes(redates: [SlipRedate], register: Register) -> List<Slip> {
   prove every index, one in kept {
     every answer: Answer {
       found[index].answers.has(answer) == is_outcome_of(answer, one.redate)
-    }
-  }
-
-  prove every id: SlipId {
-    every answer: Answer {
-      slips.is_on_file(found, id, answer)
-        == any one in kept { one.id == id and is_outcome_of(answer, one.redate) }
     }
   }
 
@@ -300,10 +292,5 @@ pub proof fn every_yes_was_typed(
 
   claim if register.answers(id).has(yes) or is_outcome(id, yes, redates, register) {
     any typed in register.answers(id) { backs(typed, yes) }
-  }
-
-  prove backs(yes, yes)
-  prove every one in redates {
-    if is_outcome_of(yes, one.redate) { backs(one.redate.answer, yes) }
   }
 }

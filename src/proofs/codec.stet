@@ -97,8 +97,9 @@ proof fn correction_hides_nothing(line: [u8], field: [u8], today: Date) {
   claim if correction_on(line, today) is some(correction) { is_quote(field, correction.change) }
 
   fields = fields_on(line)
+
+  // An undo's change begins at its second field.
   if fields[0].trim() == "undo" {
-    prove fields[1..].has(field)
     change_hides_nothing(fields[1..], field, today)
   } else {
     change_hides_nothing(fields, field, today)

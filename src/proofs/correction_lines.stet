@@ -36,11 +36,7 @@ proof fn fields_come_apart(fields: [[u8]], padding: [u8]) {
     field = " ".bytes + last + padding
     fields_come_apart(earlier, " ")
     padding_is_trimmed(last, padding)
-    prove text + padding == start + ['|'] + field
     parts_join(start, '|', field)
-  } else {
-    parts_one(last + padding, '|')
-    trimming_keeps_the_middle([], last, padding)
   }
 }
 
@@ -102,8 +98,6 @@ proof fn field_in_front(first: [u8], fields: [[u8]]) {
 
   claim joined_fields([first] + fields) == first + " | " + joined_fields(fields)
 
-  prove ([first] + fields)[..fields.size] == [first] + fields[..fields.size - 1]
-
   if fields.size > 1 { field_in_front(first, fields[..fields.size - 1]) }
 }
 
@@ -114,7 +108,6 @@ proof fn correction_has_fields(correction: Correction<SlipName>) {
 
   change_has_fields(correction.change)
   field_in_front("undo", change_fields(correction.change))
-  prove text == joined_fields(correction_fields(correction))
   fields_come_apart(correction_fields(correction), [])
 }
 
@@ -158,11 +151,9 @@ proof fn correction_reads_back(correction: Correction<SlipName>, today: Date) {
   claim is_from_the_future(correction, today) or correction_on(line, today) == some(correction)
 
   correction_has_fields(correction)
-  prove unmarked(line) == line
   prove not is_blank_line(line)
   parts = fields_on(line)
   prove parts[0].trim() == correction_fields(correction)[0]
-  prove version_in(parts[0]) is none
   if not is_from_the_future(correction, today) {
     change_reads_back(if correction.is_undo { parts[1..] } else { parts }, correction.change, today)
   }
@@ -177,7 +168,6 @@ proof fn correction_lines_before(all: [Correction<SlipName>], rest: [u8]) {
   if all.last() is some(last) {
     correction_has_fields(last)
     correction_lines_before(all[..all.size - 1], correction_text(last) + ['\n'] + rest)
-    parts_join(correction_text(last), '\n', rest)
   }
 }
 

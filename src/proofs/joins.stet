@@ -134,8 +134,4 @@ proof fn owner_is_joined(
       destination(from, owners) == child
     }
   }
-
-  if owners.get(from) is some(owner) {
-    prove is_placed(owner.id, all_groups) and is_joined(from, owner.id, joins)
-  }
 }
