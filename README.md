@@ -206,6 +206,7 @@ Only tested:
   as given, so a withdrawal whose name is misspelled changes no cell until it's joined.
 - Which groups files are refused, and the rest of each warning's words.
 - That both children are named when a join stops the sheets.
+- That a redate doesn't take an `unreadable` for a yes, if it's in a form that no merge gives a yes.
 - The wording of the headings, and how the cells line up under them.
 - The other notes, that there are no extra ones, and their order. The order and spelling of the
   unmatched refusals, and how a row's dates or questions are joined into text.

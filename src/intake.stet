@@ -244,6 +244,10 @@ pub proof fn merged_file_reads_back(intake: Intake, day: Date, id: SlipId) {
     every answer in again { merged.has(answer) }
   }
 
+  claim every answer in again {
+    merged.has(answer) or (answer.reply != :yes and answer.date is not none)
+  }
+
   claim every question: Question {
     if consent.has_fresh_consent(again, question) { consent.has_fresh_consent(merged, question) }
   }
