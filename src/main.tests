@@ -918,7 +918,17 @@ test "corrections and undos outlast old copies, merged in any order and however 
     }
 
     expect read_file("slips") == read_file("once") and read_file("old") == read_file("once")
-    expect_sheets(run_command("sheets --groups groups slips"), model)
+    expect_sheets(run_command("sheets --groups groups slips"), model.merged())
+  })
+}
+
+test "an unknown word with a good date is reported only until it's merged" with scenarios {
+  with_tool(() => {
+    write_file("slips", "v3 | Ada Byron | Lakes | photos=yse 2020-09-01")
+    typed = run_command("sheets --groups groups slips")
+    expect typed.exit_code == 1
+    expect run_command("merge --into office slips").exit_code == 1
+    expect run_command("sheets --groups groups office") == CommandResult { stdout: typed.stdout }
   })
 }
 

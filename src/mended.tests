@@ -89,6 +89,19 @@ pub fn Mended.lines(self) -> List<Text> {
     + @undos.map(fix => "undo | {fix.turned().text().replace("Ada", "ADA")}\n")
 }
 
+// A merge loses an unknown word that has a date, and writes `unreadable`, which is no flaw.
+pub fn Mended.merged(self) -> Mended {
+  typed = @typed.map(one => {
+    if one.word == "yse" and one.day is not none {
+      Typed { ..one, word: "unreadable" }
+    } else {
+      one
+    }
+  })
+
+  Mended { ..self, typed }
+}
+
 // ## What it means
 
 fn Mended.holding(self) -> List<Fix> {
@@ -105,7 +118,7 @@ fn Mended.redates(self) -> List<(Typed, Int)> {
 fn Mended.is_covered(self, typed: Typed) -> Bool {
   @redates().any(((quoted, _)) => {
     quoted == typed
-      or (typed.word == "yse"
+      or (typed.word is "yse" | "unreadable"
         and typed.day is not none
         and quoted == Typed { ..typed, word: "yes" })
   })
