@@ -1,10 +1,9 @@
 # Notes
 
 ## Open questions
-- **Should a sheet look for unmatched refusals under the names that are joined to its children?** It
-  doesn't, since other slips are to be listed "as now". So even once `Ada Biron | Lakes` is joined
-  to Ada Byron, a withdrawal under `Ada Biron | Lake` has both names misspelled, and is only warned
-  of.
+- **Should `--trip` warn of a slip whose trip may be a misspelling of a named one?** It doesn't,
+  since nothing tells `Lake` from a finished trip. `Ada Byron | Lake` is still listed on her sheet,
+  by rule 7, but the exit code is 0. `Ada Biron | Lake` shows only in a run without `--trip`.
 
 ## Rules that must always hold
 1. A child may do only what a guardian said yes to. A missing or unreadable answer is a no.
@@ -24,6 +23,8 @@
 10. A merged correction holds until it's undone, and an undo for good, whatever copies are merged,
     in any order and however often.
 11. Files with no corrections give the same results as before there were corrections.
+12. With `--trip`, every group of a named trip gets its sheet, once, and no other group does.
+13. Without `--trip`, every result is the same as before there was that option.
 
 ## Other rules
 - A broken record stops the work: nothing is merged or printed until it's mended, since it might be
@@ -61,7 +62,16 @@
 - The note on a yes after withdrawals gives the latest yes, and each withdrawal's date once, oldest
   first. It has its question's place among the child's notes, and doesn't change the exit code.
 - `sheets` reports each slip that's on no sheet, since its name may be misspelled, and exits with 1.
-  That includes the slips of a trip that the groups file doesn't have.
+  That includes the slips of a trip that the groups file doesn't have. With `--trip`, it reports
+  only those of the named trips.
+- A sheet doesn't look for unmatched refusals under the other names that are joined to its children.
+  So even once `Ada Biron | Lakes` is joined to Ada Byron, a withdrawal under `Ada Biron | Lake` has
+  both names misspelled, and is on no list.
+- `--trip` changes no page. Slips that were typed for other trips still count where they're joined
+  to a child, and are still listed as unmatched refusals, by rules 5, 7 and 9.
+- `--trip` doesn't gather a trip's pages: if the groups file mixes two named trips, so do the sheets.
+- Each `--trip` name that's blank or has no groups is given as it was typed, once for each spelling.
+  They're checked once the groups file is accepted, and before the joins.
 - An unmatched slip is all the records with its two names, so its own later yes takes a refusal off
   the list, and that of a slip joined to it doesn't. Rows are spelled and sorted as in a merged
   file, where a redate that counts is taken for a record. The list changes no cell or exit code.
