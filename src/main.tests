@@ -453,6 +453,19 @@ test "slips that are joined only to each other are warned of and listed one by o
   })
 }
 
+test "a sheet doesn't look for refusals under the names joined to its children" with scenarios {
+  with_tool(() => {
+    printed = print_with([
+      "same | Ada Biron | Lakes | Ada Byron | Lakes",
+      "v2 | Ada Biron | Lake | swimming=withdrawn 2026-10-05",
+    ])
+
+    expect printed.stdout.ends_with("{ada_row}{closing}")
+    expect printed.exit_code == 1
+    expect printed.stderr == "\"Lake\" has slips but no groups: is the trip's name misspelled?\n"
+  })
+}
+
 test "no sheets are printed if two joined slips are both in groups" with scenarios {
   (child, trip) = each(("Al Byron", "Lakes"), ("Ada Byron", "Zoo"))
   with_tool(() => {
