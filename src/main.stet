@@ -9,6 +9,7 @@ import ./groups
 import ./intake { Intake }
 import ./joins { JoinedChildren }
 import ./sheets
+import ./trips
 
 // Checks and merges school trip permission slips, and prints sheets for supervisors.
 type Command =
@@ -21,14 +22,15 @@ data MergeOptions {
 }
 
 data SheetsOptions {
-  groups: cli.File,  // lines of TRIP | SUPERVISOR | CHILD | CHILD ...
+  groups: cli.File,   // lines of TRIP | SUPERVISOR | CHILD | CHILD ...
+  trips: List<Text>,  // print only this trip's sheets
 }
 
 type Files = List<cli.File> where it.size > 0
 
 Command is cli.Cli
 MergeOptions is cli.Cli { into as "--into FILE" }
-SheetsOptions is cli.Cli { groups as "--groups FILE" }
+SheetsOptions is cli.Cli { groups as "--groups FILE", trips as "--trip NAME" }
 
 const exit_problems: u8 = 1  // The job was done, but something in the files needs attention.
 const exit_failed: u8 = 2    // The job wasn't done.
@@ -43,7 +45,7 @@ fn run(command: Command) -> u8 {
   match command {
     :check(files) => check(read_files(files, today))
     :merge(files, options) => merge(read_files(files, today), options.into)
-    :sheets(files, options) => print_sheets(read_files(files, today), options.groups, today)
+    :sheets(files, options) => print_sheets(read_files(files, today), options, today)
   }
 }
 
@@ -78,11 +80,16 @@ fn merge(take intake: Intake, target: cli.File) -> u8 {
   exit_code(messages.size)
 }
 
-fn print_sheets(take intake: Intake, groups_file: cli.File, today: Date) -> u8 {
+fn print_sheets(take intake: Intake, options: SheetsOptions, today: Date) -> u8 {
   messages = intake.messages()
   warn(messages)
-  text = io.read_text(groups_file.path())
-  all_groups = groups.read(groups_file.text(), text) catch e {
+  text = io.read_text(options.groups.path())
+  all_groups = groups.read(options.groups.text(), text) catch e {
+    warn(e.messages)
+    fail e
+  }
+
+  selection = trips.select(options.trips, all_groups) catch e {
     warn(e.messages)
     fail e
   }
@@ -92,7 +99,7 @@ fn print_sheets(take intake: Intake, groups_file: cli.File, today: Date) -> u8 {
     fail e
   }
 
-  io.write_stdout(sheets.render(all_groups, register, today))
+  io.write_stdout(sheets.render(all_groups, register, today, selection))
   unused = groups.unused_slips(all_groups, register)
   warn(unused)
   exit_code(messages.size + unused.size)

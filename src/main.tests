@@ -752,6 +752,144 @@ test "a new date in the future is a broken record, even in a merged file" with s
   })
 }
 
+// ## The sheets for some trips
+
+const coming_trips = """
+  Lakes | Mr Okafor | Ada Byron
+  City Zoo | Ms Hale | Ben Okri
+  Lakes | Ms Hale | Cy Twombly
+  Castle | Mr Okafor | Di Patel
+  """
+
+const whole_year = """
+  v2 | Ada Byron | Lakes | travel=yes 2026-09-01 | swimming=withdrawn 2026-10-05
+  v1 | Ben Okri | City Zoo | travel=yes 2026-09-01 | emergency=yes 2026-09-01
+  v1 | Eve Arnold | City Zoo | travel=yes 2026-09-01
+  v1 | Fay Weldon | Farm | travel=yes 2026-03-02
+  """
+
+// Prints the year's sheets with these options, and more lines in each file.
+fn print_trips(options: Str, slips: [Str] = [], groups: [Str] = []) -> CommandResult {
+  write_file("a.slips", "{whole_year}\n{slips.join("\n")}")
+  write_file("groups.txt", "{coming_trips}\n{groups.join("\n")}")
+  run_command("sheets --groups groups.txt {options} a.slips")
+}
+
+fn lakes_pages() -> Text {
+  """
+    Trip:        Lakes
+    Supervisor:  Mr Okafor
+    Printed:     {time.date(Clock.now())}
+
+    Child      Travel  Emergency treatment  Swimming  Photos  Overnight stay
+    Ada Byron  yes     NO                   NO        NO      NO
+
+    Notes
+    Ada Byron  Swimming: permission withdrawn (2026-10-05)
+    {closing}\u{c}
+    Trip:        Lakes
+    Supervisor:  Ms Hale
+    Printed:     {time.date(Clock.now())}
+
+    Child       Travel  Emergency treatment  Swimming  Photos  Overnight stay
+    Cy Twombly  NO      NO                   NO        NO      NO
+
+    Notes
+    Cy Twombly  no slip on file
+    {closing}
+    """
+}
+
+test "--trip prints just that trip's sheets, spelled as in the groups file" with scenarios {
+  with_tool(() => { expect print_trips("--trip LAKES").stdout == lakes_pages() })
+}
+
+test "named trips are printed once each, in the order of the groups file" with scenarios {
+  with_tool(() => {
+    printed = print_trips("--trip Castle --trip Lakes --trip lakes")
+    expect printed.stdout == """
+      {lakes_pages()}\u{c}
+      Trip:        Castle
+      Supervisor:  Mr Okafor
+      Printed:     {time.date(Clock.now())}
+
+      Child     Travel  Emergency treatment  Swimming  Photos  Overnight stay
+      Di Patel  NO      NO                   NO        NO      NO
+
+      Notes
+      Di Patel  no slip on file
+      {closing}
+      """
+
+    expect print_trips("--trip Castle --trip Lakes --trip 'City Zoo'").stdout
+      == print_trips("").stdout
+  })
+}
+
+fn stopped_by_trips(report: Str) -> CommandResult {
+  CommandResult {
+    exit_code: 2,
+    stderr: "{report}\nslips: no sheets were printed,"
+      + " because each --trip has to name a trip in the groups file\n",
+  }
+}
+
+test "a trip with no groups stops the sheets, even if it has slips" with scenarios {
+  (options, name) = each(("--trip Farm", "Farm"), ("--trip Zoo --trip Lakes", "Zoo"))
+  with_tool(() => {
+    expect print_trips(options)
+      == stopped_by_trips("\"{name}\" has no groups: is the trip's name misspelled?")
+  })
+}
+
+test "a blank trip stops the sheets, and isn't taken for all of them" with scenarios {
+  name = each("", "  ", "\u{a0}\u{200b}")
+  with_tool(() => {
+    expect print_trips("--trip '{name}'")
+      == stopped_by_trips("\"{name}\" is blank, so it names no trip")
+  })
+}
+
+test "each unknown trip is named once, and can't send escape codes" with scenarios {
+  with_tool(() => {
+    options = "--trip Farm --trip Lakes --trip '' --trip 'a|b=\u{1b}' --trip Farm"
+    expect print_trips(options) == stopped_by_trips("""
+      "Farm" has no groups: is the trip's name misspelled?
+      "" is blank, so it names no trip
+      "a|b=\u{fffd}" has no groups: is the trip's name misspelled?
+      """)
+  })
+}
+
+test "--trip still checks the groups of other trips" with scenarios {
+  with_tool(() => {
+    write_file(
+      "groups.txt",
+      """
+        Lakes | Mr Okafor | Ada Byron
+        City Zoo | Ms Hale | Ben Okri
+        City Zoo | Mr Okafor | BEN OKRI
+        """,
+    )
+
+    expect run_command("sheets --groups groups.txt --trip Lakes october") == CommandResult {
+      exit_code: 2,
+      stderr: "groups.txt:3: \"BEN OKRI\" is listed twice for this trip\n"
+        + "slips: no sheets were printed, because the groups file needs mending\n",
+    }
+  })
+}
+
+test "check and merge don't take --trip" with scenarios {
+  command = each("check", "merge --into office")
+  with_tool(() => {
+    refused = run_command("{command} --trip Lakes september")
+    expect refused.exit_code == 2 and refused.stdout == ""
+    expect refused.stderr.contains("unknown option --trip")
+    expect read_file("office") is none
+  })
+}
+
 // ## The date
 
 // Each is a time zone, and the moment at which 2027-06-10 begins there.

@@ -4,18 +4,26 @@ import time { Date }
 import unicode
 import ./consent { Answer, Question }
 import ./groups { Group, Roll }
+import ./names
 import ./slips { Register, SlipId }
+import ./trips { Selection }
 import ./unmatched { Unmatched }
 
-// A form feed puts each sheet on a page of its own.
-pub fn render(groups: [Group], register: Register, today: Date) -> Text {
+// A form feed puts each sheet on a page of its own. `groups` has those of every trip, selected or
+// not, so that a child's slip for another of them isn't taken for a misspelled one.
+pub fn render(
+  groups: [Group],
+  register: Register,
+  today: Date,
+  selection: Selection = :all,
+) -> Text {
   claim result
-    == groups
+    == selection.groups_in(groups)
       .map(group => sheet(group, register, Unmatched(Roll(groups), register), today))
       .join("\u{c}\n")
 
   strays = Unmatched(Roll(groups), register)
-  groups.map(group => sheet(group, register, strays, today)).join("\u{c}\n")
+  selection.groups_in(groups).map(group => sheet(group, register, strays, today)).join("\u{c}\n")
 }
 
 fn sheet(group: Group, register: Register, strays: Unmatched, today: Date) -> Text {
