@@ -5,6 +5,7 @@
 import unicode
 import ./names { Name }
 import ./slips { Register, SlipId }
+import ./trips { Selection }
 
 pub data Group { trip: Name, supervisor: Name, children: List<Name> }
 pub data BadGroups { messages: List<Text> }
@@ -146,19 +147,28 @@ pub fn Group.ids(self) -> List<SlipId> {
   @children.map(child => SlipId { trip, child: names.key(child) })
 }
 
-// Describes the slips that are on no sheet. One with a misspelled name could hold a withdrawal that
-// the sheets have missed.
-pub fn unused_slips(groups: [Group], register: Register) -> List<Text> {
+spec fn is_unused(id: SlipId, groups: [Group], selection: Selection) -> Bool {
+  selection.has(id.trip) and not is_placed(id, groups)
+}
+
+// Describes the selected trips' slips that are on no sheet. One with a misspelled name could hold a
+// withdrawal that the sheets have missed.
+pub fn unused_slips(
+  groups: [Group],
+  register: Register,
+  selection: Selection = :all,
+) -> List<Text> {
   claim every id in register.ids() {
-    is_placed(id, groups) or result.has(warning(register, id, has_trip(groups, id.trip)))
+    not is_unused(id, groups, selection)
+      or result.has(warning(register, id, has_trip(groups, id.trip)))
   }
 
-  claim result.is_empty() == every id in register.ids() { is_placed(id, groups) }
+  claim result.is_empty() == every id in register.ids() { not is_unused(id, groups, selection) }
 
   roll = Roll(groups)
-  unused = register.ids().filter(id => not roll.placed.has(id)).sorted()
-  prove every id in register.ids() { is_placed(id, groups) or unused.has(id) }
-  prove every id in unused { register.ids().has(id) and not is_placed(id, groups) }
+  unused = register.ids().filter(id => selection.has(id.trip) and not roll.placed.has(id)).sorted()
+  prove every id in register.ids() { not is_unused(id, groups, selection) or unused.has(id) }
+  prove every id in unused { register.ids().has(id) and is_unused(id, groups, selection) }
   messages = unused.map(id => warning(register, id, roll.trips.has(id.trip)))
   once = Set.of(messages).keys()
   prove every message in messages { once.has(message) }

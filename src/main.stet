@@ -100,7 +100,7 @@ fn print_sheets(take intake: Intake, options: SheetsOptions, today: Date) -> u8 
   }
 
   io.write_stdout(sheets.render(all_groups, register, today, selection))
-  unused = groups.unused_slips(all_groups, register)
+  unused = groups.unused_slips(all_groups, register, selection)
   warn(unused)
   exit_code(messages.size + unused.size)
 }

@@ -801,12 +801,15 @@ fn lakes_pages() -> Text {
 }
 
 test "--trip prints just that trip's sheets, spelled as in the groups file" with scenarios {
-  with_tool(() => { expect print_trips("--trip LAKES").stdout == lakes_pages() })
+  with_tool(() => {
+    expect print_trips("--trip LAKES") == CommandResult { stdout: lakes_pages() }
+  })
 }
 
 test "named trips are printed once each, in the order of the groups file" with scenarios {
   with_tool(() => {
     printed = print_trips("--trip Castle --trip Lakes --trip lakes")
+    expect printed.exit_code == 0 and printed.stderr == ""
     expect printed.stdout == """
       {lakes_pages()}\u{c}
       Trip:        Castle
@@ -823,6 +826,24 @@ test "named trips are printed once each, in the order of the groups file" with s
 
     expect print_trips("--trip Castle --trip Lakes --trip 'City Zoo'").stdout
       == print_trips("").stdout
+  })
+}
+
+test "a slip for a named trip is warned of if its child has no group" with scenarios {
+  with_tool(() => {
+    expect print_trips("--trip 'city  zoo'") == CommandResult {
+      exit_code: 1,
+      stdout: """
+        Trip:        City Zoo
+        Supervisor:  Ms Hale
+        Printed:     {time.date(Clock.now())}
+
+        Child     Travel  Emergency treatment  Swimming  Photos  Overnight stay
+        Ben Okri  yes     yes                  NO        NO      NO
+        {closing}
+        """,
+      stderr: "\"Eve Arnold\" has a slip for \"City Zoo\" but no group: is the name misspelled?\n",
+    }
   })
 }
 
