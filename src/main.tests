@@ -901,6 +901,62 @@ test "--trip still checks the groups of other trips" with scenarios {
   })
 }
 
+test "--trip still lists a refusal whose trip may be misspelled, with no warning" with scenarios {
+  with_tool(() => {
+    printed = print_trips("--trip Lakes", ["v1 | Ada Byron | Lake | travel=withdrawn 2026-10-05"])
+    expect printed.exit_code == 0 and printed.stderr == ""
+    expect printed.stdout.contains("ask the office\nAda Byron  Lake  Travel\n{closing}")
+  })
+}
+
+test "--trip doesn't take another trip that has groups for a misspelling" with scenarios {
+  with_tool(() => {
+    printed = print_trips(
+      "--trip Lakes",
+      [
+        "v1 | Ada Byron | Castle | travel=no 2026-10-05",
+        "v1 | Ada Byron | City Zoo | travel=no 2026-10-05",
+      ],
+      ["Castle | Mr Okafor | Ada Byron"],
+    )
+
+    expect printed == CommandResult { stdout: lakes_pages() }
+  })
+}
+
+test "--trip still counts a withdrawal that's joined from another trip" with scenarios {
+  trip = each("Lake", "Castle")
+  with_tool(() => {
+    printed = print_trips("--trip Lakes", [
+      "v1 | Ada Byron | {trip} | travel=withdrawn 2026-10-05",
+      "same | Ada Byron | {trip} | Ada Byron | Lakes",
+    ])
+
+    expect printed.exit_code == 0 and printed.stderr == ""
+    expect printed.stdout.lines()[5].starts_with("Ada Byron  NO ")
+  })
+}
+
+test "--trip still reports the malformed records and joined children of other trips"
+    with scenarios {
+  with_tool(() => {
+    expect print_trips("--trip Lakes", ["v1 | Fay Weldon | Farm | travel=n0 2026-03-03"])
+      == CommandResult {
+        exit_code: 1,
+        stdout: lakes_pages(),
+        stderr: "a.slips:5: \"travel=n0 2026-03-03\" isn't yes, no or withdrawn, so it counts as no\n",
+      }
+
+    for line in [
+      "v1 | Fay Weldon | Farm | travle=no 2026-03-03",
+      "same | Ben Okri | City Zoo | Di Patel | Castle",
+    ] {
+      printed = print_trips("--trip Lakes", [line])
+      expect printed.exit_code == 2 and printed == print_trips("", [line])
+    }
+  })
+}
+
 test "check and merge don't take --trip" with scenarios {
   command = each("check", "merge --into office")
   with_tool(() => {
@@ -1029,6 +1085,42 @@ test "sheets warns of every slip that's on no sheet, and prints every note and r
     pages = printed.stdout.split('\u{c}').list()
     expect pages.size == school.parties.size
     for index, party in school.parties { expect pages[index].ends_with(school.below_table(party)) }
+  })
+}
+
+test "--trip gives the named trips' pages and warnings of a full run, and no others" (
+  seed: u64,
+  has_corrections: Bool,
+) with scenarios {
+  school = if has_corrections { Mended(seed).by_hand() } else { School(seed) }
+  lines = if has_corrections { Mended(seed).lines() } else { school.slip_lines() }
+  var rng = random.new(~seed)
+  named = List.filled_by(1 + rng.below(3), _ => school.parties[rng.below(school.parties.size)].trip)
+  options = named.map(trip => "--trip {trip.upper_ascii()}").join(" ")
+  with_tool(() => {
+    if has_corrections { start_on(mended.today) }
+    write_file("slips", lines.join(""))
+    write_file("groups", school.groups_file())
+    full = run_command("sheets --groups groups slips")
+    printed = run_command("sheets --groups groups {options} slips")
+    if has_corrections and not Mended(seed).clashing().is_empty() {
+      expect printed == full
+      return
+    }
+
+    var pages = List<Text>()
+    for index, page in full.stdout.split_text("\u{c}\n").list() {
+      if named.has(school.parties[index].trip) { pages.push(page) }
+    }
+
+    records = school.records.filter(record => named.has(record.trip))
+    messages = full.stderr.lines().filter(line => line.starts_with("slips:")).map(line => "{line}")
+      + School { ..school, records }.warnings()
+    expect printed == CommandResult {
+      exit_code: if messages.is_empty() { 0 } else { 1 },
+      stdout: pages.join("\u{c}\n"),
+      stderr: messages.map(message => "{message}\n").join(""),
+    }
   })
 }
 

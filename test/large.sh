@@ -29,6 +29,11 @@ code=0
 [ "$(grep -c '^Chlid 0 *Lakes  Swimming$' sheets)" = 5001 ]
 [ "$(grep -c '^Chlid' sheets)" = 5001 ]
 
+# Each group has a trip of its own, and 2,500 of them are named. Nothing is said of the Lakes slips.
+seq 50000 | awk '{ print "Trip" int($1 / 10) " | Mr Okafor | Child " $1 }' > trips
+"$PROGRAM" sheets --groups trips $(seq 2500 | sed 's/^/--trip trip/') old > sheets
+[ "$(grep -c '^Trip:' sheets)" = 2500 ]
+
 # Every child's slip is under another name, with an undated yes. Each is joined and redated, and
 # every tenth redate is undone.
 seq 50000 | sed 's/.*/v2 | Chlid & | Lakes | travel=yes 1\/9/' > undated
