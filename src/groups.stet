@@ -163,6 +163,13 @@ pub fn unused_slips(
       or result.has(warning(register, id, has_trip(groups, id.trip)))
   }
 
+  claim every message in result {
+    any id in register.ids() {
+      is_unused(id, groups, selection)
+        and message == warning(register, id, has_trip(groups, id.trip))
+    }
+  }
+
   claim result.is_empty() == every id in register.ids() { not is_unused(id, groups, selection) }
 
   roll = Roll(groups)
