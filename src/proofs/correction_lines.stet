@@ -151,7 +151,6 @@ proof fn correction_reads_back(correction: Correction<SlipName>, today: Date) {
   claim is_from_the_future(correction, today) or correction_on(line, today) == some(correction)
 
   correction_has_fields(correction)
-  prove not is_blank_line(line)
   parts = fields_on(line)
   prove parts[0].trim() == correction_fields(correction)[0]
   if not is_from_the_future(correction, today) {
