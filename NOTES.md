@@ -69,7 +69,7 @@
   both names misspelled, and is on no list.
 - `--trip` changes no page. Slips that were typed for other trips still count where they're joined
   to a child, and are still listed as unmatched refusals, by rules 5, 7 and 9.
-- `--trip` doesn't gather a trip's pages: if the groups file mixes two named trips, so do the sheets.
+- `--trip` doesn't gather a trip's pages: if the groups file mixes two trips, so do the sheets.
 - Each `--trip` name that's blank or has no groups is given as it was typed, once for each spelling.
   They're checked once the groups file is accepted, and before the joins.
 - An unmatched slip is all the records with its two names, so its own later yes takes a refusal off

@@ -42,6 +42,15 @@ sheet into NO, the slip is listed after the notes, with those questions:
     Unmatched refusals: ask the office
     Ada Biron  Lakes  Swimming
 
+To print the sheets for just one trip, name it:
+
+    tmp/main sheets --groups examples/groups.txt --trip Lakes tmp/office.slips
+
+Give `--trip` again for each further trip. Names match as they do in the files, whatever their case
+or spacing. Each of those trips' groups gets the page that it gets in a full run, once, in the order
+of the groups file. Only those trips' slips are warned of for being on no sheet. If a name is blank
+or has no groups, standard error gives each such name, and no sheets are printed.
+
 The exit code is 0 if all is well, 1 if the job was done but something was reported, and 2 if the
 job wasn't done.
 
@@ -153,6 +162,14 @@ unreadable or in the future, even in a merged file.
   record can say the same. Those two slips can only be joined again through a third name.
 - **A correction or an undo that matches nothing isn't reported,** since its match may be merged
   later. So look at the sheets after you add one.
+- **`--trip` doesn't warn of a misspelled trip,** which it can't tell from a finished one. With
+  `--trip Lakes`, a refusal under `Ada Byron | Lake` is still listed on her sheet if it could
+  overrule a yes, but the exit code is 0. One under `Ada Biron | Lake` shows nowhere. So before a
+  trip, run `sheets` once without the option, and read the warnings.
+- **`--trip` still checks all of every file.** On any trip, a flawed answer is reported and gives
+  exit code 1, and a broken record, a bad groups line or two joined children stop the sheets.
+- **`--trip` takes one whole name,** so `Zoo` doesn't find `City Zoo`, and a trip that has slips but
+  no groups can't be printed. `check` and `merge` don't take the option.
 - **A release from before corrections** takes each one for a broken record.
 
 ## How sure it is
@@ -188,23 +205,29 @@ Proved, for all inputs:
   day. With no corrections, the sheets are made from the slips just as they were read.
 - **Groups.** If the groups file is accepted, each child on a line is in a group with that line's
   trip and supervisor, and no group has a child that wasn't listed for it.
-- **Sheets.** Each group gets one page, which begins with its trip, its supervisor, the date and a
-  table. The table has a row for each child, with yes in a question's column just when that child is
-  allowed it on that trip. Then come the notes, the unmatched refusals and the closing sentence.
+- **Trips.** The names after `--trip` are accepted exactly when each has groups. Just those trips
+  are then selected, or every trip if none is named.
+- **Sheets.** Each group of a selected trip gets one page, in the groups' order, and no other group
+  does. A page doesn't depend on which trips are selected. It begins with its trip, its supervisor,
+  the date and a table. The table has a row for each child, with yes in a question's column just
+  when that child is allowed it on that trip. Then come the notes, the unmatched refusals and the
+  closing sentence.
 - **Notes.** Each withdrawal that stands has its note, for every child and question. So does each
   yes that stands over a withdrawal, with the withdrawals' dates, once each and oldest first.
 - **Unmatched refusals.** A sheet lists a slip under a question exactly when the slip is on no
   sheet, has this trip or else one of these children and a trip with no groups, and would turn that
   yes into NO if its other name were changed.
-- **Warnings.** Each slip that's on no sheet has a warning that names its child, or its trip if that
-  has no groups. There are none if every slip is on a sheet.
+- **Warnings.** Each slip of a selected trip that's on no sheet has a warning that names its child,
+  or its trip if that has no groups. No other slip has one.
 
-The last four are about the slips once they've been corrected.
+The last four are about the slips once they've been corrected. A slip is "on no sheet" if its child
+has no group for its trip in the whole groups file.
 
 Only tested:
 - Which spellings count as one name. The proofs of merging, corrections, groups and sheets take that
   as given, so a withdrawal whose name is misspelled changes no cell until it's joined.
 - Which groups files are refused, and the rest of each warning's words.
+- That each `--trip` name that's refused is given, and that a blank one matches no trip.
 - That both children are named when a join stops the sheets.
 - That a redate doesn't take an `unreadable` for a yes, if it's in a form that no merge gives a yes.
 - The wording of the headings, and how the cells line up under them.
@@ -218,7 +241,7 @@ Only tested:
 - That the commands join these parts up: they read every file and the merge's target, print the
   messages, stop at a broken record and give the right exit code. Generated hand-typed files are
   checked, merged over several days and printed, and the results are compared with a model's. So are
-  those of generated files with corrections.
+  those of generated files with corrections. Runs with `--trip` are compared with full runs.
 - That a crash leaves the old merged file or the new one, and that two merges at once lose nothing.
 
 Checked as the program runs: that it reads only the files on its command line and the time zone's,
