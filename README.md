@@ -31,8 +31,8 @@ Cy Twombly  no slip on file
 A child may do only what is marked yes.
 ```
 
-A withdrawal that stands gets a note. So does a yes that stands over one, in case the withdrawal's
-year was mistyped: `Swimming: yes (2026-09-01) after withdrawal (2026-01-05)`.
+A withdrawal gets a note if it's the latest answer. So does a yes that stands over one, in case the
+withdrawal's year was mistyped: `Swimming: yes (2026-09-01) after withdrawal (2026-01-05)`.
 
 A slip that's on no sheet may have a misspelled name. `sheets` warns of it on standard error, and
 doesn't guess who was meant. A sheet considers each such slip that has its trip, or one of its
@@ -176,13 +176,14 @@ unreadable or in the future, even in a merged file.
 Proved, for all inputs:
 - **Consent.** Something is allowed exactly when there's a yes that's dated after every refusal. So
   silence is a no, a tie is a no, and neither the order of the answers nor their repeats can matter.
-- **Reading.** Any file, in any version and however it was typed, is read as src/grammar.stet says.
-  A yes is overruled on its own day unless it was written for that child, trip and question, in a
-  version that asks it, and dated today or earlier. Any other answer is a refusal on its date, or
-  else the file has a broken record. Text such as `swimming=withdrawn` gives a refusal or a broken
-  record wherever it is on a line. The exception to both is a redate, or its undo, that quotes an
-  answer with no readable date. A refusal without its `=` gives a broken record, in any field. No
-  file makes the reader crash.
+- **Reading.** Any slip file, in any version and however it was typed, is read as src/grammar.stet
+  says, without a crash. Before any corrections:
+  - A yes can give consent only if it was written for that child, trip and question, in a version
+    that asks it, and dated today or earlier.
+  - Any other answer is a refusal on its date, or else the file has a broken record.
+  - Text such as `swimming=withdrawn` gives a refusal or a broken record wherever it is on a line,
+    except where a redate or its undo quotes it with no readable date.
+  - A refusal without its `=`, in the form given above, breaks the record in any field.
 - **Reports.** Each broken record, and each flawed answer that no redate covers, gets a message with
   its file and line, and nothing else in a slip file does. Which reason a message gives is only
   tested.
@@ -199,33 +200,39 @@ Proved, for all inputs:
 - **Joins.** A child in a group gets the answers of just their own slip and those joined to it,
   through any chain, and other slips stay as they are. Joins stop the sheets exactly when two
   children in groups are joined.
-- **Whatever the corrections,** a `no` or `withdrawn` with a readable date counts on that date for
-  the child that it was typed for or is joined to, or else stays on its own slip. Each yes that a
-  child gets was read as a yes to that question on one of their slips, and is never moved to a later
-  day. With no corrections, the sheets are made from the slips just as they were read.
+- **Whatever the corrections:**
+  - A `no` or `withdrawn` with a readable date counts on that date for the child that it was typed
+    for or is joined to, or else stays on its own slip. A readable date is `YYYY-MM-DD`, after a
+    plain space and with nothing following it.
+  - Each yes that a child gets comes from a yes to that question on one of their slips. A dated yes
+    never moves to a later day, but an undated one can be given a day after a withdrawal.
+- **With no corrections,** the sheets are made from the slips just as they were read.
 - **Groups.** If the groups file is accepted, each child on a line is in a group with that line's
   trip and supervisor, and no group has a child that wasn't listed for it.
 - **Trips.** The names after `--trip` are accepted exactly when each has groups. Just those trips
   are then selected, or every trip if none is named.
-- **Sheets.** Each group of a selected trip gets one page, in the groups' order, and no other group
-  does. A page doesn't depend on which trips are selected. It begins with its trip, its supervisor,
-  the date and a table. The table has a row for each child, with yes in a question's column just
-  when that child is allowed it on that trip. Then come the notes, the unmatched refusals and the
-  closing sentence.
-- **Notes.** Each withdrawal that stands has its note, for every child and question. So does each
-  yes that stands over a withdrawal, with the withdrawals' dates, once each and oldest first.
-- **Unmatched refusals.** A sheet lists a slip under a question exactly when the slip is on no
-  sheet, has this trip or else one of these children and a trip with no groups, and would turn that
-  yes into NO if its other name were changed.
+- **Sheets.** Each group of a selected trip gets one page, and no other group does. A page doesn't
+  depend on which trips are selected. It begins with its trip, its supervisor, the date and a table.
+  The table has a row for each child, with yes in a question's column just when that child is
+  allowed it on that trip. Then come the notes, the unmatched refusals and the closing sentence.
+- **Notes.** A withdrawal has a note whenever it's the child's latest answer to that question, so
+  not once a `no` or a flawed answer follows it. A yes that stands over withdrawals has a note too,
+  with their dates, once each and oldest first.
+- **Unmatched refusals.** A sheet lists a slip under a question exactly when all of these hold:
+  - The slip is on no sheet.
+  - It has the sheet's trip, or else one of the sheet's children and a trip with no groups.
+  - Changing its other name could turn a yes in that question's column into NO.
 - **Warnings.** Each slip of a selected trip that's on no sheet has a warning that names its child,
   or its trip if that has no groups. No other slip has one.
 
-The last four are about the slips once they've been corrected. A slip is "on no sheet" if its child
-has no group for its trip in the whole groups file.
+The rules for sheets, notes, unmatched refusals and warnings are about the slips once they've been
+corrected. A slip is "on no sheet" if its child has no group for its trip in the whole groups file.
 
 Only tested:
-- Which spellings count as one name. The proofs of merging, corrections, groups and sheets take that
-  as given, so a withdrawal whose name is misspelled changes no cell until it's joined.
+- Which spellings count as one name, in the files and after `--trip`. All the proofs take that as
+  given, so a withdrawal whose name is misspelled changes no cell until it's joined.
+- That a supervisor's lines for a trip make just one group, with each child once, and that the
+  groups, and so the pages, keep the order of the groups file.
 - Which groups files are refused, and the rest of each warning's words.
 - That each `--trip` name that's refused is given, and that a blank one matches no trip.
 - That both children are named when a join stops the sheets.
@@ -233,9 +240,11 @@ Only tested:
 - The wording of the headings, and how the cells line up under them.
 - The other notes, that there are no extra ones, and their order. The order and spelling of the
   unmatched refusals, and how a row's dates or questions are joined into text.
-- That the same records give the same sheets, byte for byte, merged or not and in any order.
-- The order of a merged file's lines and answers, that it has each correction only once, and that
-  its bytes don't depend on the order of the merges.
+- That the same records give the same sheets, byte for byte, merged that day or not and in any order.
+- That a merged file has just one record for each slip, even one with no answers, and each
+  correction only once.
+- The order of a merged file's lines and answers, and that its bytes don't depend on the order of
+  the merges.
 - That "today" is the date in the machine's time zone. Each command is run on both sides of
   midnight, in five zones.
 - That the commands join these parts up: they read every file and the merge's target, print the
