@@ -59,3 +59,69 @@ Worst first. Unless a case says otherwise, the group is `Lakes | Mr Okafor | Ada
    slip.
 8. **Names are all that tell people and trips apart.** A namesake's later yes overrules her
    withdrawal, and a yes from 2019 counts for this year's Lakes. The exit code is 0.
+
+## 2027-01-06, at d7fac60
+A second review, of what the first didn't try. **One small bug found.**
+
+### The bug
+**Some styles of quotation mark and apostrophe make another name, so a withdrawal doesn't count.**
+The groups file is `"Hamlet" | Mr Okafor | Ada Byron`, and the slips are:
+
+    v1 | Ada Byron | "Hamlet" | travel=yes 2026-09-01
+    v1 | Ada Byron | ❝Hamlet❞ | travel=withdrawn 2026-10-05
+
+- **The right answer** is Travel NO, with the withdrawal's note and exit code 0, since NOTES.md says
+  that names match whatever their "style of apostrophe, quotation mark or hyphen". `“Hamlet”` and
+  `«Hamlet»` do give that.
+- **The program** prints Travel yes, and lists the withdrawal as an unmatched refusal. A full run
+  warns that the trip has no groups, and exits with 1. With `--trip '"Hamlet"'` there's no warning,
+  and the exit code is 0.
+
+It's small because the marks are rare, and the sheet lists the refusal. These don't match either:
+
+| Name | Typed as | The mark |
+|-|-|-|
+| `"Hamlet"` | `″Hamlet″` | U+2033, though the single prime U+2032 matches |
+| `"Hamlet"` | `''Hamlet''` | two apostrophes, though one matches |
+| `O'Neil` | `O❜Neil` | U+275C |
+| `כ"ץ` | `כ״ץ` | Hebrew's U+05F4, though its single form U+05F3 matches |
+| `դ'Արկ` | `դ՚Արկ` | the Armenian apostrophe, U+055A |
+| `Day-Lee` | `Day⁃Lee` | the hyphen bullet, U+2043 |
+
+### What was tried
+All of it was run on the built program.
+- 375,000 pairs of spellings, covering the case and normal forms of all of Unicode 14, stacked
+  accents and invisible characters, merged and not. Only four pairs stayed apart, each with an acute
+  accent that's on no letter. Each character that Unicode calls an apostrophe, a quotation mark or a
+  hyphen was tried too, which found the bug.
+- Sheets with wide, right-to-left and long names, and with direction overrides or form feeds in names.
+- Options among the files, `--`, `-`, file names that aren't UTF-8 or have 255 bytes, slow pipes as
+  input, `--into /dev/stdout`, closed output streams, and a write that fails partway. A private merged
+  file stays private. Another user's files weren't tried.
+- A yes that's merged the day before its date stays a refusal on that day, even with the old copy.
+- 20,000 files at once, 160,000 joins among 400 names, 100,000 joins to one name, 3,000 unmatched
+  refusals on each of 300 sheets, and 200,000 accents on one letter. The slowest run took 2 seconds.
+
+### For the owner to decide
+Worst first, and numbered on from the first review. The group is `Lakes | Mr Okafor | Ada Byron`.
+
+9. **A typo in the groups file can hide a withdrawal.** She has a yes, and the withdrawal is typed
+   under `Ada Byron | Lake`. That's listed and warned of until the groups file has the same typo, as
+   in `Lake | Ms Hale | Ben Okri`. Then her cell says yes, with no list and exit code 0. `--trip Lakes`
+   also leaves out Ms Hale's page, and warns only if Ben has a Lakes slip.
+10. **A redate can drop a withdrawal that was added to the end of a yes.**
+    `swimming=yes 2026-09-01 withdrawn 2026-10-05` is reported as having "no readable date", and
+    README.md offers a redate for that. Redate it to 2026-09-01, and the cell says yes, with no note
+    and exit code 0.
+11. **A wrong join takes effect when one of the children drops out.** Join `A Byron` to both her and
+    `Al Byron`. The sheets are refused while both are in groups. Take Al out of the groups file, and
+    his later yes overrules her withdrawal. The note looks like restored consent, and the exit code
+    is 0.
+12. **A groups line can silently lose a child who has no slip.** `Lakes | Ada Byron | Ben Okri` makes
+    her the supervisor, and `Lakes | Mr Okafor Cy Twombly | Ada Byron` gives Cy no row. The exit code
+    is 0.
+13. **Merging a copy that's cut inside a date blocks that consent.** It's reported, but the merged
+    file gains `travel=unreadable (yes 2026-09-)`. Merging the whole copy afterwards leaves the cell
+    NO, so the fragment has to be redated or edited out.
+14. **A groups file that isn't UTF-8 is refused without a line number,** unlike a slip file. One
+    Latin-1 `Zoë` is enough.
