@@ -740,6 +740,43 @@ test "a redate of a withdrawal that has a readable date stops the merge" with sc
   })
 }
 
+test "a yes with a withdrawal added to its end isn't redated to a yes" with scenarios {
+  both = "yes 2026-09-01 withdrawn 2026-10-05"
+  with_tool(() => {
+    expect swimming_after([both], ["{both} | 2026-09-01"]) == "NO answer unreadable (2026-09-01)"
+
+    // As for an unknown word, the redate counts even if it matches nothing.
+    expect swimming_after(["yes 2026-09-01"], ["{both} | 2026-10-05"])
+      == "NO answer unreadable (2026-10-05)"
+  })
+}
+
+test "a redate of a refusal with no digit stops the merge, even in a merged file" with scenarios {
+  (file, start, value) = each(
+    ("a.slips", "redate", "withdrawn."),
+    ("office.slips", "redate", "unreadable (withdrawn.)"),
+    ("office.slips", "undo | redate", "unreadable (withdrawn.)"),
+  )
+
+  slips = """
+    v2 | Ada Byron | Lakes | swimming=yes 2026-09-01
+    v2 | Ada Byron | Lakes | swimming={value}
+    {start} | Ada Byron | Lakes | swimming={value} | 2026-08-01
+    """
+
+  with_tool(() => {
+    write_file("a.slips", "")
+    write_file(file, slips)
+    saved = read_file("office.slips")
+    expect run_command("merge --into office.slips a.slips") == stopped_by(
+      "{file}:3: broken record: \"swimming={value}\" can't be redated:"
+        + " with no digit after its word, it can't be told from a new refusal\n"
+    )
+
+    expect read_file("office.slips") == saved
+  })
+}
+
 test "a new date in the future is a broken record, even in a merged file" with scenarios {
   with_tool(() => {
     start_on(2)
