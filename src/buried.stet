@@ -14,6 +14,16 @@ pub spec fn is_in(text: [u8]) -> Bool {
   any start in 0..text.size { begins_at(text, start) }
 }
 
+// The text has `no` or `withdrawn`, in any ASCII case, with no letter directly before or after it.
+pub spec fn is_mentioned_in(text: [u8]) -> Bool {
+  any at in 0..text.size { is_mentioned_at(text, at) }
+}
+
+spec fn is_mentioned_at(text: [u8], at: Int) -> Bool {
+  not is_after_letter(text, at)
+    and (is_last_word(text, at, "no") or is_last_word(text, at, "withdrawn"))
+}
+
 spec fn begins_at(text: [u8], start: Int) -> Bool {
   any question: Question {
     any at in 0..text.size { is_refusal(text, start, question.name, at) }

@@ -2,6 +2,8 @@ import time { Date }
 import ./codec
 import ./consent { Question }
 import ./groups
+import ./intake { Intake }
+import ./slips { SlipId }
 
 const today = Date { year: 2027, month: 1, day: 6 }
 
@@ -92,4 +94,33 @@ test "only a letter on either side keeps it from being a refusal" (question: Que
 test "a refusal is found after any number of near misses" {
   expect_refusal("Timetravel no, travel north, travel travel no", true)
   expect_refusal("Timetravel no, travel north, no travel", false)
+}
+
+// Says whether the answer gives consent once it's redated, or none if its redate is broken.
+fn allows_when_redated(value: Str) -> Bool? {
+  var intake = Intake(today)
+  intake.add_file("slips", "v3 | Ada | Zoo | travel={value}")
+  intake.add_file("fixes", "redate | Ada | Zoo | travel={value} | 2026-09-01")
+  register = intake.corrected_register([]) catch _ { return none }
+  consent.is_allowed(register.answers(SlipId("Ada", "Zoo")), :travel)
+}
+
+test "an answer that mentions a refusal is redated only with a digit, and never to a yes" {
+  (word, date) = (each(Word.all), each("", "1/9 "))
+  for before in Edge.all {
+    for after in Edge.all {
+      text = "{date}{before.text}{word.text}{after.text}"
+      is_bare = word.fits and date == "" and before != :digit and after != :digit
+      for (value, is_yes) in [
+        ("yes {text}", true),
+        ("unreadable (yes {text})", true),
+        ("?{text}", false),
+        ("unreadable {text}", false),
+      ] {
+        expect allows_when_redated(value)
+          == if is_bare { none } else { some(is_yes and not word.fits) }
+        expect is_broken("undo | redate | Ada | Zoo | travel={value} | 2026-09-01") == is_bare
+      }
+    }
+  }
 }

@@ -54,6 +54,20 @@ pub proof fn no_future_yes_stands(file: List<u8>, today: Date) {
   }
 }
 
+spec fn mentions_refusal(field: [u8]) -> Bool {
+  date_in(field) is none and buried.is_mentioned_in(value_in(field))
+}
+
+// Wherever a refusal's word is in an undated answer, no redate makes a yes of it. Nor is it redated
+// at all unless it has a digit, to tell it from the next refusal.
+pub proof fn no_refusal_is_redated_away(field: List<u8>, redate: Redate) {
+  require answer_in(field) == some(redate.answer), consent.is_remark(remark_in(field))
+  require mentions_refusal(field)
+
+  claim not redates.is_yes(redate.answer)
+  claim any byte in value_in(field) { byte is '0'..='9' }
+}
+
 // A redate can only make a yes of an answer that was typed as one. A field whose word is
 // `unreadable` is how a merge wrote some other field, and reads back as that did.
 pub proof fn only_a_yes_is_redated_to_yes(field: List<u8>, answer: Answer) {
