@@ -22,9 +22,12 @@
    names that it was typed under and all joined to them.
 10. A merged correction holds until it's undone, and an undo for good, whatever copies are merged,
     in any order and however often.
-11. Files with no corrections give the same results as before there were corrections.
+11. Files with no corrections give the same results as before there were corrections, except where
+    a fault has been fixed since.
 12. With `--trip`, every group of a named trip gets its sheet, once, and no other group does.
-13. Without `--trip`, every result is the same as before there was that option.
+13. Without `--trip`, every result is the same as before there was that option, with the same
+    exception.
+14. No redate turns an answer that mentions a refusal into consent.
 
 ## Other rules
 - A broken record stops the work: nothing is merged or printed until it's mended, since it might be
@@ -85,7 +88,8 @@
   join.
 - A yes with no readable date is one whose first word is `yes`, up to a space. So `yes, 5 Oct` is
   redated to `unreadable`. So is `unreadable (yes 2026-09-01)`, which no merge writes for a yes.
-- The digit that a redated `no` or `withdrawn` needs is one of 0 to 9.
+- In an answer that mentions a refusal, the digit that a redate needs is one of 0 to 9, anywhere
+  after the `=`. A letter beside the word is one of any alphabet, so `yes Noël` mentions none.
 - A redate of a dated yes to its own day is broken, since that isn't an earlier day.
 - An undo of a redate has to give the same new date, and leaves the answer's other redates alone.
 - A merged file has its joins, then its redates, and then the undos in that order. Each is spelled

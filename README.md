@@ -110,6 +110,11 @@ these can be redated:
 | `no` or `withdrawn` with a digit, but no readable date | `no 5 Oct` | That word, on the new date |
 | Any other word, or a blank, with no readable date | `maybe` | `unreadable` on the new date |
 
+An answer with no readable date *mentions a refusal* if it has `no` or `withdrawn` anywhere after its
+`=`, in any ASCII case, with no letter directly before or after. It can be redated only if it has a
+digit, so `withdrawn.` can't be. And it never becomes a yes: `yes 2026-09-01 withdrawn 2026-10-05`
+is treated in every way as an unknown word is.
+
 Given several new dates, a yes takes the earliest, and any other answer the latest. One redate's
 result isn't redated by another. A redated yes that matches nothing does nothing. Any other redate
 counts even so, as if it had been typed in a record.
@@ -119,8 +124,8 @@ later:
 
     undo | same | Ada Biron | Lakes | Ada Byron | Lakes
 
-A correction or an undo that doesn't fit these rules is a broken record. So is one whose new date is
-unreadable or in the future, even in a merged file.
+A correction or an undo that doesn't fit these rules is a broken record, and so is one whose new date
+is unreadable or in the future. That holds even in a file that an earlier merge wrote.
 
 ## Limits
 - **One broken record stops the work,** for every child and trip, until it's mended.
@@ -151,10 +156,13 @@ unreadable or in the future, even in a merged file.
 - **A later answer that's typed just like a redated one is redated too,** if it has the same names
   and question. A second blank or `withdrawn 5 Oct` takes the first one's date, isn't reported, and
   loses to any yes after that date. So give each new answer a readable date.
+- **A redate doesn't notice a refusal in other words.** `yes 1/9, cancelled 5/10` and
+  `yes 1/9, not now` are redated to a yes, and `refused` can be redated though it has no digit. So
+  read the whole answer first. Any `no` counts, so `yes 1/9, no problem` becomes `unreadable`.
 - **Corrections are taken on trust,** and a sheet doesn't show them. A wrong join gives a child
   somebody else's consent, and a wrong new date can put a yes after a withdrawal.
 - **Some mistakes still have to be mended in every copy.** A refusal with a readable date can't be
-  redated, even from the future, and nor can a `no` or `withdrawn` with no digit after it. No
+  redated, even from the future, and nor can an answer that mentions a refusal and has no digit. No
   correction takes an answer away from a child in a group whose names it was typed under.
 - **Moving a yes drops any `unreadable` for that question on its old day,** even one that was typed
   as `withdrwn`. And a redated yes counts even if its record's version lacks the question.
@@ -206,6 +214,7 @@ Proved, for all inputs:
     plain space and with nothing following it.
   - Each yes that a child gets comes from a yes to that question on one of their slips. A dated yes
     never moves to a later day, but an undated one can be given a day after a withdrawal.
+  - An answer that mentions a refusal is never redated to a yes, nor at all if it has no digit.
 - **With no corrections,** the sheets are made from the slips just as they were read.
 - **Groups.** If the groups file is accepted, each child on a line is in a group with that line's
   trip and supervisor, and no group has a child that wasn't listed for it.

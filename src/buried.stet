@@ -1,6 +1,8 @@
 // Finds a refusal that has lost its =, and so would pass for part of a name or a remark:
 //
 //     v2 | Ada Byron | Lakes swimming withdrawn 2026-10-05
+//
+// It also finds a refusal's word by itself, as in `yes 2026-09-01 withdrawn 2026-10-05`.
 part proofs/buried
 
 import unicode
@@ -78,6 +80,18 @@ pub fn has_refusal(text: [u8]) -> Bool {
     // This only saves time, since a name can't begin here.
     if not text[start].is_letter() or (start > 0 and text[start - 1].is_letter()) { continue }
     if Question.all.any(question => has_refusal_at(text, start, question.name)) { return true }
+  }
+
+  false
+}
+
+pub fn mentions_refusal(text: [u8]) -> Bool {
+  claim never panics
+  claim result == is_mentioned_in(text)
+
+  for at in 0..text.size {
+    is_word = ends_word(text, at, "no") or ends_word(text, at, "withdrawn")
+    if is_word and not follows_letter(text, at) { return true }
   }
 
   false

@@ -110,15 +110,16 @@ test "an answer that mentions a refusal is redated only with a digit, and never 
   for before in Edge.all {
     for after in Edge.all {
       text = "{date}{before.text}{word.text}{after.text}"
-      is_bare = word.fits and date == "" and before != :digit and after != :digit
+      is_mentioned = word.fits and before.fits and after.fits
+      is_bare = is_mentioned and date == "" and before != :digit and after != :digit
       for (value, is_yes) in [
         ("yes {text}", true),
-        ("unreadable (yes {text})", true),
+        ("unreadable (yes {text.trim_end()})", true),
         ("?{text}", false),
         ("unreadable {text}", false),
       ] {
         expect allows_when_redated(value)
-          == if is_bare { none } else { some(is_yes and not word.fits) }
+          == if is_bare { none } else { some(is_yes and not is_mentioned) }
         expect is_broken("undo | redate | Ada | Zoo | travel={value} | 2026-09-01") == is_bare
       }
     }

@@ -144,11 +144,11 @@ spec fn slip_named(child: [u8], trip: [u8]) -> SlipName? {
 }
 
 spec fn can_be_redated(answer: Answer, date: Date) -> Bool {
+  has_digit = any byte in answer.remark.bytes { byte is '0'..='9' }
   match answer.reply {
     :yes => answer.date is some(old_date) and date < old_date
-    :unreadable => answer.date is none
-    :no | :withdrawn => answer.date is none
-      and any byte in answer.remark.bytes { byte is '0'..='9' }
+    :unreadable => answer.date is none and (has_digit or not buried.is_mentioned_in(answer.remark))
+    :no | :withdrawn => answer.date is none and has_digit
   }
 }
 

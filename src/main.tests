@@ -769,7 +769,9 @@ test "a redate of a refusal with no digit stops the merge, even in a merged file
     write_file(file, slips)
     saved = read_file("office.slips")
     expect run_command("merge --into office.slips a.slips") == stopped_by(
-      "{file}:3: broken record: \"swimming={value}\" can't be redated:"
+      "{file}:2: \"swimming={value}\" has no readable date (YYYY-MM-DD),"
+        + " so it counts as no until it's mended\n"
+        + "{file}:3: broken record: \"swimming={value}\" can't be redated:"
         + " with no digit after its word, it can't be told from a new refusal\n"
     )
 

@@ -7,6 +7,8 @@ import ./school { Entry, Party, Record, School }
 // The dates are in September 2020, and the 4th is in the future.
 pub const today = 3
 
+const taken_back = " 1/9, withdrawn 2/9"
+
 data Place { child: Text, trip: Text }
 
 // `rest` is what's typed after the word, if there's no day.
@@ -41,7 +43,7 @@ fn draw_answer(edit rng: random.Rng, places: [Place]) -> Typed {
     question: pick(edit rng, [Question.travel, :photos]),
     word: pick(edit rng, ["yes", "yes", "yes", "yes", "no", "withdrawn", "yse"]),
     day: if has_day { 1 + rng.below(4) } else { none },
-    rest: if has_day { "" } else { pick(edit rng, ["", " 1/9", " 2/9"]) },
+    rest: if has_day { "" } else { pick(edit rng, ["", " 1/9", " 2/9", taken_back]) },
   }
 }
 
@@ -104,6 +106,9 @@ pub fn Mended.merged(self) -> Mended {
 
 // ## What it means
 
+// A yes that mentions a refusal is redated as an unknown word is.
+fn Typed.is_yes(self) -> Bool { @word == "yes" and @rest != taken_back }
+
 fn Mended.holding(self) -> List<Fix> {
   @fixes.filter(fix => not @undos.has(fix) and not @undos.has(fix.turned()))
 }
@@ -111,7 +116,7 @@ fn Mended.holding(self) -> List<Fix> {
 fn Mended.redates(self) -> List<(Typed, Int)> {
   @holding().filter_map(fix => {
     :redate(typed, day) = fix else return none
-    if typed.word != "yes" or @typed.has(typed) { (typed, day) } else { none }
+    if not typed.is_yes() or @typed.has(typed) { (typed, day) } else { none }
   })
 }
 
@@ -139,7 +144,8 @@ fn Mended.redated(self) -> List<Typed> {
   redates = @redates()
   @typed.filter(typed => not @is_covered(typed)) + redates.map(((typed, _)) => {
     days = redates.filter(other => other.0 == typed).map(other => other.1)
-    Typed { ..typed, day: if typed.word == "yes" { days.min() } else { days.max() } }
+    if typed.is_yes() { return Typed { ..typed, day: days.min() } }
+    Typed { ..typed, word: typed.word.replace("yes", "unreadable"), day: days.max() }
   })
 }
 

@@ -1,5 +1,6 @@
 // Gives answers new dates.
 import time { Date }
+import ./buried
 import ./consent { Answer, Reply }
 import ./slips { Register, Slip, SlipId, SlipName }
 
@@ -79,14 +80,19 @@ pub fn obstacle(answer: Answer, date: Date) -> Obstacle? {
   if answer.date is some(old_date) {
     if answer.reply != :yes { return :dated_refusal }
     if date >= old_date { return :not_earlier }
-  } else if answer.reply != :unreadable and not answer.remark.bytes.any(byte => byte.is_digit()) {
+  } else if mentions_refusal(answer) and not answer.remark.bytes.any(byte => byte.is_digit()) {
     return :bare_refusal
   }
 
   none
 }
 
-// The reader keeps an undated yes as `unreadable (yes 1/9/2026)`.
+fn mentions_refusal(answer: Answer) -> Bool {
+  answer.reply is :no | :withdrawn or buried.mentions_refusal(answer.remark)
+}
+
+// The reader keeps an undated yes as `unreadable (yes 1/9/2026)`. One that goes on to mention a
+// refusal is taken for an unknown word.
 pub fn is_yes(answer: Answer) -> Bool {
   if answer.reply != :unreadable { return answer.reply == :yes }
   typed = answer.remark.strip_prefix("(")?.strip_suffix(")") else return false
@@ -94,6 +100,7 @@ pub fn is_yes(answer: Answer) -> Bool {
   word.lower_ascii() == "yes"
     and typed.trim() == typed
     and Date.parse((rest else "").trim()) is none
+    and not mentions_refusal(answer)
 }
 
 fn Redate.outcome(self) -> Answer {

@@ -66,6 +66,9 @@ pub proof fn no_refusal_is_redated_away(field: List<u8>, redate: Redate) {
 
   claim not redates.is_yes(redate.answer)
   claim any byte in value_in(field) { byte is '0'..='9' }
+
+  mention_is_kept(field)
+  remark_adds_no_digit(field)
 }
 
 // A redate can only make a yes of an answer that was typed as one. A field whose word is
@@ -74,7 +77,9 @@ pub proof fn only_a_yes_is_redated_to_yes(field: List<u8>, answer: Answer) {
   require answer_in(field) == some(answer), consent.is_remark(remark_in(field))
   require word_in(field) != "unreadable"
 
-  claim redates.is_yes(answer) == (word_in(field) == "yes")
+  claim redates.is_yes(answer) == (word_in(field) == "yes" and not mentions_refusal(field))
+
+  buried.brackets_change_no_mention(value_in(field))
 }
 
 pub proof fn no_future_date_is_given(file: List<u8>, today: Date) {

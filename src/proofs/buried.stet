@@ -103,3 +103,49 @@ pub proof fn answer_adds_none(question: Question, reply: Reply, rest: [u8]) {
   whole = head + " " + rest
   is_in_the_part(whole, head.size + 1, whole.size)
 }
+
+// ## A refusal's word by itself
+
+proof fn same_mention(text: [u8], from: Int, to: Int, at: Int) {
+  require stands_apart(text, from, to), from <= at < to
+
+  claim is_mentioned_at(text[from..to], at - from) == is_mentioned_at(text, at)
+}
+
+proof fn is_mentioned_in_the_part(text: [u8], from: Int, to: Int) {
+  require stands_apart(text, from, to)
+  require every at in 0..text.size { from <= at < to or not is_mentioned_at(text, at) }
+
+  claim is_mentioned_in(text[from..to]) == is_mentioned_in(text)
+
+  prove every at in from..to {
+    if is_mentioned_at(text, at) { is_mentioned_in(text[from..to]) }
+  } by {
+    same_mention(text, from, to, at)
+  }
+
+  prove every at in 0..to - from {
+    if is_mentioned_at(text[from..to], at) { is_mentioned_in(text) }
+  } by {
+    same_mention(text, from, to, from + at)
+  }
+}
+
+pub proof fn brackets_change_no_mention(text: [u8]) {
+  claim is_mentioned_in("(".bytes + text + ")") == is_mentioned_in(text)
+
+  whole = "(".bytes + text + ")"
+  is_mentioned_in_the_part(whole, 1, text.size + 1)
+}
+
+pub proof fn mention_follows_unreadable(text: [u8]) {
+  require is_mentioned_in(text), text.cut(' ').0.map(byte => byte.lower_ascii()) == "unreadable"
+
+  spec rest = text.cut(' ').1 else []
+  claim is_mentioned_in(rest.trim())
+
+  prove is_written(text, 0, "unreadable")
+  prove every at in 0..10 { not is_mentioned_at(text, at) }
+  from = text.size - rest.trim_start().size
+  is_mentioned_in_the_part(text, from, from + rest.trim().size)
+}

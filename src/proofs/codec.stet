@@ -75,6 +75,22 @@ proof fn yes_has_a_field(line: [u8], slip: Slip, answer: Answer, today: Date) {
   }
 }
 
+proof fn mention_is_kept(field: [u8]) {
+  require mentions_refusal(field)
+
+  claim reply_in(field) is some(:no | :withdrawn) or buried.is_mentioned_in(remark_in(field))
+
+  if reply_in(field) == some(:unreadable) {
+    buried.mention_follows_unreadable(value_in(field))
+  } else {
+    buried.brackets_change_no_mention(value_in(field))
+  }
+}
+
+proof fn remark_adds_no_digit(field: [u8]) {
+  claim every byte in remark_in(field) { byte is not '0'..='9' or value_in(field).has(byte) }
+}
+
 proof fn date_holds_no_answer(text: [u8]) {
   claim time.parsed_date(text) is none or not (text.has('=') or buried.is_in(text))
 }
