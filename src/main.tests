@@ -779,6 +779,65 @@ test "a redate of a refusal with no digit stops the merge, even in a merged file
   })
 }
 
+test "a withdrawal with a tab before its date can't be redated" with scenarios {
+  with_tool(() => {
+    write_file(
+      "a.slips",
+      """
+        v2 | Ada Byron | Lakes | swimming=yes 2026-09-01
+        v2 | Ada Byron | Lakes | swimming=withdrawn\t2026-10-05
+        redate | Ada Byron | Lakes | swimming=withdrawn\t2026-10-05 | 2026-08-01
+        """,
+    )
+
+    expect run_command("merge --into office.slips a.slips") == stopped_by(
+      "a.slips:3: broken record: \"swimming=withdrawn\u{fffd}2026-10-05\" can't be redated:"
+        + " it has a readable date, and isn't a yes\n"
+    )
+
+    expect read_file("office.slips") is none
+  })
+}
+
+test "check accepts tabs and no-break spaces before a date" with scenarios {
+  with_tool(() => {
+    write_file(
+      "a.slips",
+      """
+        v3 | Ada Byron | Lakes | travel=yes\t2026-09-01 | emergency=no \u{a0}\t2026-09-01
+        v3 | Ada Byron | Lakes | swimming=withdrawn, 5 Oct | photos=not known
+        redate | Ada Byron | Lakes | swimming=withdrawn, 5 Oct | 2026-10-05
+        redate | Ada Byron | Lakes | photos=not known | 2026-09-01
+        """,
+    )
+
+    expect run_command("check a.slips") == CommandResult { stdout: "4 records read, 0 problems\n" }
+  })
+}
+
+test "oddly spaced answers and redated ones make one sheet, merged or not" with scenarios {
+  with_tool(() => {
+    write_file("groups", "Lakes | Mr Okafor | Ada Byron")
+    printed = print_merged_or_not("""
+      v3 | Ada Byron | Lakes | travel=yes\t2026-09-01 | emergency=yes\u{a0} 2026-09-01 | photos=yes 2026-09-01
+      v3 | Ada Byron | Lakes | swimming=yes 2026-09-01 withdrawn 2026-10-05 | photos=withdrawn\u{a0}2026-10-05 | overnight=yes 1 Nov
+      redate | Ada Byron | Lakes | swimming=yes 2026-09-01 withdrawn 2026-10-05 | 2026-09-01
+      redate | Ada Byron | Lakes | swimming=unreadable (yes 2026-09-01 withdrawn 2026-10-05) | 2026-10-05
+      redate | Ada Byron | Lakes | overnight=yes 1 Nov | 2026-11-01
+      """)
+
+    expect printed.exit_code == 0 and printed.stderr == ""
+    expect printed.stdout.ends_with("""
+      Ada Byron  yes     yes                  NO        NO      yes
+
+      Notes
+      Ada Byron  Swimming: answer unreadable (2026-10-05)
+      Ada Byron  Photos: permission withdrawn (2026-10-05)
+      {closing}
+      """)
+  })
+}
+
 test "a new date in the future is a broken record, even in a merged file" with scenarios {
   with_tool(() => {
     start_on(2)
