@@ -189,3 +189,49 @@ test "an undo has to be followed by a join or a redate that fits the rules" {
   expect_damage("undo | {redate_line("withdrawn", "2026-10-05")}", :bare_refusal)
   expect_damage("undo | {redate_line("yes", "2027-01-07")}", :future_new_date)
 }
+
+table Space | text: Str {
+  plain     | " "
+  tab       | "\t"
+  no_break  | "\u{a0}"
+}
+
+type Spaces = List<Space> where 1 <= it.size <= 4
+
+test "any spaces before a date read as one, in a record, a redate or an undo" (spaces: Spaces) {
+  gap = spaces.map(space => space.text).join("")
+  for word in ["yes", "No", "withdrawn", "unreadable", "withdrawn.", "voilà", "yes\tno"] {
+    for date in ["2026-10-05", "2062-10-05"] {
+      redate = redate_line("{word}_{date}", "2026-08-01")
+      for line in ["v2 | Ada | Zoo | swimming={word}_{date}", redate, "undo | {redate}"] {
+        (found, plain) = (read(line.replace("_", gap), today), read(line.replace("_", " "), today))
+        expect found.slips == plain.slips and found.corrections == plain.corrections
+        expect causes(found) == causes(plain)
+      }
+    }
+  }
+}
+
+test "a tab or a no-break space anywhere else in an answer is kept as it was typed" {
+  gap = each("\t", "\u{a0}")
+  for value in [
+    "withdrawn{gap}5 Oct",
+    "yes{gap}2026-02-30",
+    "yes{gap}2026-09-01 if shallow",
+    "yes please{gap}2026-09-01",
+    "yes{gap}2026-09-01\u{a0}",
+    "\u{a0}{gap}2026-09-01",
+  ] {
+    expect_flaw("v2", value, :no_date, [undated(:unreadable, "({value})")])
+  }
+
+  // An earlier release merged `withdrawn{gap}2026-10-05` as this.
+  remark = "(withdrawn{gap}2026-10-05)"
+  expect_flaw("v2", "unreadable {remark}", :no_date, [undated(:unreadable, remark)])
+  expect_flaw("v2", "yes{gap}no 2026-09-01", :unknown_reply, [swimming(:unreadable, "2026-09-01")])
+}
+
+test "no other kind of space separates a word from its date" {
+  value = "yes{each("", "\r", "\u{b}", "\u{c}", "\u{2003}", "\u{202f}")}2026-09-01"
+  expect_flaw("v2", value, :no_date, [undated(:unreadable, "({value})")])
+}

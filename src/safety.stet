@@ -54,6 +54,21 @@ pub proof fn no_future_yes_stands(file: List<u8>, today: Date) {
   }
 }
 
+spec fn is_all_spaces(text: [u8]) -> Bool {
+  if text.ends_with(" ") or text.ends_with("\t") { return is_all_spaces(text[..text.size - 1]) }
+  if text.ends_with("\u{a0}") { return is_all_spaces(text[..text.size - 2]) }
+  text.size == 0
+}
+
+// A dated answer has the same word and date, whichever spaces come between them.
+pub proof fn no_spacing_hides_a_date(field: [u8], word: [u8], spaces: [u8], date: Date) {
+  require value_in(field) == word + spaces + time.date_text(date)
+  require word.size > 0, not (word.has(' ') or word.ends_with("\t") or word.ends_with("\u{a0}"))
+  require spaces.size > 0, is_all_spaces(spaces)
+
+  claim word_in(field) == lowered(word) and date_in(field) == some(date)
+}
+
 spec fn mentions_refusal(field: [u8]) -> Bool {
   date_in(field) is none and buried.is_mentioned_in(value_in(field))
 }
