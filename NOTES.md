@@ -28,6 +28,7 @@
 13. Without `--trip`, every result is the same as before there was that option, with the same
     exception.
 14. No redate turns an answer that mentions a refusal into consent.
+15. A dated answer counts the same, whichever spaces, tabs or no-break spaces come before its date.
 
 ## Other rules
 - A broken record stops the work: nothing is merged or printed until it's mended, since it might be
@@ -86,8 +87,9 @@
 - Two joined names that are both in groups stop the sheets even if neither has a slip, and even if
   they're one child on two trips. `check` and `merge` don't read the groups, so they accept the
   join.
-- A yes with no readable date is one whose first word is `yes`, up to a space. So `yes, 5 Oct` is
-  redated to `unreadable`. So is `unreadable (yes 2026-09-01)`, which no merge writes for a yes.
+- A yes with no readable date is one whose first word is `yes`, up to a plain space. So
+  `yes, 5 Oct` is redated to `unreadable`, and so is `yes 5 Oct` with a tab after its `yes`. So is
+  `unreadable (yes 2026-09-01)`, which no merge writes for a yes.
 - In an answer that mentions a refusal, the digit that a redate needs is one of 0 to 9, anywhere
   after the `=`. A letter beside the word is one of any alphabet, so `yes Noël` mentions none.
 - A redate of a dated yes to its own day is broken, since that isn't an earlier day.

@@ -66,7 +66,8 @@ version, the child, the trip, and any number of answers.
 | `v2` | those, and `swimming` |
 | `v3` | those, and `photos`, `overnight` |
 
-An answer is `yes`, `no` or `withdrawn`, and then its date. To record a change of mind, add a line.
+An answer is `yes`, `no` or `withdrawn`, and then its date. Any run of spaces, tabs and no-break
+spaces (U+00A0) between them counts as one space. To record a change of mind, add a line.
 A child may do something only if there's a `yes` from a later day than every refusal.
 
 - **A flawed answer** is reported, and counts as a refusal on its date. That's an unknown word, a
@@ -136,6 +137,9 @@ is unreadable or in the future. That holds even in a file that an earlier merge 
   unless it's redated, or mended in every copy. A merge on a machine whose clock is behind marks
   good answers in the same way.
 - **An unknown word with a good date merges as `unreadable`,** and the word is lost.
+- **What an earlier merge wrote as `unreadable (…)` stays undated,** even if it only had a tab or a
+  no-break space before its date. To redate it, quote it as the merged file has it. Other kinds of
+  space, such as U+202F, still make a date unreadable.
 - **A yes that's first merged after its wrong date counts,** even against a withdrawal that was
   really later. Nothing then tells it from fresh consent.
 - **A reused trip name inherits consent,** so give each year's trip a name of its own.
@@ -188,6 +192,7 @@ Proved, for all inputs:
   says, without a crash. Before any corrections:
   - A yes can give consent only if it was written for that child, trip and question, in a version
     that asks it, and dated today or earlier.
+  - An answer has the same word and date, whichever spaces, tabs and no-break spaces are between them.
   - Any other answer is a refusal on its date, or else the file has a broken record.
   - Text such as `swimming=withdrawn` gives a refusal or a broken record wherever it is on a line,
     except where a redate or its undo quotes it with no readable date.
@@ -210,8 +215,8 @@ Proved, for all inputs:
   children in groups are joined.
 - **Whatever the corrections:**
   - A `no` or `withdrawn` with a readable date counts on that date for the child that it was typed
-    for or is joined to, or else stays on its own slip. A readable date is `YYYY-MM-DD`, after a
-    plain space and with nothing following it.
+    for or is joined to, or else stays on its own slip. A readable date is `YYYY-MM-DD`, after
+    such spaces and with nothing following it.
   - Each yes that a child gets comes from a yes to that question on one of their slips. A dated yes
     never moves to a later day, but an undated one can be given a day after a withdrawal.
   - An answer that mentions a refusal is never redated to a yes, nor at all if it has no digit.

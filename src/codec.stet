@@ -10,6 +10,7 @@ import ./corrections { Change, Correction, is_from_the_future }
 import ./names { Name }
 import ./redates { Redate }
 import ./slips { Slip, SlipName }
+import ./spacing
 
 const newest_version = 3
 
@@ -277,8 +278,10 @@ fn read_answer(field: Str, version: Int, today: Date) -> Reading {
     Question.from_name(name.trim().lower_ascii()) else fail broken(field, :unknown_question)
   if buried.has_refusal(field.trim()) { fail broken(field, :buried_refusal) }
   proof remark_buries_nothing(field)
+  proof remark_is_no_date(field)
+  proof remark_has_no_separator(field)
 
-  (word, rest) = value.trim().cut(' ')
+  (word, rest) = cut_word(value.trim())
   written = Reply.from_name(word.lower_ascii())
   date = if rest is some(day) { Date.parse(day.trim()) } else { none }
   reply = if written is some(known) and (known != :yes or date is not none) {
@@ -296,6 +299,7 @@ fn read_answer(field: Str, version: Int, today: Date) -> Reading {
     "({value.trim()})"
   }
 
+  prove remark == remark_in(field)
   answer = Answer { question, reply, date, remark }
   flaw = if written is none and date is not none {
     Flaw.unknown_reply
@@ -305,6 +309,24 @@ fn read_answer(field: Str, version: Int, today: Date) -> Reading {
 
   fault = flaw.map(found => Fault { text: field.trim(), cause: :flawed(found), answer })
   Reading { answer, fault }
+}
+
+// The word ends at a gap if only a readable date follows, and otherwise at the first plain space.
+fn cut_word(value: Str) -> (Str, Str?) {
+  claim result.0 == parts_of(value).0
+  claim if result.1 is some(rest) {
+    parts_of(value).1 == some(rest.bytes)
+  } else {
+    parts_of(value).1 is none
+  }
+
+  at = value.size - spacing.date_size
+  if spacing.before_date(value) is some(lead) and 0 < lead.size < at {
+    (word, rest) = lead.cut(' ')
+    if (rest else "").trim().is_empty() { return (word, value[at..]) }
+  }
+
+  value.cut(' ')
 }
 
 fn flaw_in(answer: Answer, version: Int, today: Date) -> Flaw? {

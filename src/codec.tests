@@ -235,3 +235,7 @@ test "no other kind of space separates a word from its date" {
   value = "yes{each("", "\r", "\u{b}", "\u{c}", "\u{2003}", "\u{202f}")}2026-09-01"
   expect_flaw("v2", value, :no_date, [undated(:unreadable, "({value})")])
 }
+
+// Otherwise it would be merged without its CR, and only then have a date.
+expect read("v2 | Ada | Zoo | swimming=no \r\u{a0}2026-10-05", today).slips[0].answers
+  == [swimming(:no, "2026-10-05")]

@@ -1,6 +1,7 @@
 // A guardian's answers, and the rule that turns them into a permission.
 import time { Date }
 import ./buried
+import ./spacing
 
 // `since` is the first version of the format that asks the question.
 pub table Question | since: Int | title: Str {
@@ -14,14 +15,15 @@ pub table Question | since: Int | title: Str {
 // Every reply but `yes` is a refusal. Of two replies on one day, the one listed later decides.
 pub type Reply = yes | unreadable | no | withdrawn
 
-// What was typed where a date should be. It's written back in that place, so it can't be a date, or
-// have any of the characters that separate a record's parts, or a refusal that has lost them.
+// What was typed where a date should be. It's written back in that place, so it can't be a date,
+// even after a gap. Nor can it have any of the characters that separate a record's parts, or a
+// refusal that has lost them.
 pub type Remark = Text
   where it.trim() == it,
     not it.has('|'),
     not it.has('='),
     not it.has('\n'),
-    Date.parse(it) is none,
+    spacing.before_date(it) != some(""),
     not buried.has_refusal(it)
 
 pub spec fn is_remark(text: [u8]) -> Bool {
@@ -29,7 +31,7 @@ pub spec fn is_remark(text: [u8]) -> Bool {
     and text.trim() == text
     and not (text.has('|') or text.has('=') or text.has('\n'))
     and is_utf8(text)
-    and time.parsed_date(text) is none
+    and spacing.without_last_date(text) != some([])
     and not buried.is_in(text)
 }
 

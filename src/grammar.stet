@@ -24,10 +24,27 @@ spec fn is_answer(field: [u8]) -> Bool {
 }
 
 spec fn value_in(field: [u8]) -> [u8] { (field.trim().cut('=').1 else []).trim() }
-spec fn word_in(field: [u8]) -> [u8] { lowered(value_in(field).cut(' ').0) }
+
+// The word, and what follows it. Any gap comes between a word and its date, but only a plain space
+// comes between a word and a remark.
+spec fn parts_of(value: [u8]) -> ([u8], [u8]?) {
+  claim result == value.cut(' ')
+    or (result.1 is some(date) and time.parsed_date(date.trim()) is not none)
+
+  at = value.size - spacing.date_size
+  if spacing.without_last_date(value) is some(lead)
+      and 0 < lead.size < at
+      and (lead.cut(' ').1 else []).trim().size == 0 {
+    (lead.cut(' ').0, value[at..])
+  } else {
+    value.cut(' ')
+  }
+}
+
+spec fn word_in(field: [u8]) -> [u8] { lowered(parts_of(value_in(field)).0) }
 
 spec fn date_in(field: [u8]) -> Date? {
-  if value_in(field).cut(' ').1 is some(rest) { time.parsed_date(rest.trim()) } else { none }
+  if parts_of(value_in(field)).1 is some(rest) { time.parsed_date(rest.trim()) } else { none }
 }
 
 spec fn reply_in(field: [u8]) -> Reply? {

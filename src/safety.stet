@@ -67,6 +67,12 @@ pub proof fn no_spacing_hides_a_date(field: [u8], word: [u8], spaces: [u8], date
   require spaces.size > 0, is_all_spaces(spaces)
 
   claim word_in(field) == lowered(word) and date_in(field) == some(date)
+
+  date_is_plain(date)
+  gap_is_dropped(word, spaces)
+  prove value_in(field)[..word.size + spaces.size] == word + spaces
+  prove value_in(field)[word.size + spaces.size..] == time.date_text(date)
+  prove spacing.without_last_date(value_in(field)) == some(word)
 }
 
 spec fn mentions_refusal(field: [u8]) -> Bool {

@@ -13,6 +13,54 @@ proof fn remark_buries_nothing(field: [u8]) {
   buried.brackets_add_none(value_in(field))
 }
 
+proof fn remark_has_no_separator(field: [u8]) {
+  require not field.has('|'), not field.has('\n'), question_in(field) is not none
+
+  claim not (remark_in(field).has('|') or remark_in(field).has('=') or remark_in(field).has('\n'))
+}
+
+proof fn gap_is_dropped(start: [u8], gap: [u8]) {
+  require is_all_spaces(gap) or spacing.without_last_gap(gap).size == 0
+  decreases gap.size
+
+  claim spacing.without_last_gap(start + gap) == spacing.without_last_gap(start)
+
+  if gap.size > 0 {
+    width = if gap.ends_with("\u{a0}") { 2 } else { 1 }
+    gap_is_dropped(start, gap[..gap.size - width])
+    prove (start + gap)[..start.size + gap.size - width] == start + gap[..gap.size - width]
+  }
+}
+
+proof fn date_after_a_gap_is_found(value: [u8], rest: [u8]) {
+  require value.trim() == value, value.cut(' ').1 == some(rest)
+  require value[0] < 128, spacing.without_last_date(rest.trim()) == some([])
+
+  claim parts_of(value).1 is some(date) and time.parsed_date(date.trim()) is not none
+
+  (from, at) = (value.size - rest.trim().size, value.size - 10)
+  prove rest.trim() == value[from..]
+  prove rest.trim()[at - from..] == value[at..] and rest.trim()[..at - from] == value[from..at]
+  gap_is_dropped(value[..from], value[from..at])
+  prove value[..at] == value[..from] + value[from..at]
+  lead = spacing.without_last_gap(value[..from])
+  prove spacing.without_last_date(value) == some(lead)
+  prove lead.size > 0
+  prove (lead.cut(' ').1 else []).trim().size == 0
+}
+
+proof fn remark_is_no_date(field: [u8]) {
+  claim spacing.without_last_date(remark_in(field)) != some([])
+
+  value = value_in(field)
+  if date_in(field) is none
+      and reply_in(field) is not none
+      and value.cut(' ').1 is some(rest)
+      and spacing.without_last_date(rest.trim()) == some([]) {
+    date_after_a_gap_is_found(value, rest)
+  }
+}
+
 proof fn readings_give_answers(fields: [[u8]], readings: [Reading], version: Int, today: Date) {
   require fields.size == readings.size
   require every index, reading in readings {
@@ -254,6 +302,54 @@ proof fn answer_has_parts(answer: Answer) {
   }
 }
 
+proof fn remark_stays_whole(word: [u8], remark: [u8]) {
+  require is_word(word),
+    remark.size > 0,
+    remark.trim() == remark,
+    spacing.without_last_date(remark) != some([])
+
+  spec value = word + " " + remark
+  claim parts_of(value) == value.cut(' ')
+
+  if spacing.without_last_date(value) is some(lead) {
+    prove remark.size >= 10
+    start = remark[..remark.size - 10]
+    prove value[value.size - 10..] == remark[remark.size - 10..]
+    prove value[..value.size - 10] == word + " " + start
+    gap_ends_inside(word + " ", start)
+    prove lead == word + " " + spacing.without_last_gap(start)
+    cut_join(word, ' ', spacing.without_last_gap(start))
+  }
+}
+
+proof fn gap_ends_inside(start: [u8], end: [u8]) {
+  require start.ends_with(" "), spacing.without_last_gap(end).size > 0
+  decreases end.size
+
+  claim spacing.without_last_gap(start + end) == start + spacing.without_last_gap(end)
+
+  if spacing.without_last_gap(end) != end {
+    width = if end.ends_with("\u{a0}") { 2 } else { 1 }
+    gap_ends_inside(start, end[..end.size - width])
+    prove (start + end)[..start.size + end.size - width] == start + end[..end.size - width]
+  }
+}
+
+proof fn value_is_cut_at_its_space(answer: Answer) {
+  claim parts_of(value_text(answer)) == value_text(answer).cut(' ')
+
+  word = answer.reply.name.bytes
+  answer_has_parts(answer)
+  names_are_words(answer.question, answer.reply)
+  if answer.date is some(date) {
+    prove value_text(answer)[..word.size + 1] == word + " "
+    prove value_text(answer)[word.size + 1..] == time.date_text(date)
+    gap_is_dropped(word, " ")
+  } else if answer.remark.size > 0 {
+    remark_stays_whole(word, answer.remark)
+  }
+}
+
 proof fn answer_is_one_field(answer: Answer) {
   spec text = answer_text(answer)
   claim text.size > 0 and text.trim() == text and is_utf8(text)
@@ -348,6 +444,7 @@ proof fn field_reads_back(field: [u8], answer: Answer, today: Date) {
   claim refusal_for(field, 3, today) == refusal_if_future(answer, today)
 
   answer_has_parts(answer)
+  value_is_cut_at_its_space(answer)
   answer_buries_nothing(answer)
   words_are_lower_case(answer.question, answer.reply)
 }
