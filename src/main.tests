@@ -66,6 +66,20 @@ test "a missing file or a wrong command line exits with 2" with scenarios {
   })
 }
 
+test "a repeated --into or --groups is refused, in any form, and nothing is done" with scenarios {
+  (command, option, first) = each(("merge", "--into", "october"), ("sheets", "--groups", "groups"))
+  (second, one_gap, other_gap) = (each(first, "new"), each(" ", "="), each(" ", "="))
+  (one, other) = ("{option}{one_gap}{first}", "{option}{other_gap}{second}")
+  with_tool(() => {
+    for arguments in ["{one} {other} september", "{other} september {one}"] {
+      refused = run_command("{command} {arguments}")
+      expect refused.exit_code == 2 and refused.stdout == ""
+      expect refused.stderr.contains("{option} was given twice")
+      expect read_file("october") == october and read_file("new") is none
+    }
+  })
+}
+
 const merged = """
   v3 | Ada Byron | Lakes | travel=yes 2020-09-01 | swimming=withdrawn 2020-10-05 | swimming=yes 2020-09-01
   v3 | Ben Okri | Lakes | travel=yes 2020-09-02 | emergency=yes 2020-09-02
