@@ -29,6 +29,7 @@
     exception.
 14. No redate turns an answer that mentions a refusal into consent.
 15. A dated answer counts the same, whichever spaces, tabs or no-break spaces come before its date.
+16. No file that's named on the command line is silently ignored.
 
 ## Other rules
 - A broken record stops the work: nothing is merged or printed until it's mended, since it might be

@@ -51,6 +51,9 @@ or spacing. Each of those trips' groups gets the page that it gets in a full run
 of the groups file. Only those trips' slips are warned of for being on no sheet. If a name is blank
 or has no groups, standard error gives each such name, and no sheets are printed.
 
+`--into` and `--groups` each take one file. If either is given twice, even with the same file,
+standard error names the option, and nothing is written or printed.
+
 The exit code is 0 if all is well, 1 if the job was done but something was reported, and 2 if the
 job wasn't done.
 
@@ -265,6 +268,7 @@ Only tested:
   messages, stop at a broken record and give the right exit code. Generated hand-typed files are
   checked, merged over several days and printed, and the results are compared with a model's. So are
   those of generated files with corrections. Runs with `--trip` are compared with full runs.
+- That a repeated `--into` or `--groups` is refused.
 - That a crash leaves the old merged file or the new one, and that two merges at once lose nothing.
 
 Checked as the program runs: that it reads only the files on its command line and the time zone's,

@@ -36,7 +36,7 @@ const exit_problems: u8 = 1  // The job was done, but something in the files nee
 const exit_failed: u8 = 2    // The job wasn't done.
 
 fn main() -> u8 {
-  command = cli.read<Command>("slips") catch e { return cli.report(e) }
+  command = cli.read<Command>("slips", reject_repeats: true) catch e { return cli.report(e) }
   run(command) catch e { io.report(exit_failed, "slips: {e}") }
 }
 
