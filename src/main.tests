@@ -416,6 +416,32 @@ test "a withdrawal counts when its name is typed another way" with scenarios {
   })
 }
 
+test "a withdrawal counts under rarer quotation marks, with --trip or without" with scenarios {
+  options = each("", "--trip \u{275b}Hamlet\u{275c}")
+  with_tool(() => {
+    write_file("groups", "\"Hamlet\" | Mr Okafor | Ada O'Neil-Day")
+    write_file(
+      "slips",
+      """
+        v3 | Ada O'Neil-Day | "Hamlet" | travel=yes 2026-09-01 | photos=yes 2026-09-01
+        v1 | Ada O\u{275c}Neil-Day | \u{275d}Hamlet\u{275e} | travel=withdrawn 2026-10-05
+        v1 | Ada O'Neil\u{2043}Day | ''Hamlet'' | emergency=yes 2026-09-01
+        v3 | Ada O'Neil-Day | \u{2033}Hamlet\u{2033} | photos=no 2026-10-05
+        """,
+    )
+
+    printed = run_command("sheets --groups groups {options} slips")
+    expect printed.exit_code == 0 and printed.stderr == ""
+    expect printed.stdout.ends_with("""
+      Ada O'Neil-Day  NO      yes                  NO        NO      NO
+
+      Notes
+      Ada O'Neil-Day  Travel: permission withdrawn (2026-10-05)
+      {closing}
+      """)
+  })
+}
+
 // ## Corrections
 
 test "a child's cells and notes come from every slip in a chain of joins" with scenarios {
