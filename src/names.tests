@@ -11,15 +11,28 @@ fn characters_with(property: Str) -> List<Char> {
 
 test "any dash is a hyphen, however it's spaced" {
   (before, after) = (each("", " "), each("", " "))
-  for dash in characters_with("Dash") {
+  for dash in characters_with("Dash") + ['\u{2043}'] {
     expect key("Day{before}{dash}{after}Lee") == key("Day-Lee")
     expect key("Day{before}{dash}{dash}{after}Lee") == key("Day-Lee")
   }
 }
 
+fn quotation_marks() -> List<Char> {
+  characters_with("Quotation_Mark")
+    + "`´\u{ff40}ʹʻʼʽ′\u{2033}\u{2035}\u{5f3}\u{5f4}\u{55a}\u{275b}\u{275c}\u{275d}\u{275e}".char_list()
+}
+
 test "any quotation mark, or an accent or a prime that looks like one, is an apostrophe" {
-  for mark in characters_with("Quotation_Mark") + "`´\u{ff40}ʹʻʼʽ′\u{2035}׳".char_list() {
-    expect key("O{mark}Neil") == key("O'Neil")
+  for mark in quotation_marks() { expect key("O{mark}Neil") == key("O'Neil") }
+}
+
+test "any run of those marks is one mark, and never none" (first: u8, others: List<u8>) {
+  marks = quotation_marks()
+  run = (others + [first]).map(pick => "{marks[pick % marks.size]}").join(each("", " "))
+  expect key("{run}Hamlet{run}") == key("\"Hamlet\"")
+  expect key("O{run}Neil") == key("O'Neil")
+  for other in ["ONeil", "O Neil", "O-Neil", "O'-Neil", "O-'Neil"] {
+    expect key("O{run}Neil") != key(other)
   }
 }
 
