@@ -46,7 +46,8 @@
 - A plain `no` overrules an earlier yes, just as `withdrawn` does.
 - Names match whatever their case, spacing, style of apostrophe, quotation mark or hyphen, and
   invisible or control characters. The Turkish ı and İ count as i. Other accents count, and so does
-  a break between two words: `Li Na` isn't `Lina`.
+  a break between two words: `Li Na` isn't `Lina`. Several hyphens in a row count as one, even with
+  spaces between them, and so do several apostrophes and quotation marks.
 - A name can't have `|`, `=` or a refusal in it, and is blank if none of it can be seen.
 - A broken record gets one message, for its first bad field. It's the one about a refusal without
   its `=` only if nothing else is wrong with the field.

@@ -136,6 +136,9 @@ is unreadable or in the future. That holds even in a file that an earlier merge 
 - **A missing answer cancels nothing.** To take back a yes, write `no` or `withdrawn`.
 - **A child is a name.** Two children who share one need telling apart in the files, as in
   `Sam Lee (4B)`. The latest answer counts, whichever guardian gave it.
+- **A rare mark may still make another name.** Most styles of apostrophe, quotation mark and hyphen
+  match, and several in a row count as one, so `"Hamlet"`, `❝Hamlet❞` and `''Hamlet''` are one trip.
+  A name with a rarer mark, such as U+275F, is treated as any other misspelling is.
 - **An undated or future answer blocks consent.** `yes 2062-09-01` is a refusal until that day,
   unless it's redated, or mended in every copy. A merge on a machine whose clock is behind marks
   good answers in the same way.

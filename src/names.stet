@@ -61,15 +61,17 @@ fn plain_form(character: Char) -> Char {
   match character {
     // Quotation marks, and the accents, primes and letters that look like an apostrophe.
     '"' | '«' | '»' | '\u{2018}'..='\u{201f}' | '\u{2039}' | '\u{203a}' | '\u{2e42}' => '\''
-    '\u{300c}'..='\u{300f}' | '\u{301d}'..='\u{301f}' => '\''
-    '`' | '\u{2b9}' | '\u{2bb}'..='\u{2bd}' | '\u{5f3}' | '\u{2032}' | '\u{2035}' => '\''
-    // The two dashes that Unicode doesn't class as dash punctuation.
-    '\u{2053}' | '\u{2212}' => '-'
+    '\u{275b}'..='\u{275e}' | '\u{300c}'..='\u{300f}' | '\u{301d}'..='\u{301f}' => '\''
+    '`' | '\u{2b9}' | '\u{2bb}'..='\u{2bd}' | '\u{55a}' | '\u{5f3}' | '\u{5f4}' => '\''
+    '\u{2032}' | '\u{2035}' => '\''  // NFKC spells a double prime as two of these.
+    // The dashes that Unicode doesn't class as dash punctuation.
+    '\u{2043}' | '\u{2053}' | '\u{2212}' => '-'
     else => if unicode.category(character) == :dash_punctuation { '-' } else { character }
   }
 }
 
-// Leaves one space between words, none beside punctuation, and one hyphen of several in a row.
+// Leaves one space between words, none beside punctuation, and one hyphen or apostrophe of several
+// in a row.
 fn tidied(name: Str) -> Text {
   var tidy = "", is_after_word = false, is_after_space = false
   for character in name.chars {
@@ -82,7 +84,8 @@ fn tidied(name: Str) -> Text {
     is_lone_accent = is_after_space and unicode.category(character) == :nonspacing_mark
     is_in_word = not (unicode.is_punctuation_or_symbol(character) or is_lone_accent)
     if is_after_word and is_after_space and is_in_word { tidy.push(' ') }
-    if character != '-' or not tidy.ends_with("-") { tidy.push_char(character) }
+    is_repeat = character is '-' | '\'' and tidy.ends_with("{character}")
+    if not is_repeat { tidy.push_char(character) }
     is_after_word = is_in_word
     is_after_space = false
   }
