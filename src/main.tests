@@ -205,6 +205,30 @@ test "a malformed groups file is reported by line" with scenarios {
   })
 }
 
+test "a groups line that isn't UTF-8 is reported with the other malformed lines" with scenarios {
+  text = """
+    Lakes | Mr Okafor | Ada Byron
+    Lakes | Ms Hale | Zoë Marsh
+    Castle
+    Castle | Ms Hale | René Okri
+    """
+
+  with_tool(() => {
+    write_file("a.slips", "")
+    write_file("groups.txt", text.chars.map(character => u8(Int(character))))  // This is Latin-1.
+    expect run_command("sheets --groups groups.txt a.slips") == CommandResult {
+      exit_code: 2,
+      stderr: """
+        groups.txt:2: "Lakes | Ms Hale | Zo\u{fffd} Marsh" isn't UTF-8 text
+        groups.txt:3: expected TRIP | SUPERVISOR | CHILD | CHILD ...
+        groups.txt:4: "Castle | Ms Hale | Ren\u{fffd} Okri" isn't UTF-8 text
+        slips: no sheets were printed, because the groups file needs mending
+
+        """,
+    }
+  })
+}
+
 test "a withdrawal under a misspelled name doesn't go unnoticed" with scenarios {
   with_tool(() => {
     write_file(
