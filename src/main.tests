@@ -1233,6 +1233,49 @@ test "each command reports every malformed record, and no other, by file and lin
   })
 }
 
+type HighByte = u8 where it >= 128
+type GroupsLine = group | blank | too_short | stray_byte(HighByte)
+type GroupsLines = List<GroupsLine> where it.size <= 12
+
+test "sheets reports every malformed groups line, and no other, by file and line" (
+  lines: GroupsLines,
+  is_from_windows: Bool,
+) with scenarios {
+  (start, end) = if is_from_windows { ("\u{feff}", "\r\n") } else { ("", "\n") }
+  var file = copy start.bytes, report = ""
+  for index, line in lines + [GroupsLine.group] {
+    (place, group) = ("groups:{index + 1}", "Lakes | Ms Hale | Child {index}")
+    match line {
+      :group => file.extend(group)
+      :blank => {}
+      :too_short => {
+        file.extend("Lakes")
+        report.add("{place}: expected TRIP | SUPERVISOR | CHILD | CHILD ...\n")
+      }
+      :stray_byte(byte) => {
+        file.extend(concat([group, [byte]]))
+        report.add("{place}: \"{group}\u{fffd}\" isn't UTF-8 text\n")
+      }
+    }
+
+    file.extend(end)
+  }
+
+  with_tool(() => {
+    write_file("empty", "")
+    write_file("groups", file)
+    printed = run_command("sheets --groups groups empty")
+    if report.is_empty() {
+      expect printed.exit_code == 0 and printed.stdout.starts_with("Trip:        Lakes\n")
+    } else {
+      expect printed == CommandResult {
+        exit_code: 2,
+        stderr: "{report}slips: no sheets were printed, because the groups file needs mending\n",
+      }
+    }
+  })
+}
+
 test "sheets warns of every slip that's on no sheet, and prints every note and refusal" (seed: u64)
     with scenarios {
   school = School(seed)
