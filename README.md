@@ -86,7 +86,8 @@ A child may do something only if there's a `yes` from a later day than every ref
   `Lakes swimming withdrawn` and `(PHOTOS - No)` are refused, and `Overnight Norway` isn't. A groups
   line with such a name is malformed.
 
-The groups file has lines of `TRIP | SUPERVISOR | CHILD | CHILD ...`.
+The groups file has lines of `TRIP | SUPERVISOR | CHILD | CHILD ...`. Each line that's malformed or
+isn't UTF-8 is reported by file and line, and no sheets are printed.
 
 ## Correcting a mistake
 If you edit a mistake out of a file, the next old copy brings it back. So leave it, and add a

@@ -27,13 +27,19 @@ spec fn agree_on(child: Name, group: Group, listed: Group) -> Bool {
     and any key: (Text, Text) { has_keys(group, key) and has_keys(listed, key) }
 }
 
+spec fn is_blank(line: [u8]) -> Bool { line.utf8() is some(text) and text.is_blank() }
+
+spec fn group_on(line: [u8]) -> Group? {
+  if line.utf8() is some(text) { read_line(text) } else { none }
+}
+
 // Returns the groups in the order that they first appear. A group may take several lines.
-pub fn read(file_name: Str, text: Str) -> List<Group> {
-  spec lines = text.lines()
+pub fn read(file_name: Str, file: [u8]) -> List<Group> {
+  spec lines = lines_in(file)
   claim if succeeds {
     every line in lines {
-      line.is_blank()
-        or (read_line(line) is some(listed) and every child in listed.children {
+      is_blank(line)
+        or (group_on(line) is some(listed) and every child in listed.children {
           any group in result { agree_on(child, group, listed) }
         })
     }
@@ -43,18 +49,18 @@ pub fn read(file_name: Str, text: Str) -> List<Group> {
     every group in result {
       every child in group.children {
         any line in lines {
-          read_line(line) is some(listed) and agree_on(child, group, listed)
+          group_on(line) is some(listed) and agree_on(child, group, listed)
         }
       }
     }
   }
 
   var groups = Map<(Text, Text), Group>(), placed = Set<SlipId>(), messages = List<Text>()
-  for index, line in text.lines() {
+  for index, line in lines_in(file) {
     invariant every key, group in groups { has_keys(group, key) }
     invariant messages.size > 0 or every done in lines[..index] {
-      done.is_blank()
-        or (read_line(done) is some(listed) and any key, group in groups {
+      is_blank(done)
+        or (group_on(done) is some(listed) and any key, group in groups {
           has_keys(listed, key) and every child in listed.children { group.children.has(child) }
         })
     }
@@ -62,14 +68,19 @@ pub fn read(file_name: Str, text: Str) -> List<Group> {
     invariant every key, group in groups {
       every child in group.children {
         any done in lines {
-          read_line(done) is some(listed) and has_keys(listed, key) and listed.children.has(child)
+          group_on(done) is some(listed) and has_keys(listed, key) and listed.children.has(child)
         }
       }
     }
 
-    if line.is_blank() { continue }
     place = "{file_name}:{index + 1}"
-    listed = read_line(line) else {
+    text = line.utf8() else {
+      messages.push("{place}: \"{line.utf8_lossy().trim()}\" isn't UTF-8 text")
+      continue
+    }
+
+    if text.is_blank() { continue }
+    listed = read_line(text) else {
       messages.push("{place}: expected TRIP | SUPERVISOR | CHILD | CHILD ...")
       continue
     }
@@ -89,6 +100,8 @@ pub fn read(file_name: Str, text: Str) -> List<Group> {
   if not messages.is_empty() { fail BadGroups { messages } }
   groups.values()
 }
+
+fn lines_in(file: [u8]) -> List<[u8]> { (file.strip_prefix("\u{feff}") else file).lines() }
 
 fn read_line(line: Str) -> Group? {
   spec parts = line.parts('|')

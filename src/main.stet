@@ -83,8 +83,8 @@ fn merge(take intake: Intake, target: cli.File) -> u8 {
 fn print_sheets(take intake: Intake, options: SheetsOptions, today: Date) -> u8 {
   messages = intake.messages()
   warn(messages)
-  text = io.read_text(options.groups.path())
-  all_groups = groups.read(options.groups.text(), text) catch e {
+  file = io.read(options.groups.path())
+  all_groups = groups.read(options.groups.text(), file) catch e {
     warn(e.messages)
     fail e
   }
