@@ -1,9 +1,10 @@
 # Notes
 
 ## Open questions
-- **Should `--trip` warn of a slip whose trip may be a misspelling of a named one?** It doesn't,
-  since nothing tells `Lake` from a finished trip. `Ada Byron | Lake` is still listed on her sheet,
-  by rule 7, but the exit code is 0. `Ada Biron | Lake` shows only in a run without `--trip`.
+- **Should a redate be refused if it moves a refusal to before a date that the answer itself gives?**
+  It isn't, since new dates are taken on trust. So `yes 2026-09-01 withdrawn 2026-10-05` can be
+  redated to 2026-08-01, and then loses to a separate yes of 2026-09-01, with no note. So can a
+  withdrawal with a tab before its date, if an earlier merge wrote it as `unreadable (…)`.
 
 ## Rules that must always hold
 1. A child may do only what a guardian said yes to. A missing or unreadable answer is a no.
@@ -75,6 +76,9 @@
   both names misspelled, and is on no list.
 - `--trip` changes no page. Slips that were typed for other trips still count where they're joined
   to a child, and are still listed as unmatched refusals, by rules 5, 7 and 9.
+- `--trip` doesn't warn of a slip whose trip may be a misspelling of a named one, since nothing tells
+  `Lake` from a finished trip. `Ada Byron | Lake` is still listed on her sheet, by rule 7, but the
+  exit code is 0. `Ada Biron | Lake` shows only in a run without `--trip`.
 - `--trip` doesn't gather a trip's pages: if the groups file mixes two trips, so do the sheets.
 - Each `--trip` name that's blank or has no groups is given as it was typed, once for each spelling.
   They're checked once the groups file is accepted, and before the joins.
