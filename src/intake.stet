@@ -188,6 +188,7 @@ pub proof fn no_correction_hides_a_dated_refusal(
   claim joins.is_on_a_sheet(typed_under, all_joins, all_groups)
     or corrected.answers(typed_under).has(refusal)
 
+  // No redate can quote a refusal that has a date.
   prove not redates.is_covered(typed_under, refusal, intake.ledger.redates(), intake.register)
   prove redates.applied(intake.register, intake.ledger.redates()).answers(typed_under).has(refusal)
 }

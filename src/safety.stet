@@ -89,7 +89,6 @@ pub proof fn no_refusal_is_redated_away(field: List<u8>, redate: Redate) {
   claim any byte in value_in(field) { byte is '0'..='9' }
 
   mention_is_kept(field)
-  remark_adds_no_digit(field)
 }
 
 // A redate can only make a yes of an answer that was typed as one. A field whose word is

@@ -124,6 +124,7 @@ proof fn is_mentioned_in_the_part(text: [u8], from: Int, to: Int) {
     same_mention(text, from, to, at)
   }
 
+  // The converse: the part has no mention that the whole lacks.
   prove every at in 0..to - from {
     if is_mentioned_at(text[from..to], at) { is_mentioned_in(text) }
   } by {

@@ -28,7 +28,6 @@ proof fn gap_is_dropped(start: [u8], gap: [u8]) {
   if gap.size > 0 {
     width = if gap.ends_with("\u{a0}") { 2 } else { 1 }
     gap_is_dropped(start, gap[..gap.size - width])
-    prove (start + gap)[..start.size + gap.size - width] == start + gap[..gap.size - width]
   }
 }
 
@@ -39,13 +38,8 @@ proof fn date_after_a_gap_is_found(value: [u8], rest: [u8]) {
   claim parts_of(value).1 is some(date) and time.parsed_date(date.trim()) is not none
 
   (from, at) = (value.size - rest.trim().size, value.size - 10)
-  prove rest.trim() == value[from..]
-  prove rest.trim()[at - from..] == value[at..] and rest.trim()[..at - from] == value[from..at]
   gap_is_dropped(value[..from], value[from..at])
-  prove value[..at] == value[..from] + value[from..at]
   lead = spacing.without_last_gap(value[..from])
-  prove spacing.without_last_date(value) == some(lead)
-  prove lead.size > 0
   prove (lead.cut(' ').1 else []).trim().size == 0
 }
 
@@ -133,10 +127,6 @@ proof fn mention_is_kept(field: [u8]) {
   } else {
     buried.brackets_change_no_mention(value_in(field))
   }
-}
-
-proof fn remark_adds_no_digit(field: [u8]) {
-  claim every byte in remark_in(field) { byte is not '0'..='9' or value_in(field).has(byte) }
 }
 
 proof fn date_holds_no_answer(text: [u8]) {
@@ -312,11 +302,10 @@ proof fn remark_stays_whole(word: [u8], remark: [u8]) {
   claim parts_of(value) == value.cut(' ')
 
   if spacing.without_last_date(value) is some(lead) {
-    prove remark.size >= 10
     start = remark[..remark.size - 10]
-    prove value[value.size - 10..] == remark[remark.size - 10..]
-    prove value[..value.size - 10] == word + " " + start
     gap_ends_inside(word + " ", start)
+
+    // The gap doesn't reach back to the word, so some of the remark comes before the date.
     prove lead == word + " " + spacing.without_last_gap(start)
     cut_join(word, ' ', spacing.without_last_gap(start))
   }
@@ -331,7 +320,6 @@ proof fn gap_ends_inside(start: [u8], end: [u8]) {
   if spacing.without_last_gap(end) != end {
     width = if end.ends_with("\u{a0}") { 2 } else { 1 }
     gap_ends_inside(start, end[..end.size - width])
-    prove (start + end)[..start.size + end.size - width] == start + end[..end.size - width]
   }
 }
 
