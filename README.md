@@ -1,23 +1,38 @@
 # slips
 
-Checks and merges a school's trip permission slips, and prints a sheet for each supervisor. A
-missing or unreadable answer is a no, and no outdated copy can bring back a withdrawn permission.
+`slips` is a terminal command for a school office that keeps trip permission slips in text files. It
+checks those files, merges them into one, and prints a sheet that tells each supervisor what the
+children in their group may do. A missing or unreadable answer counts as no, and no outdated copy
+can bring back a permission that a guardian has withdrawn.
 
-Build it with `stet build`, which writes tmp/main. Then:
+The rules for consent, reading, merging and the sheets are proved for all inputs. Which spellings
+count as one name is only tested, and so is the way that the commands join those parts up.
+[How sure it is](#how-sure-it-is) has the details, and [Limits](#limits) lists the mistakes that the
+program can't catch.
 
+## Running it
+Run these commands in the project's folder. The first builds the program as tmp/main. The others
+check two months' slips, merge them into the office's file, and print the sheets from that.
+
+    stet build
     tmp/main check examples/september.slips examples/october.slips
     tmp/main merge --into tmp/office.slips examples/october.slips examples/september.slips
     tmp/main sheets --groups examples/groups.txt tmp/office.slips
 
-- `check` reports each malformed record by file and line.
-- `merge` adds the files to the one after `--into`, which keeps the answers that it already has. It
-  ends up with one record for each child and trip, in the newest version, and then the corrections.
-- `sheets` takes one slip file or several, and prints a page for each group:
+- `check` reports each malformed record by file and line. Here it prints
+  `5 records read, 0 problems`.
+- `merge` adds the files to the one after `--into`, which keeps the answers that it already has. That
+  file ends up with one record for each child and trip, in the newest version, and then the
+  corrections. Here the command prints nothing, since nothing is wrong.
+- `sheets` takes one slip file or several, and prints a page for each group in the groups file.
+
+The example has two groups, so `sheets` prints these two pages, with a form feed on the line between
+them. Yours will have the date on which you print them.
 
 ```
 Trip:        Lakes
 Supervisor:  Mr Okafor
-Printed:     2027-01-06
+Printed:     2027-01-07
 
 Child       Travel  Emergency treatment  Swimming  Photos  Overnight stay
 Ada Byron   yes     yes                  NO        yes     NO
@@ -29,15 +44,31 @@ Ada Byron   Swimming: permission withdrawn (2026-10-05)
 Cy Twombly  no slip on file
 
 A child may do only what is marked yes.
+
+Trip:        Lakes
+Supervisor:  Ms Hale
+Printed:     2027-01-07
+
+Child       Travel  Emergency treatment  Swimming  Photos  Overnight stay
+Zoë O'Neil  yes     yes                  yes       NO      yes
+
+A child may do only what is marked yes.
 ```
 
+The exit code is 0 if all is well, 1 if the job was done but something was reported, and 2 if the
+job wasn't done.
+
+`--into` and `--groups` each take one file. If either is given twice, even with the same file,
+standard error names the option, and nothing is written or printed.
+
+## The sheets
 A withdrawal gets a note if it's the latest answer. So does a yes that stands over one, in case the
 withdrawal's year was mistyped: `Swimming: yes (2026-09-01) after withdrawal (2026-01-05)`.
 
-A slip that's on no sheet may have a misspelled name. `sheets` warns of it on standard error, and
-doesn't guess who was meant. A sheet considers each such slip that has its trip, or one of its
-children and a trip that the groups file lacks. If changing the other name could turn a yes on the
-sheet into NO, the slip is listed after the notes, with those questions:
+A slip that's on no sheet is *unmatched*, and may have a misspelled name. `sheets` warns of it on
+standard error, and doesn't guess who was meant. A sheet considers each such slip that has its trip,
+or one of its children and a trip that the groups file lacks. If changing the other name could turn
+a yes on the sheet into NO, the slip is listed after the notes, with those questions:
 
     Unmatched refusals: ask the office
     Ada Biron  Lakes  Swimming
@@ -50,12 +81,6 @@ Give `--trip` again for each further trip. Names match as they do in the files, 
 or spacing. Each of those trips' groups gets the page that it gets in a full run, once, in the order
 of the groups file. Only those trips' slips are warned of for being on no sheet. If a name is blank
 or has no groups, standard error gives each such name, and no sheets are printed.
-
-`--into` and `--groups` each take one file. If either is given twice, even with the same file,
-standard error names the option, and nothing is written or printed.
-
-The exit code is 0 if all is well, 1 if the job was done but something was reported, and 2 if the
-job wasn't done.
 
 ## The files
 Files are UTF-8 text, and blank lines are skipped. A slip file has one record on each line: the
@@ -133,23 +158,44 @@ A correction or an undo that doesn't fit these rules is a broken record, and so 
 is unreadable or in the future. That holds even in a file that an earlier merge wrote.
 
 ## Limits
+
+### Files
 - **One broken record stops the work,** for every child and trip, until it's mended.
-- **A missing answer cancels nothing.** To take back a yes, write `no` or `withdrawn`.
+- **A file that's cut short may go unnoticed,** since nothing marks a file's end. A merged one loses
+  its undos first, so the corrections that they canceled count again.
+- **A mistyped groups line can be accepted.** If it lacks its supervisor, the first child is taken
+  for the supervisor. If it lacks a `|`, two names become one. If two lines have run together, all
+  their children go to the first supervisor. So look over the names on each sheet.
+- **A release from before corrections** takes each one for a broken record.
+
+### Names
 - **A child is a name.** Two children who share one need telling apart in the files, as in
   `Sam Lee (4B)`. The latest answer counts, whichever guardian gave it.
+- **A reused trip name inherits consent,** so give each year's trip a name of its own.
 - **A rare mark may still make another name.** Most styles of apostrophe, quotation mark and hyphen
   match, and several in a row count as one, so `"Hamlet"`, `❝Hamlet❞` and `''Hamlet''` are one trip.
   A name with a rarer mark, such as U+275F, is treated as any other misspelling is.
+
+### Answers and dates
+- **A missing answer cancels nothing.** To take back a yes, write `no` or `withdrawn`.
+- **A refusal without its `=` is only found in the form above.** `swiming withdrawn`,
+  `swimming, no`, `no swimming` and `swimmingno` still pass for part of a name or a remark, and so
+  does one with a long dash or a no-break space as its gap. A real name in that form, such as
+  `Travel No 2`, has to be written another way.
+- **An unknown word with a good date merges as `unreadable`,** and the word is lost.
 - **An undated or future answer blocks consent.** `yes 2062-09-01` is a refusal until that day,
   unless it's redated, or mended in every copy. A merge on a machine whose clock is behind marks
   good answers in the same way.
-- **An unknown word with a good date merges as `unreadable`,** and the word is lost.
 - **What an earlier merge wrote as `unreadable (…)` stays undated,** even if it only had a tab or a
   no-break space before its date. To redate it, quote it as the merged file has it. Other kinds of
   space, such as U+202F, still make a date unreadable.
+- **Dates count as typed.** A withdrawal with too early a year still loses, and the cell says yes.
+  Its note looks just like that of a permission that was really restored. A `no` or an unreadable
+  answer that loses in this way gets no note.
 - **A yes that's first merged after its wrong date counts,** even against a withdrawal that was
   really later. Nothing then tells it from fresh consent.
-- **A reused trip name inherits consent,** so give each year's trip a name of its own.
+
+### Unmatched refusals
 - **An unmatched refusal is only listed,** and the cell still says yes until the slip is joined to
   the child's, or its name is mended.
   - A slip with both names misspelled is on no list, and only standard error warns of it. That's so
@@ -157,30 +203,38 @@ is unreadable or in the future. That holds even in a file that an earlier merge 
   - A trip that's mistyped as another in the groups file is taken for that other trip.
   - A slip whose mistyped names are those of a child in a group, on that trip, is taken for that
     child's, with no warning.
-- **A refusal without its `=` is only found in the form above.** `swiming withdrawn`,
-  `swimming, no`, `no swimming` and `swimmingno` still pass for part of a name or a remark, and so
-  does one with a long dash or a no-break space as its gap. A real name in that form, such as
-  `Travel No 2`, has to be written another way.
-- **Dates count as typed.** A withdrawal with too early a year still loses, and the cell says yes.
-  Its note looks just like that of a permission that was really restored. A `no` or an unreadable
-  answer that loses in this way gets no note.
-- **A later answer that's typed just like a redated one is redated too,** if it has the same names
-  and question. A second blank or `withdrawn 5 Oct` takes the first one's date, isn't reported, and
-  loses to any yes after that date. So give each new answer a readable date.
-- **A redate doesn't notice a refusal in other words.** `yes 1/9, cancelled 5/10` and
-  `yes 1/9, not now` are redated to a yes, and `refused` can be redated though it has no digit. So
-  read the whole answer first. Any `no` counts, so `yes 1/9, no problem` becomes `unreadable`.
+- **A finished trip's refusals can be listed as unmatched on a coming trip's sheet.** Once `Farm` is
+  out of the groups file, nothing tells it from a misspelled trip. So a refusal under
+  `Ada Byron | Farm` is listed on her Lakes sheet if it could overrule a yes, even with `--trip`.
+
+### Corrections and undos
 - **Corrections are taken on trust,** and a sheet doesn't show them. A wrong join gives a child
   somebody else's consent, and a wrong new date can put a yes after a withdrawal.
+- **A wrong join stops the sheets only while both children are in groups.** Once one of them is
+  taken out of the groups file, the other gets that child's answers, with no warning.
+- **A correction or an undo that matches nothing isn't reported,** since its match may be merged
+  later. So look at the sheets after you add one.
+- **An undo can't be undone.** That answer can never be redated to that day again, though a new
+  record can say the same. Those two slips can only be joined again through a third name.
 - **Some mistakes still have to be mended in every copy.** A refusal with a readable date can't be
   redated, even from the future, and nor can an answer that mentions a refusal and has no digit. No
   correction takes an answer away from a child in a group whose names it was typed under.
+
+### Redates
+- **A redate can move a refusal to before a date that the answer itself gives,** since new dates are
+  taken on trust. If `yes 2026-09-01 withdrawn 2026-10-05` is redated to 2026-08-01, it loses to a
+  separate yes of 2026-09-01, with no note. So can a withdrawal with a tab before its date, if an
+  earlier merge wrote it as `unreadable (…)`.
+- **A redate doesn't notice a refusal in other words.** `yes 1/9, cancelled 5/10` and
+  `yes 1/9, not now` are redated to a yes, and `refused` can be redated though it has no digit. So
+  read the whole answer first. Any `no` counts, so `yes 1/9, no problem` becomes `unreadable`.
+- **A later answer that's typed just like a redated one is redated too,** if it has the same names
+  and question. A second blank or `withdrawn 5 Oct` takes the first one's date, isn't reported, and
+  loses to any yes after that date. So give each new answer a readable date.
 - **Moving a yes drops any `unreadable` for that question on its old day,** even one that was typed
   as `withdrwn`. And a redated yes counts even if its record's version lacks the question.
-- **An undo can't be undone.** That answer can never be redated to that day again, though a new
-  record can say the same. Those two slips can only be joined again through a third name.
-- **A correction or an undo that matches nothing isn't reported,** since its match may be merged
-  later. So look at the sheets after you add one.
+
+### Printing only some trips
 - **`--trip` doesn't warn of a misspelled trip,** which it can't tell from a finished one. With
   `--trip Lakes`, a refusal under `Ada Byron | Lake` is still listed on her sheet if it could
   overrule a yes, but the exit code is 0. One under `Ada Biron | Lake` shows nowhere. So before a
@@ -189,10 +243,11 @@ is unreadable or in the future. That holds even in a file that an earlier merge 
   exit code 1, and a broken record, a bad groups line or two joined children stop the sheets.
 - **`--trip` takes one whole name,** so `Zoo` doesn't find `City Zoo`, and a trip that has slips but
   no groups can't be printed. `check` and `merge` don't take the option.
-- **A release from before corrections** takes each one for a broken record.
 
 ## How sure it is
-Proved, for all inputs:
+
+### What is proved
+`stet prove --thorough` proves these rules for all inputs.
 - **Consent.** Something is allowed exactly when there's a yes that's dated after every refusal. So
   silence is a no, a tie is a no, and neither the order of the answers nor their repeats can matter.
 - **Reading.** Any slip file, in any version and however it was typed, is read as src/grammar.stet
@@ -249,31 +304,36 @@ Proved, for all inputs:
 The rules for sheets, notes, unmatched refusals and warnings are about the slips once they've been
 corrected. A slip is "on no sheet" if its child has no group for its trip in the whole groups file.
 
-Only tested:
-- Which spellings count as one name, in the files and after `--trip`. All the proofs take that as
-  given, so a withdrawal whose name is misspelled changes no cell until it's joined.
-- That a supervisor's lines for a trip make just one group, with each child once, and that the
-  groups, and so the pages, keep the order of the groups file.
-- Which groups files are refused, and the rest of each warning's words.
-- That each `--trip` name that's refused is given, and that a blank one matches no trip.
-- That both children are named when a join stops the sheets.
-- That a redate doesn't take an `unreadable` for a yes, if it's in a form that no merge gives a yes.
-- The wording of the headings, and how the cells line up under them.
-- The other notes, that there are no extra ones, and their order. The order and spelling of the
-  unmatched refusals, and how a row's dates or questions are joined into text.
-- That the same records give the same sheets, byte for byte, merged that day or not and in any order.
-- That a merged file has just one record for each slip, even one with no answers, and each
-  correction only once.
-- The order of a merged file's lines and answers, and that its bytes don't depend on the order of
-  the merges.
-- That "today" is the date in the machine's time zone. Each command is run on both sides of
-  midnight, in five zones.
-- That the commands join these parts up: they read every file and the merge's target, print the
-  messages, stop at a broken record and give the right exit code. Generated hand-typed files are
-  checked, merged over several days and printed, and the results are compared with a model's. So are
-  those of generated files with corrections. Runs with `--trip` are compared with full runs.
-- That a repeated `--into` or `--groups` is refused.
-- That a crash leaves the old merged file or the new one, and that two merges at once lose nothing.
+### What is only tested
+`stet test --thorough --scripts` tries these on chosen and generated inputs.
+- **Names.** Only tests check which spellings count as one name, in the files and after `--trip`.
+  All the proofs take that as given, so a withdrawal whose name is misspelled changes no cell until
+  it's joined.
+- **Groups.** A supervisor's lines for a trip make just one group, with each child once. The groups,
+  and so the pages, keep the order of the groups file. Only tests check which groups files are
+  refused.
+- **Messages.** Each `--trip` name that's refused is given, and a blank one matches no trip. Both
+  children are named when a join stops the sheets. Only tests check the rest of each warning's words.
+- **Redates.** A redate doesn't take an `unreadable` for a yes, if it's in a form that no merge gives
+  a yes.
+- **The look of a sheet.** Only tests check the wording of the headings, and how the cells line up
+  under them. The same goes for the other notes, for the order of the notes and that there are no
+  extra ones, for the order and spelling of the unmatched refusals, and for how a row's dates or
+  questions are joined into text.
+- **Order.** The same records give the same sheets, byte for byte, merged that day or not and in any
+  order.
+- **The merged file** has just one record for each slip, even one with no answers, and each
+  correction only once. Its lines and answers are in a fixed order, and its bytes don't depend on the
+  order of the merges.
+- **Today** is the date in the machine's time zone. Each command is run on both sides of midnight, in
+  five zones.
+- **The commands** join these parts up. They read every file and the merge's target, print the
+  messages, stop at a broken record, refuse a repeated `--into` or `--groups`, and give the right
+  exit code. Generated hand-typed files are checked, merged over several days and printed, and the
+  results are compared with a model's. So are those of generated files with corrections. Runs with
+  `--trip` are compared with full runs.
+- **Saving.** A crash leaves the old merged file or the new one, and two merges at once lose nothing.
 
-Checked as the program runs: that it reads only the files on its command line and the time zone's,
-and changes only the one after `--into`.
+### What is checked as it runs
+The program reads only the files on its command line and the time zone's, and changes only the one
+after `--into`.
