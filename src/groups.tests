@@ -1,5 +1,5 @@
-import ./samples { Child, SampleAnswer, Trip }
 import ./slips { Slip }
+import ./testing/slip_generator { Child, SampleAnswer, Trip }
 
 table Supervisor | spelling: Name {
   okafor         | "Mr Okafor"

@@ -3,11 +3,11 @@ import random
 import server/scenarios {
   CommandResult, check_all_or_nothing, check_concurrent, read_file, run_command, write_file,
 }
-import ./mended { Mended }
-import ./office { Office }
-import ./samples { Day }
-import ./school { School }
-import ./typed { Line, Record }
+import ./testing/corrections_model { Mended }
+import ./testing/file_generator { Line, Record }
+import ./testing/office_model { Office }
+import ./testing/school_model { School }
+import ./testing/slip_generator { Day }
 
 const september = """
   v1 | Ben Okri | Lakes | travel=yes 2020-09-02 | emergency=yes 2020-09-02
@@ -1206,7 +1206,8 @@ test "each command reports every malformed record, and no other, by file and lin
   second: Lines,
   today: Day,
 ) with scenarios {
-  reports = typed.reports("first", first, today) + typed.reports("second", second, today)
+  reports =
+    file_generator.reports("first", first, today) + file_generator.reports("second", second, today)
   report = reports.join("")
   records = (first + second).count(line => line is :record(_)).with_noun("record", "records")
   summary = "{records} read, {reports.size.with_noun("problem", "problems")}\n"
@@ -1215,8 +1216,8 @@ test "each command reports every malformed record, and no other, by file and lin
 
   with_tool(() => {
     start_on(today)
-    write_file("first", typed.file_text(first))
-    write_file("second", typed.file_text(second))
+    write_file("first", file_generator.file_text(first))
+    write_file("second", file_generator.file_text(second))
     write_file("everyone", everyone)
     expect run_command("check first second")
       == CommandResult { exit_code, stdout: report + summary }
@@ -1225,7 +1226,7 @@ test "each command reports every malformed record, and no other, by file and lin
     merging = run_command("merge --into second first")
     if is_broken {
       expect printed == stopped_by(report) and merging == stopped_by(report)
-      expect read_file("second") == typed.file_text(second)
+      expect read_file("second") == file_generator.file_text(second)
     } else {
       expect printed.exit_code == exit_code and printed.stderr == report
       expect merging == CommandResult { exit_code, stderr: report }
@@ -1303,7 +1304,7 @@ test "--trip gives the named trips' pages and warnings of a full run, and no oth
   named = List.filled_by(1 + rng.below(3), _ => school.parties[rng.below(school.parties.size)].trip)
   options = named.map(trip => "--trip {trip.upper_ascii()}").join(" ")
   with_tool(() => {
-    if has_corrections { start_on(mended.today) }
+    if has_corrections { start_on(corrections_model.today) }
     write_file("slips", lines.join(""))
     write_file("groups", school.groups_file())
     full = run_command("sheets --groups groups slips")
@@ -1360,7 +1361,7 @@ test "corrections give the reports and sheets of a model that mends the slips by
     with scenarios {
   model = Mended(seed)
   with_tool(() => {
-    start_on(mended.today)
+    start_on(corrections_model.today)
     write_file("slips", model.lines().join(""))
     write_file("groups", model.by_hand().groups_file())
     report = run_command("check slips").stdout.lines()
@@ -1377,7 +1378,7 @@ test "corrections and undos outlast old copies, merged in any order and however 
   rng.shuffle(edit lines)
   cut = rng.below(lines.size)
   with_tool(() => {
-    start_on(mended.today)
+    start_on(corrections_model.today)
     write_file("all", model.lines().join(""))
     write_file("early", lines[..cut].join(""))
     write_file("late", lines[cut..].join(""))
@@ -1407,8 +1408,12 @@ type Steps = List<Step> where it.size <= 6
 
 fn merge_records(edit model: Office, records: [Record], today: Int) {
   lines = records.map(record => Line.record(record))
-  write_file("inbox", typed.file_text(lines))
-  expect_merge("inbox", typed.reports("inbox", lines, today).join(""), model.has_flaw(today))
+  write_file("inbox", file_generator.file_text(lines))
+  expect_merge(
+    "inbox",
+    file_generator.reports("inbox", lines, today).join(""),
+    model.has_flaw(today),
+  )
   model.merge(records, today)
 }
 

@@ -2,8 +2,8 @@ import random
 import ./codec
 import ./groups as groups_file
 import ./names { Name }
-import ./samples { Child, SampleSlip, Trip }
-import ./school { School }
+import ./testing/school_model { School }
+import ./testing/slip_generator { Child, SampleSlip, Trip }
 
 const today = Date { year: 2027, month: 1, day: 6 }
 

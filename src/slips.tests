@@ -1,7 +1,7 @@
 import random
 import time { Date }
 import ./consent { Reply }
-import ./samples { SampleSlip }
+import ./testing/slip_generator { SampleSlip }
 
 fn merged(slips: [Slip]) -> List<Slip> {
   var register = Register()

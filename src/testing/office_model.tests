@@ -1,8 +1,8 @@
 // A slow model of the office's merged file, written from README.md. It shares no code with the
 // program.
-import ./consent { Question }
-import ./samples { Child, Trip }
-import ./typed { Record }
+import ../consent { Question }
+import ./file_generator { Record }
+import ./slip_generator { Child, Trip }
 
 // `word` is how the merged file spells the reply, and `rest` is what it has after that.
 data Entry { is_ada: Bool, is_zoo: Bool, question: Question, word: Text, day: Int?, rest: Text }

@@ -1,8 +1,8 @@
 // A generated school whose files have mistakes and corrections, and a slow model that mends them by
-// hand. It's written from the ticket, and shares no code with the program.
+// hand. It's written from README.md, and shares no code with the program.
 import random
-import ./consent { Question, Reply }
-import ./school { Entry, Party, Record, School }
+import ../consent { Question, Reply }
+import ./school_model { Entry, Party, Record, School }
 
 // The dates are in September 2020, and the 4th is in the future.
 pub const today = 3
@@ -24,8 +24,8 @@ pub fn Mended.new(seed: u64) -> Mended {
   parties = School(seed).parties.first_items(1 + rng.below(2))
   placed = places_in(parties)
   places = [pick(edit rng, placed), pick(edit rng, placed)] + List.filled_by(4, _ => Place {
-    child: pick(edit rng, school.children),
-    trip: pick(edit rng, school.trips),
+    child: pick(edit rng, school_model.children),
+    trip: pick(edit rng, school_model.trips),
   })
 
   typed = List.filled_by(1 + rng.below(25), _ => draw_answer(edit rng, places))

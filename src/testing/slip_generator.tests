@@ -1,8 +1,8 @@
 // Generated slips for tests. They use few names and dates, so that slips often overlap and tie.
 import time { Date }
-import ./consent { Answer, Question, Reply }
-import ./names { Name }
-import ./slips { Slip }
+import ../consent { Answer, Question, Reply }
+import ../names { Name }
+import ../slips { Slip }
 
 // The first two rows of each table are spellings of one name.
 pub table Child   | spelling: Name {

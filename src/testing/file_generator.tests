@@ -1,7 +1,7 @@
 // Generated files, as staff type them: in any version, loosely spaced, misdated and sometimes torn.
 // Each part says what it means and what's wrong with it, without any help from the reader.
-import ./consent { Question }
-import ./samples { Child, Day, Trip }
+import ../consent { Question }
+import ./slip_generator { Child, Day, Trip }
 
 pub table Word   | spelling: Str | is_yes: Bool | is_known: Bool {
   yes            | "yes"         | true         | true

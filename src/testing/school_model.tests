@@ -2,7 +2,7 @@
 // README.md, and shares no code with the program.
 import random
 import unicode
-import ./consent { Question, Reply }
+import ../consent { Question, Reply }
 
 // Both lists are in the order of a merged file, which isn't the order of their bytes.
 pub const children: List<Text> = ["Ada Biron", "Ada Byron", "de Wet", "Zoë"]
