@@ -1,11 +1,9 @@
-import time { Date }
 import ./codec
 import ./consent { Question }
 import ./groups
 import ./intake { Intake }
 import ./slips { SlipId }
-
-const today = Date { year: 2027, month: 1, day: 6 }
+import ./testing/fixtures { has_broken_record, today }
 
 // Each text has a question's name, a gap and a word, with something on either side. `fits` says
 // whether that part is as it has to be for a refusal.
@@ -42,9 +40,7 @@ table Word  | text: Str   | fits: Bool {
   cut_short | "withdraw"  | false
 }
 
-fn is_broken(line: Str) -> Bool {
-  codec.read(line, today).problems.any(problem => problem.fault.cause is :broken(_))
-}
+fn is_broken(line: Str) -> Bool { has_broken_record(codec.read(line, today)) }
 
 fn is_malformed(line: Str) -> Bool {
   _ = groups.read("groups", line) catch _ { return true }

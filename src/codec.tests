@@ -1,10 +1,5 @@
 import ./consent
-
-const today = Date { year: 2027, month: 1, day: 6 }
-
-fn swimming(reply: Reply, date: Str) -> Answer {
-  Answer { question: :swimming, reply, date: Date.parse(date) }
-}
+import ./testing/fixtures { has_broken_record, swimming, today }
 
 fn undated(reply: Reply, remark: Str) -> Answer {
   Answer { question: :swimming, reply, date: none, remark }
@@ -97,8 +92,8 @@ test "a withdrawal with any one byte damaged before its date still stops an olde
       var damaged = copy withdrawal.bytes
       damaged[at] = u8(byte)
       contents = read(concat(["v2 | Ada | Zoo | swimming=yes 2026-09-01 | ", damaged]), today)
-      is_broken = contents.problems.any(problem => problem.fault.cause is :broken(_))
-      expect is_broken or not consent.is_allowed(contents.slips[0].answers, :swimming)
+      expect has_broken_record(contents)
+        or not consent.is_allowed(contents.slips[0].answers, :swimming)
     }
   }
 }

@@ -1,6 +1,4 @@
-fn swimming(reply: Reply, date: Str) -> Answer {
-  Answer { question: :swimming, reply, date: Date.parse(date) }
-}
+import ./testing/fixtures { swimming }
 
 // Tries the answers in both orders.
 fn may_swim(answers: [Answer]) -> Bool {

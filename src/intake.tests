@@ -1,3 +1,5 @@
+import ./testing/fixtures { today }
+
 table Token | text: Str {
   yes       | "yes"
   no        | "no"
@@ -13,7 +15,7 @@ table Token | text: Str {
 type Value = List<Token> where it.size <= 3
 
 fn merged(file: [u8]) -> Text {
-  var intake = Intake(Date { year: 2027, month: 1, day: 6 })
+  var intake = Intake(today)
   intake.add_file("office", file)
   intake.merged_file().utf8_lossy()
 }

@@ -2,10 +2,9 @@ import random
 import ./codec
 import ./groups as groups_file
 import ./names { Name }
+import ./testing/fixtures { today }
 import ./testing/school_model { School }
 import ./testing/slip_generator { Child, SampleSlip, Trip }
-
-const today = Date { year: 2027, month: 1, day: 6 }
 
 fn register_of(file: [u8]) -> Register {
   var register = Register()

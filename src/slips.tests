@@ -1,16 +1,11 @@
 import random
-import time { Date }
-import ./consent { Reply }
+import ./testing/fixtures { swimming }
 import ./testing/slip_generator { SampleSlip }
 
 fn merged(slips: [Slip]) -> List<Slip> {
   var register = Register()
   register.add_all(slips)
   register.slips()
-}
-
-fn swimming(reply: Reply, date: Str) -> Answer {
-  Answer { question: :swimming, reply, date: Date.parse(date) }
 }
 
 test "slips for one child and trip become one, with the standing answer first" {
