@@ -6,6 +6,7 @@ import server/scenarios {
 import ./testing/corrections_model { Mended }
 import ./testing/file_generator { Line, Record }
 import ./testing/office_model { Office }
+import ./testing/page_reader { closing, only_page, pages_in }
 import ./testing/school_model { School }
 import ./testing/slip_generator { Day }
 
@@ -165,7 +166,7 @@ test "whatever fails during a merge, the file is the old one or the new one" wit
 fn ada_may() -> Text {
   printed = run_command("sheets --groups groups office")
   expect printed.exit_code == 0 and printed.stderr == ""
-  printed.stdout.lines()[5].trim_prefix("Ada Byron").words().list().join(" ")
+  only_page(printed.stdout).cells("Ada Byron")
 }
 
 test "only consent from after a withdrawal puts a yes back on the sheet" with scenarios {
@@ -260,7 +261,6 @@ fn print_with(slips: [Str], groups: [Str] = []) -> CommandResult {
 }
 
 const ada_row = "Ada Byron  yes     NO                   yes       NO      NO\n"
-const closing = "\nA child may do only what is marked yes.\n"
 
 test "a refusal with a misspelled name or trip is listed on the sheet" with scenarios {
   with_tool(() => {
@@ -299,13 +299,13 @@ test "a refusal isn't listed where it could overrule no yes" with scenarios {
       ["Lakes | Ms Hale | Ben Okri"],
     )
 
-    pages = printed.stdout.split('\u{c}').list()
+    pages = pages_in(printed.stdout)
     expect printed.exit_code == 1 and pages.size == 2
-    expect pages[0].ends_with(
+    expect pages[0].text.ends_with(
       "{ada_row}\nUnmatched refusals: ask the office\nAda Biron  Lakes  Swimming\n{closing}"
     )
 
-    expect pages[1].ends_with(
+    expect pages[1].text.ends_with(
       "Ben Okri  NO      NO                   yes       NO      NO\n{closing}"
     )
   })
@@ -435,7 +435,7 @@ test "a withdrawal counts when its name is typed another way" with scenarios {
     write_file("old", "v2 | {name} | Lakes | swimming=yes 2020-09-01")
     write_file("new", "v2 | {retyped} | Lakes | swimming=withdrawn 2020-10-05")
     printed = run_command("sheets --groups groups old new")
-    expect printed.stdout.lines()[5].trim_prefix(name).words().all(cell => cell == "NO")
+    expect only_page(printed.stdout).cells(name) == "NO NO NO NO NO"
     expect printed.exit_code == 0 and printed.stdout.contains("permission withdrawn (2020-10-05)")
   })
 }
@@ -554,9 +554,9 @@ fn swimming_after(answers: [Str], redates: [Str]) -> Text {
   lines = answers.map(answer => "v2 | Ada Byron | Lakes | swimming={answer}")
     + redates.map(redate => "redate | Ada Byron | Lakes | swimming={redate}")
   write_file("slips", lines.join("\n"))
-  page = run_command("sheets --groups groups slips").stdout.lines()
-  notes = page.filter_map(line => line.strip_prefix("Ada Byron  Swimming:"))
-  "{page[5].words().list()[4]}{notes.join("")}"
+  page = only_page(run_command("sheets --groups groups slips").stdout)
+  notes = page.below_table.lines().filter_map(line => line.strip_prefix("Ada Byron  Swimming:"))
+  "{page.cell("Ada Byron", :swimming)}{notes.join("")}"
 }
 
 test "a redated answer counts on its new date, as what it was meant to be" with scenarios {
@@ -635,7 +635,7 @@ test "a redate covers only what was typed under its own names" with scenarios {
       "redate | Ada Byron | Lakes | swimming=no 5 Aug | 2026-08-05",
     ])
 
-    expect printed.stdout.contains("Ada Byron  yes     NO                   NO ")
+    expect only_page(printed.stdout).cells("Ada Byron") == "yes NO NO NO NO"
   })
 }
 
@@ -1095,7 +1095,7 @@ test "--trip still counts a withdrawal that's joined from another trip" with sce
     ])
 
     expect printed.exit_code == 0 and printed.stderr == ""
-    expect printed.stdout.lines()[5].starts_with("Ada Byron  NO ")
+    expect pages_in(printed.stdout)[0].cell("Ada Byron", :travel) == "NO"
   })
 }
 
@@ -1158,8 +1158,9 @@ fn expect_today(time_zone: Str, today: Str, is_future: Bool) {
 
   printed = run_command("TZ={time_zone} sheets --groups groups june")
   expect printed.exit_code == exit_code and printed.stderr == report
-  expect printed.stdout.lines()[2] == "Printed:     {today}"
-  expect printed.stdout.lines()[5].words().get(2) == if is_future { "NO" } else { "yes" }
+  page = only_page(printed.stdout)
+  expect page.printed_on == today
+  expect page.cell("Ada Byron", :travel) == if is_future { "NO" } else { "yes" }
 
   refusal = if is_future { "travel=unreadable 2027-06-10 | " } else { "" }
   write_file("empty", "")
@@ -1287,10 +1288,7 @@ test "sheets warns of every slip that's on no sheet, and prints every note and r
     expect printed.stderr.lines().filter(line => not line.starts_with("slips:")).join("\n")
       == school.warnings().join("\n")
     expect printed.exit_code == if printed.stderr.is_empty() { 0 } else { 1 }
-
-    pages = printed.stdout.split('\u{c}').list()
-    expect pages.size == school.parties.size
-    for index, party in school.parties { expect pages[index].ends_with(school.below_table(party)) }
+    school.expect_sheets(printed.stdout)
   })
 }
 
@@ -1315,8 +1313,8 @@ test "--trip gives the named trips' pages and warnings of a full run, and no oth
     }
 
     var pages = List<Text>()
-    for index, page in full.stdout.split_text("\u{c}\n").list() {
-      if named.has(school.parties[index].trip) { pages.push(page) }
+    for index, page in pages_in(full.stdout) {
+      if named.has(school.parties[index].trip) { pages.push(page.text) }
     }
 
     records = school.records.filter(record => named.has(record.trip))
@@ -1330,7 +1328,7 @@ test "--trip gives the named trips' pages and warnings of a full run, and no oth
   })
 }
 
-fn expect_sheets(printed: CommandResult, model: Mended) {
+fn expect_mended(printed: CommandResult, model: Mended) {
   warnings = printed.stderr.lines().filter(line => not line.starts_with("slips:"))
   if not model.clashing().is_empty() {
     expect printed.exit_code == 2 and printed.stdout == ""
@@ -1342,19 +1340,7 @@ fn expect_sheets(printed: CommandResult, model: Mended) {
   expect warnings.join("\n") == school.warnings().join("\n")
   expect printed.exit_code
     == if warnings.is_empty() and model.flawed_lines().is_empty() { 0 } else { 1 }
-
-  pages = printed.stdout.split('\u{c}').list()
-  expect pages.size == school.parties.size
-  for index, party in school.parties {
-    lines = pages[index].trim_start().lines()[5..]
-    for row, child in party.children {
-      expect lines[row].trim_prefix(child).words().list().join(" ")
-        == school.cells(child, party.trip).join(" ")
-    }
-
-    expect lines[party.children.size..].map(line => "{line}\n").join("")
-      == school.below_table(party)
-  }
+  school.expect_sheets(printed.stdout)
 }
 
 test "corrections give the reports and sheets of a model that mends the slips by hand" (seed: u64)
@@ -1367,7 +1353,7 @@ test "corrections give the reports and sheets of a model that mends the slips by
     report = run_command("check slips").stdout.lines()
     expect report.filter_map(line => line.split(':').get(1)?.to_int()) == model.flawed_lines()
     expect report[report.size - 1].starts_with(model.lines().size.with_noun("record", "records"))
-    expect_sheets(run_command("sheets --groups groups slips"), model)
+    expect_mended(run_command("sheets --groups groups slips"), model)
   })
 }
 
@@ -1388,7 +1374,7 @@ test "corrections and undos outlast old copies, merged in any order and however 
     }
 
     expect read_file("slips") == read_file("once") and read_file("old") == read_file("once")
-    expect_sheets(run_command("sheets --groups groups slips"), model.merged())
+    expect_mended(run_command("sheets --groups groups slips"), model.merged())
   })
 }
 
@@ -1426,12 +1412,12 @@ fn expect_merge(input: Str, report: Str, has_other_flaw: Bool) {
 fn expect_office(model: Office) {
   expect read_file("office") == model.file()
 
-  pages = run_command("sheets --groups everyone office").stdout.split('\u{c}').list()
+  pages = pages_in(run_command("sheets --groups everyone office").stdout)
   expect pages.size == 2
   for (page, is_zoo) in [(pages[0], true), (pages[1], false)] {
-    for (row, is_ada) in [(5, true), (6, false)] {
-      expect page.trim().lines()[row].words().list()[2..].join(" ")
-        == model.cells(is_ada, is_zoo).join(" ")
+    expect page.children() == ["Ada Byron", "Zoë O'Neil"]
+    for child in page.children() {
+      expect page.cells(child) == model.cells(child == "Ada Byron", is_zoo)
     }
   }
 }

@@ -3,6 +3,7 @@ import ./codec
 import ./groups as groups_file
 import ./names { Name }
 import ./testing/fixtures { today }
+import ./testing/page_reader { only_page, pages_in }
 import ./testing/school_model { School }
 import ./testing/slip_generator { Child, SampleSlip, Trip }
 
@@ -70,34 +71,17 @@ fn model_allows(slips: [SampleSlip], question: Question) -> Bool {
   allowed and answers.all(answer => answer.day is not none)
 }
 
+fn model_cells(slips: [SampleSlip]) -> Text {
+  Question.all.map(question => if model_allows(slips, question) { "yes" } else { "NO" }).join(" ")
+}
+
 test "a sheet from a merged file matches a model of the spec" (slips: List<SampleSlip>) {
   file = codec.write(slips.map(sample => sample.slip()))
   merged = codec.write(register_of(file).slips())
   group = Group { trip: "Zoo", supervisor: "Ms Hale", children: ["Ada Byron"] }
-  page = render([group], register_of(merged), today)
+  page = only_page(render([group], register_of(merged), today))
   own = slips.filter(slip => slip.child != :zoe and slip.trip != :lakes)
-  cells = Question.all.map(question => if model_allows(own, question) { "yes" } else { "NO" })
-  expect page.lines()[5].words().list().join(" ") == "Ada Byron {cells.join(" ")}"
-}
-
-const headings: List<(Question, Text)> = [
-  (:travel, "Travel"),
-  (:emergency, "Emergency treatment"),
-  (:swimming, "Swimming"),
-  (:photos, "Photos"),
-  (:overnight, "Overnight stay"),
-]
-
-// Reads a row as a supervisor does, by looking straight down from a heading.
-fn cell_under(heading: Str, header: Str, line: Str) -> Text {
-  column = header.bytes.find_bytes(heading) else panic("{heading} is a heading")
-  var cell = ""
-  for character in line.char_list()[column..] {
-    if character == ' ' { break }
-    cell.push_char(character)
-  }
-
-  cell
+  expect page.children() == ["Ada Byron"] and page.cells("Ada Byron") == model_cells(own)
 }
 
 type Supervisor = okafor | hale | ito
@@ -133,24 +117,18 @@ test "each child is on the right page and no other, with each answer under its h
   register = register_of(codec.write(slips.map(sample => sample.slip())))
   text = render(groups_file.read("groups", lines.join("\n")), register, today)
 
-  pages = text.split('\u{c}').map(page => page.trim().lines())
+  pages = pages_in(text)
   expected_pages = placed.group_by(one => (one.trip, one.supervisor)).values()
   expect pages.size == expected_pages.size
   for index, members in expected_pages {
     page = pages[index]
-    expect page[0] == "Trip:        {members[0].trip.spelling}"
-    expect page[1] == "Supervisor:  {members[0].supervisor.name}"
-    expect page[5 + members.size] == ""
-    for position, member in members {
-      line = page[5 + position]
+    expect page.trip == members[0].trip.spelling and page.supervisor == members[0].supervisor.name
+    expect page.children() == members.map(member => "{member.child}")
+    for member in members {
       own = slips_of(member, slips)
-      expect line.starts_with("{member.child}  ")
-      for (question, heading) in headings {
-        expect cell_under(heading, page[4], line)
-          == if model_allows(own, question) { "yes" } else { "NO" }
-      }
+      expect page.cells(member.child) == model_cells(own)
 
-      notes = page[5 + members.size..].filter(note => note.starts_with(member.child))
+      notes = page.below_table.lines().filter(note => note.starts_with(member.child))
       expect notes.any(note => note.ends_with("no slip on file")) == own.is_empty()
     }
   }
@@ -175,12 +153,7 @@ fn sheets_of(school: School, file: [u8]) -> Text {
 
 test "a sheet's notes and unmatched refusals are exactly a model's" (seed: u64) {
   school = School(seed)
-  pages = sheets_of(school, school.slip_lines().join("")).split('\u{c}').map(page => "{page}")
-  expect pages.size == school.parties.size
-  for index, party in school.parties {
-    after_table = pages[index].trim_start().lines()[5 + party.children.size..]
-    expect after_table.map(line => "{line}\n").join("") == school.below_table(party)
-  }
+  school.expect_sheets(sheets_of(school, school.slip_lines().join("")))
 }
 
 test "the same records give the same sheets, merged or not, in any order" (seed: u64) {

@@ -55,8 +55,10 @@ fn Office.allows(self, is_ada: Bool, is_zoo: Bool, question: Question) -> Bool {
 }
 
 // Returns a child's cells on a sheet, from left to right.
-pub fn Office.cells(self, is_ada: Bool, is_zoo: Bool) -> List<Text> {
-  Question.all.map(question => if @allows(is_ada, is_zoo, question) { "yes" } else { "NO" })
+pub fn Office.cells(self, is_ada: Bool, is_zoo: Bool) -> Text {
+  Question.all
+    .map(question => if @allows(is_ada, is_zoo, question) { "yes" } else { "NO" })
+    .join(" ")
 }
 
 // It's sorted by trip and child, and each question's standing answer comes before its earlier ones.

@@ -1,20 +1,13 @@
-// A generated school, and a slow model of what its sheets say below their tables. It's written from
-// README.md, and shares no code with the program.
+// A generated school, and a slow model of what its sheets say. It's written from README.md, and
+// shares no code with the program.
 import random
 import unicode
 import ../consent { Question, Reply }
+import ./page_reader { closing, headings, pages_in }
 
 // Both lists are in the order of a merged file, which isn't the order of their bytes.
 pub const children: List<Text> = ["Ada Biron", "Ada Byron", "de Wet", "Zoë"]
 pub const trips: List<Text> = ["Lake", "Lakes", "lido", "Zoo"]
-
-const headings: List<Text> = [
-  "Travel",
-  "Emergency treatment",
-  "Swimming",
-  "Photos",
-  "Overnight stay",
-]
 
 // `day` is in September 2020, or none if the date can't be read.
 pub data Entry { question: Question, reply: Reply, day: Int? }
@@ -106,8 +99,10 @@ fn last_word(entries: [Entry]) -> Entry? {
 fn is_yes(entries: [Entry]) -> Bool { last_word(entries)?.reply == :yes }
 
 // Returns a child's cells, from left to right.
-pub fn School.cells(self, child: Str, trip: Str) -> List<Text> {
-  Question.all.map(question => if is_yes(@entries(child, trip, question)) { "yes" } else { "NO" })
+fn School.cells(self, child: Str, trip: Str) -> Text {
+  Question.all
+    .map(question => if is_yes(@entries(child, trip, question)) { "yes" } else { "NO" })
+    .join(" ")
 }
 
 fn note(entries: [Entry]) -> Text? {
@@ -159,8 +154,20 @@ fn School.unmatched_refusals(self, party: Party) -> Text {
   section("Unmatched refusals: ask the office", rows)
 }
 
-pub fn School.below_table(self, party: Party) -> Text {
-  "{@notes(party)}{@unmatched_refusals(party)}\nA child may do only what is marked yes.\n"
+fn School.below_table(self, party: Party) -> Text {
+  "{@notes(party)}{@unmatched_refusals(party)}{closing}"
+}
+
+// There has to be a page for each group, with the model's rows and all that it has below them.
+pub fn School.expect_sheets(self, sheets: Str) {
+  pages = pages_in(sheets)
+  expect pages.size == @parties.size
+  for index, party in @parties {
+    page = pages[index]
+    expect page.children() == party.children
+    for child in party.children { expect page.cells(child) == @cells(child, party.trip) }
+    expect page.below_table == @below_table(party)
+  }
 }
 
 // What standard error has to say of the slips that are on no sheet.
