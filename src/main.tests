@@ -4,9 +4,13 @@ import server/scenarios {
   CommandResult, check_all_or_nothing, check_concurrent, read_file, run_command, write_file,
 }
 import ./testing/corrections_model { Mended }
-import ./testing/file_generator { Line, Record }
+import ./testing/file_generator { Line, Record, everyone }
 import ./testing/office_model { Office }
 import ./testing/page_reader { closing, only_page, pages_in }
+import ./testing/runs {
+  ada_consent, ada_may, ada_row, print_merged_or_not, print_with, start_on, stopped_by_groups,
+  stopped_by_join, stopped_by_record, stopped_by_trips,
+}
 import ./testing/school_model { School }
 import ./testing/slip_generator { Day }
 
@@ -136,20 +140,11 @@ test "a merge keeps the dates that it can't read, so that they can be mended" wi
   })
 }
 
-fn stopped_by(report: Str) -> CommandResult {
-  CommandResult {
-    exit_code: 2,
-    stderr: "{report}slips: nothing was done, because a broken record could hide a withdrawal\n",
-  }
-}
-
-const stopped = stopped_by(torn_message)
-
 test "a broken record, in an input or in the target, stops the merge" with scenarios {
   with_tool(() => {
-    expect run_command("merge --into office september torn") == stopped
+    expect run_command("merge --into office september torn") == stopped_by_record(torn_message)
     expect read_file("office") is none
-    expect run_command("merge --into torn september") == stopped
+    expect run_command("merge --into torn september") == stopped_by_record(torn_message)
     expect read_file("torn") == torn
   })
 }
@@ -160,13 +155,6 @@ test "two merges into one file at once act as if one ran after the other" with s
 
 test "whatever fails during a merge, the file is the old one or the new one" with scenarios {
   with_tool(() => check_all_or_nothing("merge --into october september"))
-}
-
-// Returns the cells of Ada's row, on a sheet that's printed from the office's file.
-fn ada_may() -> Text {
-  printed = run_command("sheets --groups groups office")
-  expect printed.exit_code == 0 and printed.stderr == ""
-  only_page(printed.stdout).cells("Ada Byron")
 }
 
 test "only consent from after a withdrawal puts a yes back on the sheet" with scenarios {
@@ -192,17 +180,14 @@ test "sheets are printed despite a flawed answer, but not a broken record" with 
     printed = run_command("sheets --groups groups september smudged")
     expect printed.exit_code == 1 and printed.stderr == smudged_message
     expect printed.stdout.contains("Ada Byron  Travel: answer unreadable (2020-10-06)")
-    expect run_command("sheets --groups groups september torn") == stopped
+    expect run_command("sheets --groups groups september torn") == stopped_by_record(torn_message)
   })
 }
 
 test "a malformed groups file is reported by line" with scenarios {
   with_tool(() => {
-    expect run_command("sheets --groups torn september") == CommandResult {
-      exit_code: 2,
-      stderr: "torn:1: expected TRIP | SUPERVISOR | CHILD | CHILD ...\n"
-        + "slips: no sheets were printed, because the groups file needs mending\n",
-    }
+    expect run_command("sheets --groups torn september")
+      == stopped_by_groups("torn:1: expected TRIP | SUPERVISOR | CHILD | CHILD ...\n")
   })
 }
 
@@ -217,16 +202,12 @@ test "a groups line that isn't UTF-8 is reported with the other malformed lines"
   with_tool(() => {
     write_file("a.slips", "")
     write_file("groups.txt", text.chars.map(character => u8(Int(character))))  // This is Latin-1.
-    expect run_command("sheets --groups groups.txt a.slips") == CommandResult {
-      exit_code: 2,
-      stderr: """
-        groups.txt:2: "Lakes | Ms Hale | Zo\u{fffd} Marsh" isn't UTF-8 text
-        groups.txt:3: expected TRIP | SUPERVISOR | CHILD | CHILD ...
-        groups.txt:4: "Castle | Ms Hale | Ren\u{fffd} Okri" isn't UTF-8 text
-        slips: no sheets were printed, because the groups file needs mending
+    expect run_command("sheets --groups groups.txt a.slips") == stopped_by_groups("""
+      groups.txt:2: "Lakes | Ms Hale | Zo\u{fffd} Marsh" isn't UTF-8 text
+      groups.txt:3: expected TRIP | SUPERVISOR | CHILD | CHILD ...
+      groups.txt:4: "Castle | Ms Hale | Ren\u{fffd} Okri" isn't UTF-8 text
 
-        """,
-    }
+      """)
   })
 }
 
@@ -250,17 +231,6 @@ test "a withdrawal under a misspelled name doesn't go unnoticed" with scenarios 
       """
   })
 }
-
-const ada_consent = "v2 | Ada Byron | Lakes | travel=yes 2026-09-01 | swimming=yes 2026-09-01"
-
-// Prints the sheets for Ada's consent and her group, with more lines in each file.
-fn print_with(slips: [Str], groups: [Str] = []) -> CommandResult {
-  write_file("slips", "{ada_consent}\n{slips.join("\n")}")
-  write_file("groups", "Lakes | Mr Okafor | Ada Byron\n{groups.join("\n")}")
-  run_command("sheets --groups groups slips")
-}
-
-const ada_row = "Ada Byron  yes     NO                   yes       NO      NO\n"
 
 test "a refusal with a misspelled name or trip is listed on the sheet" with scenarios {
   with_tool(() => {
@@ -367,8 +337,9 @@ test "a refusal that an earlier merge buried in a remark stops the next merge" w
   with_tool(() => {
     write_file("a.slips", ada_consent)
     write_file("office.slips", "v3 | Ada Byron | Lakes | {field}\n")
-    expect run_command("merge --into office.slips a.slips")
-      == stopped_by("office.slips:1: broken record: \"{field}\" has a refusal without its =\n")
+    expect run_command("merge --into office.slips a.slips") == stopped_by_record(
+      "office.slips:1: broken record: \"{field}\" has a refusal without its =\n"
+    )
     expect read_file("office.slips") == "v3 | Ada Byron | Lakes | {field}\n"
   })
 }
@@ -383,11 +354,8 @@ test "a groups line with a refusal in any of its names is malformed" with scenar
   with_tool(() => {
     write_file("a.slips", ada_consent)
     write_file("groups.txt", line)
-    expect run_command("sheets --groups groups.txt a.slips") == CommandResult {
-      exit_code: 2,
-      stderr: "groups.txt:1: expected TRIP | SUPERVISOR | CHILD | CHILD ...\n"
-        + "slips: no sheets were printed, because the groups file needs mending\n",
-    }
+    expect run_command("sheets --groups groups.txt a.slips")
+      == stopped_by_groups("groups.txt:1: expected TRIP | SUPERVISOR | CHILD | CHILD ...\n")
   })
 }
 
@@ -538,14 +506,10 @@ test "no sheets are printed if two joined slips are both in groups" with scenari
       ["{trip} | Ms Hale | {child}"],
     )
 
-    expect printed == CommandResult {
-      exit_code: 2,
-      stderr: """
-        "Ada Byron" on "Lakes" and "{child}" on "{trip}" are joined, but both are in groups
-        slips: no sheets were printed, because joined children would get each other's permissions
+    expect printed == stopped_by_join("""
+      "Ada Byron" on "Lakes" and "{child}" on "{trip}" are joined, but both are in groups
 
-        """,
-    }
+      """)
   })
 }
 
@@ -717,18 +681,6 @@ const corrected_slips = """
   redate | Ben Okry | Lakes | travel=yes 1/9/2026 | 2026-09-01
   """
 
-// The merged file has to give the same, by itself and with the lines again.
-fn print_merged_or_not(slips: Str) -> CommandResult {
-  write_file("slips", slips)
-  printed = run_command("sheets --groups groups slips")
-  expect run_command("merge --into office slips") == CommandResult {}
-  for files in ["office", "office slips", "slips office"] {
-    expect run_command("sheets --groups groups {files}") == printed
-  }
-
-  printed
-}
-
 test "joins and redates mend a sheet together, merged or not" with scenarios {
   with_tool(() => {
     printed = print_merged_or_not(corrected_slips)
@@ -795,7 +747,7 @@ test "a redate of a withdrawal that has a readable date stops the merge" with sc
         """,
     )
 
-    expect run_command("merge --into office.slips a.slips") == stopped_by(
+    expect run_command("merge --into office.slips a.slips") == stopped_by_record(
       "a.slips:4: broken record: \"swimming=withdrawn 2026-10-05\" can't be redated:"
         + " it has a readable date, and isn't a yes\n"
     )
@@ -832,7 +784,7 @@ test "a redate of a refusal with no digit stops the merge, even in a merged file
     write_file("a.slips", "")
     write_file(file, slips)
     saved = read_file("office.slips")
-    expect run_command("merge --into office.slips a.slips") == stopped_by(
+    expect run_command("merge --into office.slips a.slips") == stopped_by_record(
       "{file}:2: \"swimming={value}\" has no readable date (YYYY-MM-DD),"
         + " so it counts as no until it's mended\n"
         + "{file}:3: broken record: \"swimming={value}\" can't be redated:"
@@ -854,7 +806,7 @@ test "a withdrawal with a tab before its date can't be redated" with scenarios {
         """,
     )
 
-    expect run_command("merge --into office.slips a.slips") == stopped_by(
+    expect run_command("merge --into office.slips a.slips") == stopped_by_record(
       "a.slips:3: broken record: \"swimming=withdrawn\u{fffd}2026-10-05\" can't be redated:"
         + " it has a readable date, and isn't a yes\n"
     )
@@ -908,7 +860,7 @@ test "a new date in the future is a broken record, even in a merged file" with s
     write_file("fix", "redate | Ada Byron | Lakes | swimming=no 2 Sept | 2020-09-02")
     expect run_command("merge --into office fix") == CommandResult {}
     start_on(1)
-    expect run_command("sheets --groups groups office") == stopped_by(
+    expect run_command("sheets --groups groups office") == stopped_by_record(
       "office:1: broken record: \"2020-09-02\" can't be a new date: it's in the future\n"
     )
   })
@@ -1009,19 +961,11 @@ test "a slip for a named trip is warned of if its child has no group" with scena
   })
 }
 
-fn stopped_by_trips(report: Str) -> CommandResult {
-  CommandResult {
-    exit_code: 2,
-    stderr: "{report}\nslips: no sheets were printed,"
-      + " because each --trip has to name a trip in the groups file\n",
-  }
-}
-
 test "a trip with no groups stops the sheets, even if it has slips" with scenarios {
   (options, name) = each(("--trip Farm", "Farm"), ("--trip Zoo --trip Lakes", "Zoo"))
   with_tool(() => {
     expect print_trips(options)
-      == stopped_by_trips("\"{name}\" has no groups: is the trip's name misspelled?")
+      == stopped_by_trips("\"{name}\" has no groups: is the trip's name misspelled?\n")
   })
 }
 
@@ -1029,7 +973,7 @@ test "a blank trip stops the sheets, and isn't taken for all of them" with scena
   name = each("", "  ", "\u{a0}\u{200b}")
   with_tool(() => {
     expect print_trips("--trip '{name}'")
-      == stopped_by_trips("\"{name}\" is blank, so it names no trip")
+      == stopped_by_trips("\"{name}\" is blank, so it names no trip\n")
   })
 }
 
@@ -1040,6 +984,7 @@ test "each unknown trip is named once, and can't send escape codes" with scenari
       "Farm" has no groups: is the trip's name misspelled?
       "" is blank, so it names no trip
       "a|b=\u{fffd}" has no groups: is the trip's name misspelled?
+
       """)
   })
 }
@@ -1055,11 +1000,8 @@ test "--trip still checks the groups of other trips" with scenarios {
         """,
     )
 
-    expect run_command("sheets --groups groups.txt --trip Lakes october") == CommandResult {
-      exit_code: 2,
-      stderr: "groups.txt:3: \"BEN OKRI\" is listed twice for this trip\n"
-        + "slips: no sheets were printed, because the groups file needs mending\n",
-    }
+    expect run_command("sheets --groups groups.txt --trip Lakes october")
+      == stopped_by_groups("groups.txt:3: \"BEN OKRI\" is listed twice for this trip\n")
   })
 }
 
@@ -1192,14 +1134,6 @@ test "a time zone that can't be found stops the command, and isn't taken for UTC
 
 // ## Generated files, which are dated in the first days of September 2020
 
-fn start_on(day: Day) {
-  date = Date { year: 2020, month: 9, day }
-  scenarios.move_clock(date.start_of_day() + 12h - Clock.now())
-}
-
-const everyone =
-  "Zoo | Mr Okafor | Ada Byron | Zoë O'Neil\nLakes 2027 | Ms Hale | Ada Byron | Zoë O'Neil"
-
 type Lines = List<Line> where it.size <= 12
 
 test "each command reports every malformed record, and no other, by file and line" (
@@ -1226,7 +1160,7 @@ test "each command reports every malformed record, and no other, by file and lin
     printed = run_command("sheets --groups everyone first second")
     merging = run_command("merge --into second first")
     if is_broken {
-      expect printed == stopped_by(report) and merging == stopped_by(report)
+      expect printed == stopped_by_record(report) and merging == stopped_by_record(report)
       expect read_file("second") == file_generator.file_text(second)
     } else {
       expect printed.exit_code == exit_code and printed.stderr == report
@@ -1270,10 +1204,7 @@ test "sheets reports every malformed groups line, and no other, by file and line
     if report.is_empty() {
       expect printed.exit_code == 0 and printed.stdout.starts_with("Trip:        Lakes\n")
     } else {
-      expect printed == CommandResult {
-        exit_code: 2,
-        stderr: "{report}slips: no sheets were printed, because the groups file needs mending\n",
-      }
+      expect printed == stopped_by_groups(report)
     }
   })
 }

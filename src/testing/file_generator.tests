@@ -42,6 +42,10 @@ type TypedAnswers = List<TypedAnswer> where it.size <= 6
 pub data Record { version: Version, child: Child, trip: Trip, style: Style, answers: TypedAnswers }
 pub type Line = record(Record) | blank(Style) | torn(Tear)
 
+// A groups file that has each child on each trip.
+pub const everyone =
+  "Zoo | Mr Okafor | Ada Byron | Zoë O'Neil\nLakes 2027 | Ms Hale | Ada Byron | Zoë O'Neil"
+
 fn TypedAnswer.text(self, style: Style) -> Text {
   "{@question.name}{style.equals}{@word.spelling} 2020-09-{(@day else 31).zero_pad(2)}"
 }
