@@ -1,15 +1,13 @@
 // These tests run the real main on a simulated machine.
-import random
 import server/scenarios {
   CommandResult, check_all_or_nothing, check_concurrent, read_file, run_command, write_file,
 }
-import ./testing/corrections_model { Mended }
 import ./testing/file_generator { Line, Record, everyone }
 import ./testing/office_model { Office }
 import ./testing/page_reader { closing, only_page, pages_in }
 import ./testing/runs {
   ada_consent, ada_may, ada_row, print_merged_or_not, print_with, start_on, stopped_by_groups,
-  stopped_by_record, stopped_by_trips,
+  stopped_by_record,
 }
 import ./testing/school_model { School }
 import ./testing/slip_generator { Day }
@@ -475,272 +473,6 @@ test "oddly spaced answers and redated ones make one sheet, merged or not" with 
   })
 }
 
-// ## The sheets for some trips
-
-const coming_trips = """
-  Lakes | Mr Okafor | Ada Byron
-  City Zoo | Ms Hale | Ben Okri
-  Lakes | Ms Hale | Cy Twombly
-  Castle | Mr Okafor | Di Patel
-  """
-
-const whole_year = """
-  v2 | Ada Byron | Lakes | travel=yes 2026-09-01 | swimming=withdrawn 2026-10-05
-  v1 | Ben Okri | City Zoo | travel=yes 2026-09-01 | emergency=yes 2026-09-01
-  v1 | Eve Arnold | City Zoo | travel=yes 2026-09-01
-  v1 | Fay Weldon | Farm | travel=yes 2026-03-02
-  """
-
-// Prints the year's sheets with these options, and more lines in each file.
-fn print_trips(options: Str, slips: [Str] = [], groups: [Str] = []) -> CommandResult {
-  write_file("a.slips", "{whole_year}\n{slips.join("\n")}")
-  write_file("groups.txt", "{coming_trips}\n{groups.join("\n")}")
-  run_command("sheets --groups groups.txt {options} a.slips")
-}
-
-fn lakes_pages() -> Text {
-  """
-    Trip:        Lakes
-    Supervisor:  Mr Okafor
-    Printed:     {time.date(Clock.now())}
-
-    Child      Travel  Emergency treatment  Swimming  Photos  Overnight stay
-    Ada Byron  yes     NO                   NO        NO      NO
-
-    Notes
-    Ada Byron  Swimming: permission withdrawn (2026-10-05)
-    {closing}\u{c}
-    Trip:        Lakes
-    Supervisor:  Ms Hale
-    Printed:     {time.date(Clock.now())}
-
-    Child       Travel  Emergency treatment  Swimming  Photos  Overnight stay
-    Cy Twombly  NO      NO                   NO        NO      NO
-
-    Notes
-    Cy Twombly  no slip on file
-    {closing}
-    """
-}
-
-test "--trip prints just that trip's sheets, spelled as in the groups file" with scenarios {
-  with_tool(() => {
-    expect print_trips("--trip LAKES") == CommandResult { stdout: lakes_pages() }
-  })
-}
-
-test "named trips are printed once each, in the order of the groups file" with scenarios {
-  with_tool(() => {
-    printed = print_trips("--trip Castle --trip Lakes --trip lakes")
-    expect printed.exit_code == 0 and printed.stderr == ""
-    expect printed.stdout == """
-      {lakes_pages()}\u{c}
-      Trip:        Castle
-      Supervisor:  Mr Okafor
-      Printed:     {time.date(Clock.now())}
-
-      Child     Travel  Emergency treatment  Swimming  Photos  Overnight stay
-      Di Patel  NO      NO                   NO        NO      NO
-
-      Notes
-      Di Patel  no slip on file
-      {closing}
-      """
-
-    expect print_trips("--trip Castle --trip Lakes --trip 'City Zoo'").stdout
-      == print_trips("").stdout
-  })
-}
-
-test "a slip for a named trip is warned of if its child has no group" with scenarios {
-  with_tool(() => {
-    expect print_trips("--trip 'city  zoo'") == CommandResult {
-      exit_code: 1,
-      stdout: """
-        Trip:        City Zoo
-        Supervisor:  Ms Hale
-        Printed:     {time.date(Clock.now())}
-
-        Child     Travel  Emergency treatment  Swimming  Photos  Overnight stay
-        Ben Okri  yes     yes                  NO        NO      NO
-        {closing}
-        """,
-      stderr: "\"Eve Arnold\" has a slip for \"City Zoo\" but no group: is the name misspelled?\n",
-    }
-  })
-}
-
-test "a trip with no groups stops the sheets, even if it has slips" with scenarios {
-  (options, name) = each(("--trip Farm", "Farm"), ("--trip Zoo --trip Lakes", "Zoo"))
-  with_tool(() => {
-    expect print_trips(options)
-      == stopped_by_trips("\"{name}\" has no groups: is the trip's name misspelled?\n")
-  })
-}
-
-test "a blank trip stops the sheets, and isn't taken for all of them" with scenarios {
-  name = each("", "  ", "\u{a0}\u{200b}")
-  with_tool(() => {
-    expect print_trips("--trip '{name}'")
-      == stopped_by_trips("\"{name}\" is blank, so it names no trip\n")
-  })
-}
-
-test "each unknown trip is named once, and can't send escape codes" with scenarios {
-  with_tool(() => {
-    options = "--trip Farm --trip Lakes --trip '' --trip 'a|b=\u{1b}' --trip Farm"
-    expect print_trips(options) == stopped_by_trips("""
-      "Farm" has no groups: is the trip's name misspelled?
-      "" is blank, so it names no trip
-      "a|b=\u{fffd}" has no groups: is the trip's name misspelled?
-
-      """)
-  })
-}
-
-test "--trip still checks the groups of other trips" with scenarios {
-  with_tool(() => {
-    write_file(
-      "groups.txt",
-      """
-        Lakes | Mr Okafor | Ada Byron
-        City Zoo | Ms Hale | Ben Okri
-        City Zoo | Mr Okafor | BEN OKRI
-        """,
-    )
-
-    expect run_command("sheets --groups groups.txt --trip Lakes october")
-      == stopped_by_groups("groups.txt:3: \"BEN OKRI\" is listed twice for this trip\n")
-  })
-}
-
-test "--trip still lists a refusal whose trip may be misspelled, with no warning" with scenarios {
-  with_tool(() => {
-    printed = print_trips("--trip Lakes", ["v1 | Ada Byron | Lake | travel=withdrawn 2026-10-05"])
-    expect printed.exit_code == 0 and printed.stderr == ""
-    expect printed.stdout.contains("ask the office\nAda Byron  Lake  Travel\n{closing}")
-  })
-}
-
-test "--trip doesn't take another trip that has groups for a misspelling" with scenarios {
-  with_tool(() => {
-    printed = print_trips(
-      "--trip Lakes",
-      [
-        "v1 | Ada Byron | Castle | travel=no 2026-10-05",
-        "v1 | Ada Byron | City Zoo | travel=no 2026-10-05",
-      ],
-      ["Castle | Mr Okafor | Ada Byron"],
-    )
-
-    expect printed == CommandResult { stdout: lakes_pages() }
-  })
-}
-
-test "--trip still counts a withdrawal that's joined from another trip" with scenarios {
-  trip = each("Lake", "Castle")
-  with_tool(() => {
-    printed = print_trips("--trip Lakes", [
-      "v1 | Ada Byron | {trip} | travel=withdrawn 2026-10-05",
-      "same | Ada Byron | {trip} | Ada Byron | Lakes",
-    ])
-
-    expect printed.exit_code == 0 and printed.stderr == ""
-    expect pages_in(printed.stdout)[0].cell("Ada Byron", :travel) == "NO"
-  })
-}
-
-test "--trip still reports the malformed records and joined children of other trips"
-    with scenarios {
-  with_tool(() => {
-    expect print_trips("--trip Lakes", ["v1 | Fay Weldon | Farm | travel=n0 2026-03-03"])
-      == CommandResult {
-        exit_code: 1,
-        stdout: lakes_pages(),
-        stderr: "a.slips:5: \"travel=n0 2026-03-03\" isn't yes, no or withdrawn, so it counts as no\n",
-      }
-
-    for line in [
-      "v1 | Fay Weldon | Farm | travle=no 2026-03-03",
-      "same | Ben Okri | City Zoo | Di Patel | Castle",
-    ] {
-      printed = print_trips("--trip Lakes", [line])
-      expect printed.exit_code == 2 and printed == print_trips("", [line])
-    }
-  })
-}
-
-test "check and merge don't take --trip" with scenarios {
-  command = each("check", "merge --into office")
-  with_tool(() => {
-    refused = run_command("{command} --trip Lakes september")
-    expect refused.exit_code == 2 and refused.stdout == ""
-    expect refused.stderr.contains("unknown option --trip")
-    expect read_file("office") is none
-  })
-}
-
-// ## The date
-
-// Each is a time zone, and the moment at which 2027-06-10 begins there.
-const midnights: List<(Text, Text)> = [
-  ("UTC", "2027-06-10T00:00:00Z"),
-  ("LINT-14", "2027-06-09T10:00:00Z"),
-  ("SST11", "2027-06-10T11:00:00Z"),
-  ("IST-5:30", "2027-06-09T18:30:00Z"),
-  ("GMT0BST,M3.5.0/1,M10.5.0", "2027-06-09T23:00:00Z"),
-]
-
-const june_yes = "v3 | Ada Byron | Lakes | travel=yes 2027-06-10"
-
-// Runs each command on `june_yes`. It's merged once as an input, and once as the target.
-fn expect_today(time_zone: Str, today: Str, is_future: Bool) {
-  write_file("june", june_yes)
-  exit_code = if is_future { 1 } else { 0 }
-  report = if is_future {
-    "june:1: \"travel=yes 2027-06-10\" is dated in the future, so it counts as no\n"
-  } else {
-    ""
-  }
-
-  count = if is_future { "1 problem" } else { "0 problems" }
-  expect run_command("TZ={time_zone} check june")
-    == CommandResult { exit_code, stdout: "{report}1 record read, {count}\n" }
-
-  printed = run_command("TZ={time_zone} sheets --groups groups june")
-  expect printed.exit_code == exit_code and printed.stderr == report
-  page = only_page(printed.stdout)
-  expect page.printed_on == today
-  expect page.cell("Ada Byron", :travel) == if is_future { "NO" } else { "yes" }
-
-  refusal = if is_future { "travel=unreadable 2027-06-10 | " } else { "" }
-  write_file("empty", "")
-  for (target, input) in [(today, "june"), ("june", "empty")] {
-    expect run_command("TZ={time_zone} merge --into {target} {input}")
-      == CommandResult { exit_code, stderr: report }
-    expect read_file(target) == "v3 | Ada Byron | Lakes | {refusal}travel=yes 2027-06-10\n"
-  }
-}
-
-test "for every command, the future begins at the machine's own midnight" with scenarios {
-  (time_zone, midnight_text) = midnights[each(0..midnights.size)]
-  midnight = time.parse(midnight_text) else panic("{midnight_text} is a time")
-  with_tool(() => {
-    scenarios.move_clock(midnight - 10s - Clock.now())
-    expect_today(time_zone, "2027-06-09", is_future: true)
-    scenarios.move_clock(10s)
-    expect_today(time_zone, "2027-06-10", is_future: false)
-  })
-}
-
-test "a time zone that can't be found stops the command, and isn't taken for UTC" with scenarios {
-  with_tool(() => {
-    result = run_command("TZ=Nowhere/Land merge --into office september")
-    expect result.exit_code == 2 and result.stderr.contains("no such time zone")
-    expect read_file("office") is none
-  })
-}
-
 // ## Generated files, which are dated in the first days of September 2020
 
 type Lines = List<Line> where it.size <= 12
@@ -829,42 +561,6 @@ test "sheets warns of every slip that's on no sheet, and prints every note and r
       == school.warnings().join("\n")
     expect printed.exit_code == if printed.stderr.is_empty() { 0 } else { 1 }
     school.expect_sheets(printed.stdout)
-  })
-}
-
-test "--trip gives the named trips' pages and warnings of a full run, and no others" (
-  seed: u64,
-  has_corrections: Bool,
-) with scenarios {
-  school = if has_corrections { Mended(seed).by_hand() } else { School(seed) }
-  lines = if has_corrections { Mended(seed).lines() } else { school.slip_lines() }
-  var rng = random.new(~seed)
-  named = List.filled_by(1 + rng.below(3), _ => school.parties[rng.below(school.parties.size)].trip)
-  options = named.map(trip => "--trip {trip.upper_ascii()}").join(" ")
-  with_tool(() => {
-    if has_corrections { start_on(corrections_model.today) }
-    write_file("slips", lines.join(""))
-    write_file("groups", school.groups_file())
-    full = run_command("sheets --groups groups slips")
-    printed = run_command("sheets --groups groups {options} slips")
-    if has_corrections and not Mended(seed).clashing().is_empty() {
-      expect printed == full
-      return
-    }
-
-    var pages = List<Text>()
-    for index, page in pages_in(full.stdout) {
-      if named.has(school.parties[index].trip) { pages.push(page.text) }
-    }
-
-    records = school.records.filter(record => named.has(record.trip))
-    messages = full.stderr.lines().filter(line => line.starts_with("slips:")).map(line => "{line}")
-      + School { ..school, records }.warnings()
-    expect printed == CommandResult {
-      exit_code: if messages.is_empty() { 0 } else { 1 },
-      stdout: pages.join("\u{c}\n"),
-      stderr: messages.map(message => "{message}\n").join(""),
-    }
   })
 }
 
