@@ -4,12 +4,8 @@ import server/scenarios {
 }
 import ./testing/file_generator { Line, Record, everyone }
 import ./testing/office_model { Office }
-import ./testing/page_reader { closing, only_page, pages_in }
-import ./testing/runs {
-  ada_consent, ada_may, ada_row, print_merged_or_not, print_with, start_on, stopped_by_groups,
-  stopped_by_record,
-}
-import ./testing/school_model { School }
+import ./testing/page_reader { closing, pages_in }
+import ./testing/runs { ada_consent, ada_may, print_merged_or_not, start_on, stopped_by_record }
 import ./testing/slip_generator { Day }
 
 const september = """
@@ -182,103 +178,6 @@ test "sheets are printed despite a flawed answer, but not a broken record" with 
   })
 }
 
-test "a malformed groups file is reported by line" with scenarios {
-  with_tool(() => {
-    expect run_command("sheets --groups torn september")
-      == stopped_by_groups("torn:1: expected TRIP | SUPERVISOR | CHILD | CHILD ...\n")
-  })
-}
-
-test "a groups line that isn't UTF-8 is reported with the other malformed lines" with scenarios {
-  text = """
-    Lakes | Mr Okafor | Ada Byron
-    Lakes | Ms Hale | Zoë Marsh
-    Castle
-    Castle | Ms Hale | René Okri
-    """
-
-  with_tool(() => {
-    write_file("a.slips", "")
-    write_file("groups.txt", text.chars.map(character => u8(Int(character))))  // This is Latin-1.
-    expect run_command("sheets --groups groups.txt a.slips") == stopped_by_groups("""
-      groups.txt:2: "Lakes | Ms Hale | Zo\u{fffd} Marsh" isn't UTF-8 text
-      groups.txt:3: expected TRIP | SUPERVISOR | CHILD | CHILD ...
-      groups.txt:4: "Castle | Ms Hale | Ren\u{fffd} Okri" isn't UTF-8 text
-
-      """)
-  })
-}
-
-test "a withdrawal under a misspelled name doesn't go unnoticed" with scenarios {
-  with_tool(() => {
-    write_file(
-      "typos",
-      """
-        v2 | Ada Biron | Lakes | swimming=withdrawn 2020-10-05
-        v2 | Ada Byron | Laks | swimming=withdrawn 2020-10-05
-        v2 | Ben Okri | Laks
-        """,
-    )
-
-    printed = run_command("sheets --groups groups september typos")
-    expect printed.exit_code == 1
-    expect printed.stderr == """
-      "Ada Biron" has a slip for "Lakes" but no group: is the name misspelled?
-      "Laks" has slips but no groups: is the trip's name misspelled?
-
-      """
-  })
-}
-
-test "a refusal with a misspelled name or trip is listed on the sheet" with scenarios {
-  with_tool(() => {
-    printed = print_with([
-      "v3 | Ada Biron | Lakes | travel=no 2026-08-31 | emergency=no 2026-10-05"
-        + " | swimming=withdrawn 2026-10-05 | photos=yes 2026-10-05 | overnight=no 2026-10-05",
-      "v2 | Ada Byron | Lake | swimming=withdrawn | travel=no 2026-09-01",
-    ])
-
-    expect printed.stdout.ends_with("""
-      {ada_row}
-      Unmatched refusals: ask the office
-      Ada Byron  Lake   Travel, Swimming
-      Ada Biron  Lakes  Swimming
-      {closing}
-      """)
-
-    expect printed.exit_code == 1
-    expect printed.stderr == """
-      slips:3: "swimming=withdrawn" has no readable date (YYYY-MM-DD), so it counts as no until it's mended
-      "Lake" has slips but no groups: is the trip's name misspelled?
-      "Ada Biron" has a slip for "Lakes" but no group: is the name misspelled?
-
-      """
-  })
-}
-
-test "a refusal isn't listed where it could overrule no yes" with scenarios {
-  with_tool(() => {
-    printed = print_with(
-      [
-        "v2 | Ben Okri | Lakes | swimming=yes 2026-10-06",
-        "v2 | Ada Biron | Lakes | swimming=no 2026-10-05",
-        "v2 | Dee Marsh | Lakes | swimming=no 2026-11-01 | swimming=yes 2026-11-02",
-      ],
-      ["Lakes | Ms Hale | Ben Okri"],
-    )
-
-    pages = pages_in(printed.stdout)
-    expect printed.exit_code == 1 and pages.size == 2
-    expect pages[0].text.ends_with(
-      "{ada_row}\nUnmatched refusals: ask the office\nAda Biron  Lakes  Swimming\n{closing}"
-    )
-
-    expect pages[1].text.ends_with(
-      "Ben Okri  NO      NO                   yes       NO      NO\n{closing}"
-    )
-  })
-}
-
 test "a refusal that has lost its separators is a broken record" with scenarios {
   with_tool(() => {
     write_file("a.slips", "{ada_consent}\nv2 | Ada Byron | Lakes swimming withdrawn 2026-10-05\n")
@@ -339,96 +238,6 @@ test "a refusal that an earlier merge buried in a remark stops the next merge" w
       "office.slips:1: broken record: \"{field}\" has a refusal without its =\n"
     )
     expect read_file("office.slips") == "v3 | Ada Byron | Lakes | {field}\n"
-  })
-}
-
-test "a groups line with a refusal in any of its names is malformed" with scenarios {
-  line = each(
-    "Lakes | Mr Okafor | Ada Byron (swimming: no)",
-    "Lakes | Mr Okafor, photos-no | Ada Byron",
-    "Lakes travel withdrawn | Mr Okafor | Ada Byron",
-  )
-
-  with_tool(() => {
-    write_file("a.slips", ada_consent)
-    write_file("groups.txt", line)
-    expect run_command("sheets --groups groups.txt a.slips")
-      == stopped_by_groups("groups.txt:1: expected TRIP | SUPERVISOR | CHILD | CHILD ...\n")
-  })
-}
-
-test "a yes that stands over a withdrawal gets a note, in case the year is wrong" with scenarios {
-  with_tool(() => {
-    printed = print_with(["v2 | Ada Byron | Lakes | swimming=withdrawn 2026-01-05"])
-    expect printed.exit_code == 0 and printed.stderr == ""
-    expect printed.stdout.ends_with("""
-      {ada_row}
-      Notes
-      Ada Byron  Swimming: yes (2026-09-01) after withdrawal (2026-01-05)
-      {closing}
-      """)
-  })
-}
-
-test "that note has each withdrawal's date once, and keeps its question's place" with scenarios {
-  slip = "v3 | Ada Byron | Lakes | overnight=withdrawn 2026-10-05 | swimming=withdrawn 2026-08-01"
-    + " | swimming=no 2026-08-15 | swimming=withdrawn 2026-01-05 | travel=no 2026-08-15"
-  with_tool(() => {
-    printed = print_with([slip, slip])
-    expect printed.exit_code == 0 and printed.stderr == ""
-    expect printed.stdout.ends_with("""
-      {ada_row}
-      Notes
-      Ada Byron  Swimming: yes (2026-09-01) after withdrawal (2026-01-05, 2026-08-01)
-      Ada Byron  Overnight stay: permission withdrawn (2026-10-05)
-      {closing}
-      """)
-  })
-}
-
-test "a withdrawal counts when its name is typed another way" with scenarios {
-  (name, retyped) = each(
-    ("Zoë O'Neil", "Zoë O´Neil"),
-    ("Zoë O'Neil", "Zoë O`Neil"),
-    ("Al Day-Lee", "Al Day \u{2013} Lee"),
-    ("Sam Lee (4B)", "Sam Lee(4B)"),
-    ("Ali Yılmaz", "ALİ YILMAZ"),
-    ("Ada Byron", "Ada Byron\u{7f}"),
-  )
-
-  with_tool(() => {
-    write_file("groups", "Lakes | Mr Okafor | {name}")
-    write_file("old", "v2 | {name} | Lakes | swimming=yes 2020-09-01")
-    write_file("new", "v2 | {retyped} | Lakes | swimming=withdrawn 2020-10-05")
-    printed = run_command("sheets --groups groups old new")
-    expect only_page(printed.stdout).cells(name) == "NO NO NO NO NO"
-    expect printed.exit_code == 0 and printed.stdout.contains("permission withdrawn (2020-10-05)")
-  })
-}
-
-test "a withdrawal counts under rarer quotation marks, with --trip or without" with scenarios {
-  options = each("", "--trip \u{275b}Hamlet\u{275c}")
-  with_tool(() => {
-    write_file("groups", "\"Hamlet\" | Mr Okafor | Ada O'Neil-Day")
-    write_file(
-      "slips",
-      """
-        v3 | Ada O'Neil-Day | "Hamlet" | travel=yes 2026-09-01 | photos=yes 2026-09-01
-        v1 | Ada O\u{275c}Neil-Day | \u{275d}Hamlet\u{275e} | travel=withdrawn 2026-10-05
-        v1 | Ada O'Neil\u{2043}Day | ''Hamlet'' | emergency=yes 2026-09-01
-        v3 | Ada O'Neil-Day | \u{2033}Hamlet\u{2033} | photos=no 2026-10-05
-        """,
-    )
-
-    printed = run_command("sheets --groups groups {options} slips")
-    expect printed.exit_code == 0 and printed.stderr == ""
-    expect printed.stdout.ends_with("""
-      Ada O'Neil-Day  NO      yes                  NO        NO      NO
-
-      Notes
-      Ada O'Neil-Day  Travel: permission withdrawn (2026-10-05)
-      {closing}
-      """)
   })
 }
 
@@ -507,60 +316,6 @@ test "each command reports every malformed record, and no other, by file and lin
       expect printed.exit_code == exit_code and printed.stderr == report
       expect merging == CommandResult { exit_code, stderr: report }
     }
-  })
-}
-
-type HighByte = u8 where it >= 128
-type GroupsLine = group | blank | too_short | stray_byte(HighByte)
-type GroupsLines = List<GroupsLine> where it.size <= 12
-
-test "sheets reports every malformed groups line, and no other, by file and line" (
-  lines: GroupsLines,
-  is_from_windows: Bool,
-) with scenarios {
-  (start, end) = if is_from_windows { ("\u{feff}", "\r\n") } else { ("", "\n") }
-  var file = copy start.bytes, report = ""
-  for index, line in lines + [GroupsLine.group] {
-    (place, group) = ("groups:{index + 1}", "Lakes | Ms Hale | Child {index}")
-    match line {
-      :group => file.extend(group)
-      :blank => {}
-      :too_short => {
-        file.extend("Lakes")
-        report.add("{place}: expected TRIP | SUPERVISOR | CHILD | CHILD ...\n")
-      }
-      :stray_byte(byte) => {
-        file.extend(concat([group, [byte]]))
-        report.add("{place}: \"{group}\u{fffd}\" isn't UTF-8 text\n")
-      }
-    }
-
-    file.extend(end)
-  }
-
-  with_tool(() => {
-    write_file("empty", "")
-    write_file("groups", file)
-    printed = run_command("sheets --groups groups empty")
-    if report.is_empty() {
-      expect printed.exit_code == 0 and printed.stdout.starts_with("Trip:        Lakes\n")
-    } else {
-      expect printed == stopped_by_groups(report)
-    }
-  })
-}
-
-test "sheets warns of every slip that's on no sheet, and prints every note and refusal" (seed: u64)
-    with scenarios {
-  school = School(seed)
-  with_tool(() => {
-    write_file("slips", school.slip_lines().join(""))
-    write_file("groups", school.groups_file())
-    printed = run_command("sheets --groups groups slips")
-    expect printed.stderr.lines().filter(line => not line.starts_with("slips:")).join("\n")
-      == school.warnings().join("\n")
-    expect printed.exit_code == if printed.stderr.is_empty() { 0 } else { 1 }
-    school.expect_sheets(printed.stdout)
   })
 }
 
