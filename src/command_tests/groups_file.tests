@@ -10,6 +10,15 @@ test "a malformed groups file is reported by line" with scenarios {
   })
 }
 
+test "a groups file with no groups stops the sheets" with scenarios {
+  with_tool(() => {
+    write_file("a.slips", "v1 | Ada Byron | Lakes | travel=yes 2026-09-01\n")
+    write_file("groups.txt", "\n")
+    expect run_command("sheets --groups groups.txt a.slips")
+      == stopped_by_groups("groups.txt: there are no groups\n")
+  })
+}
+
 test "a groups line that isn't UTF-8 is reported with the other malformed lines" with scenarios {
   text = """
     Lakes | Mr Okafor | Ada Byron

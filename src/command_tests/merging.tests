@@ -31,6 +31,32 @@ test "the merged file is the same in any order, in stages, and with repeats" wit
   })
 }
 
+test "a merge writes a refusal for each flawed answer, and its file has no flaw" with scenarios {
+  slips = """
+    v1 | ADA BYRON | Lakes | travel=yes 2026-09-01 | swimming=yes 2026-09-01
+    v2 | Ada Byron | Lakes | travel=n0 2026-10-06
+
+    """
+
+  with_tool(() => {
+    write_file("a.slips", slips)
+    expect run_command("merge --into office.slips a.slips") == CommandResult {
+      exit_code: 1,
+      stderr: """
+        a.slips:1: "swimming=yes 2026-09-01" isn't asked in this record's version, so it counts as no
+        a.slips:2: "travel=n0 2026-10-06" isn't yes, no or withdrawn, so it counts as no
+
+        """,
+    }
+
+    expect read_file("office.slips")
+      == "v3 | Ada Byron | Lakes | travel=unreadable 2026-10-06 | travel=yes 2026-09-01"
+        + " | swimming=unreadable 2026-09-01 | swimming=yes 2026-09-01\n"
+    expect run_command("check office.slips")
+      == CommandResult { stdout: "1 record read, 0 problems\n" }
+  })
+}
+
 test "a merge keeps the dates that it can't read, so that they can be mended" with scenarios {
   with_tool(() => {
     write_file(

@@ -34,6 +34,13 @@ test "a redated answer counts on its new date, as what it was meant to be" with 
   })
 }
 
+test "a yes that an earlier release couldn't date is still redated to a yes" with scenarios {
+  merged = "unreadable (yes \u{a0}2026-09-01)"
+  with_tool(() => {
+    expect swimming_after([merged], ["{merged} | 2026-09-01"]) == "yes"
+  })
+}
+
 test "of several new dates, a yes takes the earliest and a refusal the latest" with scenarios {
   with_tool(() => {
     expect swimming_after(
