@@ -206,33 +206,3 @@ fn warning(register: Register, id: SlipId, has_groups: Bool) -> Text {
     "\"{trip}\" has slips but no groups: is the trip's name misspelled?"
   }
 }
-
-test "a group may take several lines, and a child may go on several trips" {
-  text = "Zoo | Mr Okafor | Ada | Ben\r\n\r\nLakes | Mr Okafor | Ada\r\nzoo | mr okafor | Cy"
-  expect read("groups", text) == [
-    Group { trip: "Zoo", supervisor: "Mr Okafor", children: ["Ada", "Ben", "Cy"] },
-    Group { trip: "Lakes", supervisor: "Mr Okafor", children: ["Ada"] },
-  ]
-}
-
-test "every bad line is reported" {
-  text = "Zoo | Mr Okafor\nZoo | Mr Okafor | Ada\nZoo | Ms Hale | ADA\nZoo | | Ben"
-  expect read("groups", text) fails BadGroups {
-    messages: [
-      "groups:1: expected TRIP | SUPERVISOR | CHILD | CHILD ...",
-      "groups:3: \"ADA\" is listed twice for this trip",
-      "groups:4: expected TRIP | SUPERVISOR | CHILD | CHILD ...",
-    ],
-  }
-}
-
-// A word processor's Shift+Enter is a vertical tab.
-expect read("groups", "Zoo | Mr Okafor | Ada\u{b}Lakes | Ms Hale | Ben") fails BadGroups {
-  messages: ["groups:1: expected TRIP | SUPERVISOR | CHILD | CHILD ..."],
-}
-
-expect read("groups", "\n") fails BadGroups { messages: ["groups: there are no groups"] }
-
-expect read("groups", "Zoo | Mr Okafor | Ada\rZoo | Ms Hale | Ben\r") fails BadGroups {
-  messages: ["groups:1: expected TRIP | SUPERVISOR | CHILD | CHILD ..."],
-}

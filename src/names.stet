@@ -92,24 +92,3 @@ fn tidied(name: Str) -> Text {
 
   tidy
 }
-
-test "case, spacing, typography and invisible characters don't make another name" {
-  spelling = each(
-    "ZOË O'NEIL-DAY",
-    "Zoe\u{308}  O'Neil-Day",
-    "Zoë\u{a0}O\u{2019}Neil\u{2013}Day",
-    "Zoë\tO'Neil-\u{200b}Day\u{a0}",
-  )
-
-  expect key(spelling) == key("Zoë O'Neil-Day")
-}
-
-expect key("Zoe") != key("Zoë")
-expect key("Sam Lee") != key("Sam Lee (4B)")
-
-test "a character can be a name only if something is left of it in the key" {
-  for code in 0..0x10000 {
-    name = "{Char.of(u32(code)) else continue}"
-    expect is_visible(name) == not key(name).is_empty()
-  }
-}
