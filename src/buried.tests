@@ -58,7 +58,7 @@ fn expect_refusal(text: Str, is_refusal: Bool) {
   ] {
     expect is_broken(line) == is_refusal
     slips = codec.read(line, today).slips
-    expect codec.read(codec.write(slips), today).slips == slips
+    expect codec.read(codec.write(slips, []), today).slips == slips
   }
 
   for line in ["{text} | Ms Hale | Ada", "Zoo | {text} | Ada", "Zoo | Ms Hale | Ada | {text}"] {

@@ -90,10 +90,6 @@ spec fn file_text(slips: [Slip]) -> [u8] {
   file_text(slips[..slips.size - 1]) + slip_text(last) + "\n"
 }
 
-spec fn has_no_future_yes(slip: Slip, today: Date) -> Bool {
-  every answer in slip.answers { not is_future_yes(answer, today) }
-}
-
 spec fn refusal_if_future(answer: Answer, today: Date) -> Answer? {
   if is_future_yes(answer, today) { Answer { ..answer, reply: :unreadable } } else { none }
 }
@@ -120,17 +116,6 @@ pub proof fn reads_back_on_any_day(
   }
 
   file_reads_back(slips, corrections, again.slips, today)
-}
-
-pub proof fn reads_back(slips: List<Slip>, today: Date) {
-  require every slip in slips { has_no_future_yes(slip, today) }
-
-  claim read(write(slips), today).slips == slips
-
-  reads_back_on_any_day(slips, [], today)
-  prove every slip in slips {
-    slip.answers.filter_map(answer => refusal_if_future(answer, today)).size == 0
-  }
 }
 
 // ## Reading
@@ -351,7 +336,7 @@ fn broken(text: Str, damage: Damage) -> Fault {
 // ## Writing
 
 // Writes the slips in the newest version, and then the corrections.
-pub fn write(slips: [Slip], corrections: [Correction<SlipName>] = []) -> List<u8> {
+pub fn write(slips: [Slip], corrections: [Correction<SlipName>]) -> List<u8> {
   claim result == file_text(slips) + corrections_text(corrections)
 
   var file = List<u8>()

@@ -108,17 +108,17 @@ test "every line of any file is blank, read or reported as broken" (file: List<u
 
 test "an old record is written in the newest version, with no answer made up" {
   contents = read("v1|Ada|Zoo|travel=Yes 2026-09-01|emergency=withdrawn ?\nv2|Ben|Zoo", today)
-  expect write(contents.slips)
+  expect write(contents.slips, [])
     == "v3 | Ada | Zoo | travel=yes 2026-09-01 | emergency=withdrawn ?\nv3 | Ben | Zoo\n".bytes
 }
 
 test "any slips read back as they were written" (slips: List<Slip>) {
-  expect read(write(slips), Date { year: 9999, month: 12, day: 31 }).slips == slips
+  expect read(write(slips, []), Date { year: 9999, month: 12, day: 31 }).slips == slips
 }
 
 test "a misdated yes, once it's been written, doesn't come into force when its day arrives" {
   text = "v2 | Ada | Zoo | swimming=yes 2027-02-01 | swimming=withdrawn 2027-01-05"
-  later = read(write(read(text, today).slips), Date { year: 2027, month: 3, day: 1 })
+  later = read(write(read(text, today).slips, []), Date { year: 2027, month: 3, day: 1 })
   expect not consent.is_allowed(later.slips[0].answers, :swimming)
 }
 

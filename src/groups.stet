@@ -166,11 +166,7 @@ spec fn is_unused(id: SlipId, groups: [Group], selection: Selection) -> Bool {
 
 // Describes the selected trips' slips that are on no sheet. One with a misspelled name could hold a
 // withdrawal that the sheets have missed.
-pub fn unused_slips(
-  groups: [Group],
-  register: Register,
-  selection: Selection = :all,
-) -> List<Text> {
+pub fn unused_slips(groups: [Group], register: Register, selection: Selection) -> List<Text> {
   claim every id in register.ids() {
     not is_unused(id, groups, selection)
       or result.has(warning(register, id, has_trip(groups, id.trip)))

@@ -93,7 +93,7 @@ test "a slip is reported exactly when its child is in no group for its trip" (
 
   var register = Register()
   register.add_all([slip])
-  expect unused_slips(groups, register).size == if is_placed { 0 } else { 1 }
+  expect unused_slips(groups, register, :all).size == if is_placed { 0 } else { 1 }
 }
 
 // A line break is any of Unicode's white space that isn't a tab or a space.

@@ -1,10 +1,13 @@
-// The two things that reading must never do to any file: make up a yes, or overlook a withdrawal.
+// The harm that no slip file may cause, however it's typed: a yes that's made up, a date that
+// spacing hides, a refusal that's redated away, and a refusal that's overlooked.
 part of codec
 
 spec fn is_about(line: [u8], slip: Slip) -> Bool {
   fields = fields_on(line)
   fields.size >= 3 and fields[1].trim() == slip.child and fields[2].trim() == slip.trip
 }
+
+// ## No yes is made up
 
 // The line says yes to the question, on that date, in a version that asks it.
 spec fn has_written_yes(line: [u8], question: Question, date: Date) -> Bool {
@@ -54,6 +57,8 @@ pub proof fn no_future_yes_stands(file: List<u8>, today: Date) {
   }
 }
 
+// ## No spacing hides a date
+
 spec fn is_all_spaces(text: [u8]) -> Bool {
   if text.ends_with(" ") or text.ends_with("\t") { return is_all_spaces(text[..text.size - 1]) }
   if text.ends_with("\u{a0}") { return is_all_spaces(text[..text.size - 2]) }
@@ -74,6 +79,8 @@ pub proof fn no_spacing_hides_a_date(field: [u8], word: [u8], spaces: [u8], date
   prove value_in(field)[word.size + spaces.size..] == time.date_text(date)
   prove spacing.without_last_date(value_in(field)) == some(word)
 }
+
+// ## No redate does away with a refusal, or gives a date in the future
 
 spec fn mentions_refusal(field: [u8]) -> Bool {
   date_in(field) is none and buried.is_mentioned_in(value_in(field))
@@ -107,6 +114,8 @@ pub proof fn no_future_date_is_given(file: List<u8>, today: Date) {
     not is_from_the_future(correction, today)
   }
 }
+
+// ## No refusal is overlooked
 
 pub spec fn is_stopped(problems: [Problem]) -> Bool {
   any problem in problems { problem.fault.cause is :broken(_) }

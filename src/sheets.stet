@@ -11,12 +11,7 @@ import ./unmatched { Unmatched }
 
 // A form feed puts each sheet on a page of its own. `groups` has those of every trip, selected or
 // not, so that a child's slip for another of them isn't taken for a misspelled one.
-pub fn render(
-  groups: [Group],
-  register: Register,
-  today: Date,
-  selection: Selection = :all,
-) -> Text {
+pub fn render(groups: [Group], register: Register, today: Date, selection: Selection) -> Text {
   claim result
     == selection.groups_in(groups)
       .map(group => sheet(group, register, Unmatched(Roll(groups), register), today))

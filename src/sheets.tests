@@ -25,7 +25,7 @@ test "each supervisor gets a page, which has every child in the group" {
     Group { trip: "Zoo", supervisor: "Ms Hale", children: ["Ben"] },
   ]
 
-  expect render(groups, register, today) == """
+  expect render(groups, register, today, :all) == """
     Trip:        Lakes
     Supervisor:  Mr Okafor
     Printed:     2027-01-06
@@ -55,7 +55,7 @@ test "each supervisor gets a page, which has every child in the group" {
 
 test "a name can't send escape codes to the terminal" {
   group = Group { trip: "a\u{1b}", supervisor: "b\u{1b}", children: ["c\u{1b}"] }
-  expect not render([group], Register(), today).has('\u{1b}')
+  expect not render([group], Register(), today, :all).has('\u{1b}')
 }
 
 // The spec, told day by day: a yes grants, and a refusal that evening takes it away.
@@ -76,10 +76,10 @@ fn model_cells(slips: [SampleSlip]) -> Text {
 }
 
 test "a sheet from a merged file matches a model of the spec" (slips: List<SampleSlip>) {
-  file = codec.write(slips.map(sample => sample.slip()))
-  merged = codec.write(register_of(file).slips())
+  file = codec.write(slips.map(sample => sample.slip()), [])
+  merged = codec.write(register_of(file).slips(), [])
   group = Group { trip: "Zoo", supervisor: "Ms Hale", children: ["Ada Byron"] }
-  page = only_page(render([group], register_of(merged), today))
+  page = only_page(render([group], register_of(merged), today, :all))
   own = slips.filter(slip => slip.child != :zoe and slip.trip != :lakes)
   expect page.children() == ["Ada Byron"] and page.cells("Ada Byron") == model_cells(own)
 }
@@ -114,8 +114,8 @@ test "each child is on the right page and no other, with each answer under its h
 ) {
   placed = placements(seed)
   lines = placed.map(one => "{one.trip.spelling} | {one.supervisor.name} | {one.child}")
-  register = register_of(codec.write(slips.map(sample => sample.slip())))
-  text = render(groups_file.read("groups", lines.join("\n")), register, today)
+  register = register_of(codec.write(slips.map(sample => sample.slip()), []))
+  text = render(groups_file.read("groups", lines.join("\n")), register, today, :all)
 
   pages = pages_in(text)
   expected_pages = placed.group_by(one => (one.trip, one.supervisor)).values()
@@ -148,7 +148,7 @@ test "a note explains only the answer that stands" {
 }
 
 fn sheets_of(school: School, file: [u8]) -> Text {
-  render(groups_file.read("groups", school.groups_file()), register_of(file), today)
+  render(groups_file.read("groups", school.groups_file()), register_of(file), today, :all)
 }
 
 test "a sheet's notes and unmatched refusals are exactly a model's" (seed: u64) {
@@ -163,9 +163,9 @@ test "the same records give the same sheets, merged or not, in any order" (seed:
   var rng = random.new(seed), shuffled = lines + typed
   rng.shuffle(edit shuffled)
 
-  merged = codec.write(register_of(shuffled[..typed.size].join("")).slips())
+  merged = codec.write(register_of(shuffled[..typed.size].join("")).slips(), [])
   expected = sheets_of(school, lines.join(""))
   expect sheets_of(school, shuffled.join("")) == expected
   expect sheets_of(school, merged + shuffled[typed.size..].join("").bytes) == expected
-  expect sheets_of(school, codec.write(register_of(shuffled.join("")).slips())) == expected
+  expect sheets_of(school, codec.write(register_of(shuffled.join("")).slips(), [])) == expected
 }
