@@ -4,17 +4,11 @@
 //     Lakes | Mr Okafor | Ada Byron | Ben Okri
 import unicode
 import ./names { Name }
+import ./no_sheets { NoSheets }
 import ./slips { Register, SlipId }
 import ./trips { Selection }
 
 pub data Group { trip: Name, supervisor: Name, children: List<Name> }
-pub data BadGroups { messages: List<Text> }
-
-pub BadGroups is Shown {
-  fn text(self) -> LogLine {
-    "no sheets were printed, because the groups file needs mending"
-  }
-}
 
 spec fn has_keys(group: Group, key: (Text, Text)) -> Bool {
   slips.has_key(group.trip, key.0) and slips.has_key(group.supervisor, key.1)
@@ -97,7 +91,7 @@ pub fn read(file_name: Str, file: [u8]) -> List<Group> {
   }
 
   if groups.is_empty() and messages.is_empty() { messages.push("{file_name}: there are no groups") }
-  if not messages.is_empty() { fail BadGroups { messages } }
+  if not messages.is_empty() { fail NoSheets { reason: :bad_groups, messages } }
   groups.values()
 }
 

@@ -11,7 +11,8 @@ test "a group may take several lines, and a child may go on several trips" {
 
 test "every bad line is reported" {
   text = "Zoo | Mr Okafor\nZoo | Mr Okafor | Ada\nZoo | Ms Hale | ADA\nZoo | | Ben"
-  expect read("groups", text) fails BadGroups {
+  expect read("groups", text) fails NoSheets {
+    reason: :bad_groups,
     messages: [
       "groups:1: expected TRIP | SUPERVISOR | CHILD | CHILD ...",
       "groups:3: \"ADA\" is listed twice for this trip",
@@ -21,13 +22,18 @@ test "every bad line is reported" {
 }
 
 // A word processor's Shift+Enter is a vertical tab.
-expect read("groups", "Zoo | Mr Okafor | Ada\u{b}Lakes | Ms Hale | Ben") fails BadGroups {
+expect read("groups", "Zoo | Mr Okafor | Ada\u{b}Lakes | Ms Hale | Ben") fails NoSheets {
+  reason: :bad_groups,
   messages: ["groups:1: expected TRIP | SUPERVISOR | CHILD | CHILD ..."],
 }
 
-expect read("groups", "\n") fails BadGroups { messages: ["groups: there are no groups"] }
+expect read("groups", "\n") fails NoSheets {
+  reason: :bad_groups,
+  messages: ["groups: there are no groups"],
+}
 
-expect read("groups", "Zoo | Mr Okafor | Ada\rZoo | Ms Hale | Ben\r") fails BadGroups {
+expect read("groups", "Zoo | Mr Okafor | Ada\rZoo | Ms Hale | Ben\r") fails NoSheets {
+  reason: :bad_groups,
   messages: ["groups:1: expected TRIP | SUPERVISOR | CHILD | CHILD ..."],
 }
 

@@ -5,17 +5,10 @@ part proofs/joins
 import graph { UnionFind }
 import ./consent { Answer }
 import ./groups { Group, is_placed }
+import ./no_sheets { NoSheets }
 import ./slips { Register, Slip, SlipId, SlipName }
 
 pub type Join = (SlipId, SlipId)
-
-pub data JoinedChildren { messages: List<Text> }
-
-pub JoinedChildren is Shown {
-  fn text(self) -> LogLine {
-    "no sheets were printed, because joined children would get each other's permissions"
-  }
-}
 
 // A child in a group.
 data Member { id: SlipId, name: SlipName }
@@ -159,7 +152,7 @@ fn owners_of(joins: [Join], all_groups: [Group]) -> Map<SlipId, Member> {
   by_chain = members_by_chain(chain_of, all_groups)
   messages = clashes(by_chain)
   proof clash_is_in_a_chain(chain_of, by_chain, joins, all_groups)
-  if not messages.is_empty() { fail JoinedChildren { messages } }
+  if not messages.is_empty() { fail NoSheets { reason: :joined_children, messages } }
 
   owners = first_members(chain_of, by_chain)
   prove every from: SlipId {

@@ -7,7 +7,7 @@ import time { Date }
 import zone
 import ./groups
 import ./intake { Intake }
-import ./joins { JoinedChildren }
+import ./no_sheets { NoSheets }
 import ./sheets
 import ./trips
 
@@ -45,7 +45,14 @@ fn run(command: Command) -> u8 {
   match command {
     :check(files) => check(read_files(files, today))
     :merge(files, options) => merge(read_files(files, today), options.into)
-    :sheets(files, options) => print_sheets(read_files(files, today), options, today)
+    :sheets(files, options) => print_sheets(
+      read_files(files, today),
+      options,
+      today,
+    ) catch NoSheets(e) {
+      warn(e.messages)
+      fail e
+    }
   }
 }
 
@@ -83,22 +90,9 @@ fn merge(take intake: Intake, target: cli.File) -> u8 {
 fn print_sheets(take intake: Intake, options: SheetsOptions, today: Date) -> u8 {
   messages = intake.messages()
   warn(messages)
-  file = io.read(options.groups.path())
-  all_groups = groups.read(options.groups.text(), file) catch e {
-    warn(e.messages)
-    fail e
-  }
-
-  selection = trips.select(options.trips, all_groups) catch e {
-    warn(e.messages)
-    fail e
-  }
-
-  register = intake.corrected_register(all_groups) catch JoinedChildren(e) {
-    warn(e.messages)
-    fail e
-  }
-
+  all_groups = groups.read(options.groups.text(), io.read(options.groups.path()))
+  selection = trips.select(options.trips, all_groups)
+  register = intake.corrected_register(all_groups)
   io.write_stdout(sheets.render(all_groups, register, today, selection))
   unused = groups.unused_slips(all_groups, register, selection)
   warn(unused)

@@ -1,6 +1,7 @@
 // The trips that the office wants sheets for.
 import ./groups { Group, Roll }
 import ./names
+import ./no_sheets { NoSheets }
 import ./slips { has_key }
 
 // `only` has the keys of the trips' names.
@@ -27,14 +28,6 @@ pub fn Selection.groups_in(self, all_groups: [Group]) -> List<Group> {
   claim if self is :all { result == all_groups }
 
   all_groups.filter(group => @has(names.key(group.trip)))
-}
-
-pub data UnknownTrips { messages: List<Text> }
-
-pub UnknownTrips is Shown {
-  fn text(self) -> LogLine {
-    "no sheets were printed, because each --trip has to name a trip in the groups file"
-  }
 }
 
 spec fn has_groups(name: Str, all_groups: [Group]) -> Bool {
@@ -67,7 +60,10 @@ pub fn select(named: [Text], all_groups: [Group]) -> Selection {
     keys.add(key)
   }
 
-  if not messages.is_empty() { fail UnknownTrips { messages: messages.keys() } }
+  if not messages.is_empty() {
+    fail NoSheets { reason: :unknown_trips, messages: messages.keys() }
+  }
+
   :only(keys)
 }
 
