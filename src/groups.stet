@@ -5,8 +5,7 @@
 import unicode
 import ./names { Name }
 import ./no_sheets { NoSheets }
-import ./slips { Register, SlipId }
-import ./trips { Selection }
+import ./slips { SlipId }
 
 pub data Group { trip: Name, supervisor: Name, children: List<Name> }
 
@@ -119,30 +118,6 @@ fn is_line_break(character: Char) -> Bool {
   character is '\n'..='\r' | '\u{85}' | '\u{2028}' | '\u{2029}'
 }
 
-// The keys of the trips that have groups, and the ids of the slips that belong on a sheet.
-pub data Roll { trips: Set<Text>, placed: Set<SlipId> }
-
-pub spec fn has_trip(groups: [Group], trip: Str) -> Bool {
-  any group in groups { slips.has_key(group.trip, trip) }
-}
-
-pub spec fn is_placed(id: SlipId, groups: [Group]) -> Bool {
-  any group in groups {
-    slips.has_key(group.trip, id.trip)
-      and any child in group.children { slips.has_key(child, id.child) }
-  }
-}
-
-pub fn Roll.new(groups: [Group]) -> Roll {
-  claim every trip: Text { result.trips.has(trip) == has_trip(groups, trip) }
-  claim every id: SlipId { result.placed.has(id) == is_placed(id, groups) }
-
-  Roll {
-    trips: Set.of(groups.map(group => names.key(group.trip))),
-    placed: Set.of(groups.flat_map(group => group.ids())),
-  }
-}
-
 // Returns the id of each child's slip for the group's trip.
 pub fn Group.ids(self) -> List<SlipId> {
   claim result.size == @children.size
@@ -152,47 +127,4 @@ pub fn Group.ids(self) -> List<SlipId> {
 
   trip = names.key(@trip)
   @children.map(child => SlipId { trip, child: names.key(child) })
-}
-
-spec fn is_unused(id: SlipId, groups: [Group], selection: Selection) -> Bool {
-  selection.has(id.trip) and not is_placed(id, groups)
-}
-
-// Describes the selected trips' slips that are on no sheet. One with a misspelled name could hold a
-// withdrawal that the sheets have missed.
-pub fn unused_slips(groups: [Group], register: Register, selection: Selection) -> List<Text> {
-  claim every id in register.ids() {
-    not is_unused(id, groups, selection)
-      or result.has(warning(register, id, has_trip(groups, id.trip)))
-  }
-
-  claim every message in result {
-    any id in register.ids() {
-      is_unused(id, groups, selection)
-        and message == warning(register, id, has_trip(groups, id.trip))
-    }
-  }
-
-  claim result.is_empty() == every id in register.ids() { not is_unused(id, groups, selection) }
-
-  roll = Roll(groups)
-  unused = register.ids().filter(id => selection.has(id.trip) and not roll.placed.has(id)).sorted()
-  prove every id in register.ids() { not is_unused(id, groups, selection) or unused.has(id) }
-  prove every id in unused { register.ids().has(id) and is_unused(id, groups, selection) }
-  messages = unused.map(id => warning(register, id, roll.trips.has(id.trip)))
-  once = Set.of(messages).keys()
-  prove every message in messages { once.has(message) }
-  once
-}
-
-fn warning(register: Register, id: SlipId, has_groups: Bool) -> Text {
-  spec suspect = if has_groups { register.spelling(id).0 } else { register.spelling(id).1 }
-  claim result.bytes.starts_with("\"".bytes + suspect + "\"")
-
-  (child, trip) = register.spelling(id)
-  if has_groups {
-    "\"{child}\" has a slip for \"{trip}\" but no group: is the name misspelled?"
-  } else {
-    "\"{trip}\" has slips but no groups: is the trip's name misspelled?"
-  }
 }

@@ -1,5 +1,4 @@
-import ./slips { Slip }
-import ./testing/slip_generator { Child, SampleAnswer, Trip }
+import ./testing/groups_generator { SampleLines, identity }
 
 test "a group may take several lines, and a child may go on several trips" {
   text = "Zoo | Mr Okafor | Ada | Ben\r\n\r\nLakes | Mr Okafor | Ada\r\nzoo | mr okafor | Cy"
@@ -37,23 +36,6 @@ expect read("groups", "Zoo | Mr Okafor | Ada\rZoo | Ms Hale | Ben\r") fails NoSh
   messages: ["groups:1: expected TRIP | SUPERVISOR | CHILD | CHILD ..."],
 }
 
-table Supervisor | spelling: Name {
-  okafor         | "Mr Okafor"
-  okri           | "Mr Okri"
-}
-
-type Children = List<Child> where 1 <= it.size <= 2
-data SampleLine { trip: Trip, supervisor: Supervisor, children: Children }
-type SampleLines = List<SampleLine> where 1 <= it.size <= 3
-
-fn SampleLine.text(self) -> Text {
-  children = @children.map(child => child.spelling).join(" | ")
-  "{@trip.spelling} | {@supervisor.spelling} | {children}"
-}
-
-// It's the same for every spelling of one child on one trip.
-fn identity(child: Child, trip: Trip) -> (Bool, Bool) { (child == :zoe, trip == :lakes) }
-
 test "a groups file is refused exactly when it lists a child twice for a trip" (
   lines: SampleLines,
 ) {
@@ -75,31 +57,6 @@ test "a groups file is refused exactly when it lists a child twice for a trip" (
 
   expect expected.is_empty()
   expect found.size == Set.of(lines.map(line => (line.trip == :lakes, line.supervisor))).size
-}
-
-test "a slip is reported exactly when its child is in no group for its trip" (
-  lines: SampleLines,
-  child: Child,
-  trip: Trip,
-  answers: List<SampleAnswer>,
-) {
-  groups = lines.map(line => Group {
-    trip: line.trip.spelling,
-    supervisor: line.supervisor.spelling,
-    children: line.children.map(one => one.spelling),
-  })
-
-  is_placed =
-    lines.any(line => line.children.any(one => identity(one, line.trip) == identity(child, trip)))
-  slip = Slip {
-    child: child.spelling,
-    trip: trip.spelling,
-    answers: answers.map(one => one.answer()),
-  }
-
-  var register = Register()
-  register.add_all([slip])
-  expect unused_slips(groups, register, :all).size == if is_placed { 0 } else { 1 }
 }
 
 // A line break is any of Unicode's white space that isn't a tab or a space.

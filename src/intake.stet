@@ -8,6 +8,7 @@ import ./corrections { Change, Correction, Ledger }
 import ./groups { Group }
 import ./joins
 import ./redates { SlipAnswer }
+import ./rolls
 import ./slips { Register, Slip, SlipId }
 
 pub type Intake {
@@ -180,7 +181,7 @@ pub proof fn no_correction_hides_a_dated_refusal(
   spec corrected = intake.corrected_register(all_groups)
   spec all_joins = intake.ledger.joins()
   claim every child: SlipId {
-    if groups.is_placed(child, all_groups) and joins.is_joined(typed_under, child, all_joins) {
+    if rolls.is_placed(child, all_groups) and joins.is_joined(typed_under, child, all_joins) {
       corrected.answers(child).has(refusal)
     }
   }

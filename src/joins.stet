@@ -4,8 +4,9 @@ part proofs/joins
 
 import graph { UnionFind }
 import ./consent { Answer }
-import ./groups { Group, is_placed }
+import ./groups { Group }
 import ./no_sheets { NoSheets }
+import ./rolls { is_placed }
 import ./slips { Register, Slip, SlipId, SlipName }
 
 pub type Join = (SlipId, SlipId)

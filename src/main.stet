@@ -10,6 +10,7 @@ import ./intake { Intake }
 import ./no_sheets { NoSheets }
 import ./sheets
 import ./trips
+import ./warnings
 
 // Checks and merges school trip permission slips, and prints sheets for supervisors.
 type Command =
@@ -94,7 +95,7 @@ fn print_sheets(take intake: Intake, options: SheetsOptions, today: Date) -> u8 
   selection = trips.select(options.trips, all_groups)
   register = intake.corrected_register(all_groups)
   io.write_stdout(sheets.render(all_groups, register, today, selection))
-  unused = groups.unused_slips(all_groups, register, selection)
+  unused = warnings.unused_slips(all_groups, register, selection)
   warn(unused)
   exit_code(messages.size + unused.size)
 }

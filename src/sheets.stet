@@ -3,8 +3,9 @@ import printf
 import time { Date }
 import unicode
 import ./consent { Answer, Question }
-import ./groups { Group, Roll }
+import ./groups { Group }
 import ./names
+import ./rolls { Roll }
 import ./slips { Register, SlipId }
 import ./trips { Selection }
 import ./unmatched { Unmatched }

@@ -1,7 +1,8 @@
 // The trips that the office wants sheets for.
-import ./groups { Group, Roll }
+import ./groups { Group }
 import ./names
 import ./no_sheets { NoSheets }
+import ./rolls { Roll }
 import ./slips { has_key }
 
 // `only` has the keys of the trips' names.
@@ -31,7 +32,7 @@ pub fn Selection.groups_in(self, all_groups: [Group]) -> List<Group> {
 }
 
 spec fn has_groups(name: Str, all_groups: [Group]) -> Bool {
-  any key: Text { has_key(name, key) and groups.has_trip(all_groups, key) }
+  any key: Text { has_key(name, key) and rolls.has_trip(all_groups, key) }
 }
 
 // To name no trips is to ask for them all.

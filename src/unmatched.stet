@@ -3,7 +3,8 @@
 part proofs/unmatched
 
 import ./consent { Answer, Question, has_fresh_consent, standing_answer }
-import ./groups { Group, Roll }
+import ./groups { Group }
+import ./rolls { Roll }
 import ./slips { Register, SlipId }
 
 // The key of the name that's taken to be spelled right.
@@ -28,9 +29,8 @@ pub spec fn is_listed(listings: [Listing], id: SlipId, question: Question) -> Bo
 
 // The slip is on no sheet, and has either `own`'s trip, or its child and a trip that has no groups.
 spec fn could_be(id: SlipId, own: SlipId, all_groups: [Group]) -> Bool {
-  not groups.is_placed(id, all_groups)
-    and (id.trip == own.trip
-      or (id.child == own.child and not groups.has_trip(all_groups, id.trip)))
+  not rolls.is_placed(id, all_groups)
+    and (id.trip == own.trip or (id.child == own.child and not rolls.has_trip(all_groups, id.trip)))
 }
 
 spec fn turns_to_no(added: [Answer], answers: [Answer], question: Question) -> Bool {

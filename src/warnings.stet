@@ -1,0 +1,48 @@
+// The warnings about unmatched slips. One with a misspelled name could hold a withdrawal that the
+// sheets have missed.
+import ./groups { Group }
+import ./rolls { Roll, has_trip, is_placed }
+import ./slips { Register, SlipId }
+import ./trips { Selection }
+
+spec fn is_unused(id: SlipId, groups: [Group], selection: Selection) -> Bool {
+  selection.has(id.trip) and not is_placed(id, groups)
+}
+
+// Describes the selected trips' unmatched slips.
+pub fn unused_slips(groups: [Group], register: Register, selection: Selection) -> List<Text> {
+  claim every id in register.ids() {
+    not is_unused(id, groups, selection)
+      or result.has(warning(register, id, has_trip(groups, id.trip)))
+  }
+
+  claim every message in result {
+    any id in register.ids() {
+      is_unused(id, groups, selection)
+        and message == warning(register, id, has_trip(groups, id.trip))
+    }
+  }
+
+  claim result.is_empty() == every id in register.ids() { not is_unused(id, groups, selection) }
+
+  roll = Roll(groups)
+  unused = register.ids().filter(id => selection.has(id.trip) and not roll.placed.has(id)).sorted()
+  prove every id in register.ids() { not is_unused(id, groups, selection) or unused.has(id) }
+  prove every id in unused { register.ids().has(id) and is_unused(id, groups, selection) }
+  messages = unused.map(id => warning(register, id, roll.trips.has(id.trip)))
+  once = Set.of(messages).keys()
+  prove every message in messages { once.has(message) }
+  once
+}
+
+fn warning(register: Register, id: SlipId, has_groups: Bool) -> Text {
+  spec suspect = if has_groups { register.spelling(id).0 } else { register.spelling(id).1 }
+  claim result.bytes.starts_with("\"".bytes + suspect + "\"")
+
+  (child, trip) = register.spelling(id)
+  if has_groups {
+    "\"{child}\" has a slip for \"{trip}\" but no group: is the name misspelled?"
+  } else {
+    "\"{trip}\" has slips but no groups: is the trip's name misspelled?"
+  }
+}

@@ -1,0 +1,28 @@
+import ./slips { Slip }
+import ./testing/groups_generator { SampleLines, identity }
+import ./testing/slip_generator { Child, SampleAnswer, Trip }
+
+test "a slip is reported exactly when its child is in no group for its trip" (
+  lines: SampleLines,
+  child: Child,
+  trip: Trip,
+  answers: List<SampleAnswer>,
+) {
+  groups = lines.map(line => Group {
+    trip: line.trip.spelling,
+    supervisor: line.supervisor.spelling,
+    children: line.children.map(one => one.spelling),
+  })
+
+  is_placed =
+    lines.any(line => line.children.any(one => identity(one, line.trip) == identity(child, trip)))
+  slip = Slip {
+    child: child.spelling,
+    trip: trip.spelling,
+    answers: answers.map(one => one.answer()),
+  }
+
+  var register = Register()
+  register.add_all([slip])
+  expect unused_slips(groups, register, :all).size == if is_placed { 0 } else { 1 }
+}
