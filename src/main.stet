@@ -95,9 +95,9 @@ fn print_sheets(take intake: Intake, options: SheetsOptions, today: Date) -> u8 
   selection = trips.select(options.trips, all_groups)
   register = intake.corrected_register(all_groups)
   io.write_stdout(sheets.render(all_groups, register, today, selection))
-  unused = warnings.unused_slips(all_groups, register, selection)
-  warn(unused)
-  exit_code(messages.size + unused.size)
+  slip_warnings = warnings.about_unmatched(all_groups, register, selection)
+  warn(slip_warnings)
+  exit_code(messages.size + slip_warnings.size)
 }
 
 fn warn(messages: [Text]) {

@@ -18,11 +18,11 @@ pub fn render(groups: [Group], register: Register, today: Date, selection: Selec
       .map(group => sheet(group, register, Unmatched(Roll(groups), register), today))
       .join("\u{c}\n")
 
-  strays = Unmatched(Roll(groups), register)
-  selection.groups_in(groups).map(group => sheet(group, register, strays, today)).join("\u{c}\n")
+  unmatched = Unmatched(Roll(groups), register)
+  selection.groups_in(groups).map(group => sheet(group, register, unmatched, today)).join("\u{c}\n")
 }
 
-fn sheet(group: Group, register: Register, strays: Unmatched, today: Date) -> Text {
+fn sheet(group: Group, register: Register, unmatched: Unmatched, today: Date) -> Text {
   claim result
     == "Trip:        ".bytes
       + printf.replace_control_chars(group.trip)
@@ -33,7 +33,7 @@ fn sheet(group: Group, register: Register, strays: Unmatched, today: Date) -> Te
       + "\n\n"
       + unicode.format_table(rows(group, register), [])
       + section("Notes", notes(group, register))
-      + section("Unmatched refusals: ask the office", unmatched_rows(group, register, strays))
+      + section("Unmatched refusals: ask the office", unmatched_rows(group, register, unmatched))
       + "\nA child may do only what is marked yes.\n"
 
   var page = """
@@ -45,7 +45,9 @@ fn sheet(group: Group, register: Register, strays: Unmatched, today: Date) -> Te
     """
 
   page.add(section("Notes", notes(group, register)))
-  page.add(section("Unmatched refusals: ask the office", unmatched_rows(group, register, strays)))
+  page.add(
+    section("Unmatched refusals: ask the office", unmatched_rows(group, register, unmatched))
+  )
   page.add("\nA child may do only what is marked yes.\n")
   page
 }
@@ -200,8 +202,8 @@ fn withdrawal_dates(answers: [Answer], question: Question) -> List<Date> {
 
 fn joined(dates: [Date]) -> Text { dates.map(date => "{date}").join(", ") }
 
-fn unmatched_rows(group: Group, register: Register, strays: Unmatched) -> List<List<Text>> {
-  spec listings = strays.listings(group, register)
+fn unmatched_rows(group: Group, register: Register, unmatched: Unmatched) -> List<List<Text>> {
+  spec listings = unmatched.listings(group, register)
   claim result.size == listings.size
   claim every index, listing in listings {
     result[index].size == 3
@@ -210,7 +212,7 @@ fn unmatched_rows(group: Group, register: Register, strays: Unmatched) -> List<L
       and result[index][2] == titles(listing.questions)
   }
 
-  strays.listings(group, register).map(listing => {
+  unmatched.listings(group, register).map(listing => {
     (child, trip) = register.spelling(listing.id)
     cells: List<Text> = [child, trip, titles(listing.questions)]
     cells

@@ -1,5 +1,5 @@
-// The refusals on slips that are on no sheet. Nobody knows who was meant, so each sheet lists those
-// that could overrule one of its yeses.
+// The refusals on unmatched slips, which are those that are on no sheet. Nobody knows who was
+// meant, so each sheet lists those that could overrule one of its yeses.
 part proofs/unmatched
 
 import ./consent { Answer, Question, has_fresh_consent, standing_answer }
@@ -55,13 +55,13 @@ pub proof fn lists_what_could_overrule(
   }
 
   roll = Roll(all_groups)
-  strays = Unmatched(roll, register)
+  unmatched = Unmatched(roll, register)
   prove every own in group.ids() {
-    strays.overrules(id, own, question, register)
+    unmatched.overrules(id, own, question, register)
       == (could_be(id, own, all_groups)
         and turns_to_no(register.answers(id), register.answers(own), question))
   } by {
-    overrules_follows_the_rule(strays, roll, register, id, own, question)
+    overrules_follows_the_rule(unmatched, roll, register, id, own, question)
   }
 }
 
@@ -91,7 +91,7 @@ pub fn Unmatched.new(roll: Roll, register: Register) -> Unmatched {
 
 fn index_of(refusals: [Refusal]) -> Index {
   claim is_index(result)
-  claim every refusal: Refusal { is_in(result, refusal) == refusals.has(refusal) }
+  claim every refusal: Refusal { is_indexed(result, refusal) == refusals.has(refusal) }
 
   ordered = refusals.sorted_by(refusal => refusal.answer.precedence())
   prove every refusal in ordered { refusals.has(refusal) }

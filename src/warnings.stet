@@ -5,31 +5,38 @@ import ./rolls { Roll, has_trip, is_placed }
 import ./slips { Register, SlipId }
 import ./trips { Selection }
 
-spec fn is_unused(id: SlipId, groups: [Group], selection: Selection) -> Bool {
+spec fn needs_warning(id: SlipId, groups: [Group], selection: Selection) -> Bool {
   selection.has(id.trip) and not is_placed(id, groups)
 }
 
 // Describes the selected trips' unmatched slips.
-pub fn unused_slips(groups: [Group], register: Register, selection: Selection) -> List<Text> {
+pub fn about_unmatched(groups: [Group], register: Register, selection: Selection) -> List<Text> {
   claim every id in register.ids() {
-    not is_unused(id, groups, selection)
+    not needs_warning(id, groups, selection)
       or result.has(warning(register, id, has_trip(groups, id.trip)))
   }
 
   claim every message in result {
     any id in register.ids() {
-      is_unused(id, groups, selection)
+      needs_warning(id, groups, selection)
         and message == warning(register, id, has_trip(groups, id.trip))
     }
   }
 
-  claim result.is_empty() == every id in register.ids() { not is_unused(id, groups, selection) }
+  claim result.is_empty() == every id in register.ids() { not needs_warning(id, groups, selection) }
 
   roll = Roll(groups)
-  unused = register.ids().filter(id => selection.has(id.trip) and not roll.placed.has(id)).sorted()
-  prove every id in register.ids() { not is_unused(id, groups, selection) or unused.has(id) }
-  prove every id in unused { register.ids().has(id) and is_unused(id, groups, selection) }
-  messages = unused.map(id => warning(register, id, roll.trips.has(id.trip)))
+  unmatched =
+    register.ids().filter(id => selection.has(id.trip) and not roll.placed.has(id)).sorted()
+  prove every id in register.ids() {
+    not needs_warning(id, groups, selection) or unmatched.has(id)
+  }
+
+  prove every id in unmatched {
+    register.ids().has(id) and needs_warning(id, groups, selection)
+  }
+
+  messages = unmatched.map(id => warning(register, id, roll.trips.has(id.trip)))
   once = Set.of(messages).keys()
   prove every message in messages { once.has(message) }
   once

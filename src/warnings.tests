@@ -24,5 +24,5 @@ test "a slip is reported exactly when its child is in no group for its trip" (
 
   var register = Register()
   register.add_all([slip])
-  expect unused_slips(groups, register, :all).size == if is_placed { 0 } else { 1 }
+  expect about_unmatched(groups, register, :all).size == if is_placed { 0 } else { 1 }
 }

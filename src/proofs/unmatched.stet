@@ -29,7 +29,7 @@ proof fn part_is_in_order(refusals: [Refusal], key: (TrustedName, Question)) {
   }
 }
 
-spec fn is_in(index: Index, refusal: Refusal) -> Bool {
+spec fn is_indexed(index: Index, refusal: Refusal) -> Bool {
   index.get(refusal.key()) is some(list) and list.has(refusal)
 }
 
@@ -42,7 +42,7 @@ spec fn is_refusal_on(refusal: Refusal, id: SlipId, roll: Roll, register: Regist
 
 spec fn Unmatched.is_made_from(self, roll: Roll, register: Register) -> Bool {
   is_index(@refusals) and every refusal: Refusal {
-    is_in(@refusals, refusal)
+    is_indexed(@refusals, refusal)
       == (not roll.placed.has(refusal.id) and is_refusal_on(refusal, refusal.id, roll, register))
   }
 }
@@ -80,53 +80,53 @@ proof fn standing_answers_decide(added: [Answer], answers: [Answer], question: Q
 }
 
 proof fn later_refusal_stands(
-  strays: Unmatched,
+  unmatched: Unmatched,
   roll: Roll,
   register: Register,
   id: SlipId,
   name: TrustedName,
   yes: Answer,
 ) {
-  require strays.is_made_from(roll, register)
+  require unmatched.is_made_from(roll, register)
 
-  claim strays.has_later(id, name, yes)
+  claim unmatched.has_later(id, name, yes)
     == (not roll.placed.has(id)
       and name == trusted_name(id, roll)
       and stands_over(register.answers(id), yes))
 
   if standing_answer(register.answers(id), yes.question) is some(answer) {
     refusal = Refusal { id, name, answer }
-    prove is_in(strays.refusals, refusal)
+    prove is_indexed(unmatched.refusals, refusal)
       == (not roll.placed.has(id) and is_refusal_on(refusal, id, roll, register))
   }
 
-  if strays.refusals.get((name, yes.question)) is some(list) {
+  if unmatched.refusals.get((name, yes.question)) is some(list) {
     prove every refusal in list {
       refusal.name == name
         and refusal.answer.question == yes.question
-        and is_in(strays.refusals, refusal)
+        and is_indexed(unmatched.refusals, refusal)
     }
   }
 }
 
 proof fn overrules_follows_the_rule(
-  strays: Unmatched,
+  unmatched: Unmatched,
   roll: Roll,
   register: Register,
   id: SlipId,
   own: SlipId,
   question: Question,
 ) {
-  require strays.is_made_from(roll, register), roll.trips.has(own.trip)
+  require unmatched.is_made_from(roll, register), roll.trips.has(own.trip)
 
-  claim strays.overrules(id, own, question, register)
+  claim unmatched.overrules(id, own, question, register)
     == (not roll.placed.has(id)
       and (id.trip == own.trip or (id.child == own.child and not roll.trips.has(id.trip)))
       and turns_to_no(register.answers(id), register.answers(own), question))
 
   standing_answers_decide(register.answers(id), register.answers(own), question)
   if consent_of(own, question, register) is some(one) {
-    later_refusal_stands(strays, roll, register, id, :trip(own.trip), one.yes)
-    later_refusal_stands(strays, roll, register, id, :child(own.child), one.yes)
+    later_refusal_stands(unmatched, roll, register, id, :trip(own.trip), one.yes)
+    later_refusal_stands(unmatched, roll, register, id, :child(own.child), one.yes)
   }
 }
