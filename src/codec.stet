@@ -11,6 +11,7 @@ import ./names { Name }
 import ./redates { Redate }
 import ./slips { Slip, SlipName }
 import ./spacing
+import ./words
 
 const newest_version = 3
 

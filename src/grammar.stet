@@ -164,7 +164,8 @@ spec fn can_be_redated(answer: Answer, date: Date) -> Bool {
   has_digit = any byte in answer.remark.bytes { byte is '0'..='9' }
   match answer.reply {
     :yes => answer.date is some(old_date) and date < old_date
-    :unreadable => answer.date is none and (has_digit or not buried.is_mentioned_in(answer.remark))
+    :unreadable =>
+      answer.date is none and (has_digit or not words.is_refusal_word_in(answer.remark))
     :no | :withdrawn => answer.date is none and has_digit
   }
 }

@@ -1,8 +1,8 @@
 // Gives answers new dates.
 import time { Date }
-import ./buried
 import ./consent { Answer, Reply }
 import ./slips { Register, Slip, SlipId, SlipName }
+import ./words
 
 // `answer` is the one that's quoted, and `date` is its new date.
 pub data Redate { answer: Answer, date: Date } where obstacle(answer, date) is none
@@ -88,7 +88,7 @@ pub fn obstacle(answer: Answer, date: Date) -> Obstacle? {
 }
 
 fn mentions_refusal(answer: Answer) -> Bool {
-  answer.reply is :no | :withdrawn or buried.mentions_refusal(answer.remark)
+  answer.reply is :no | :withdrawn or words.has_refusal_word(answer.remark)
 }
 
 // The reader keeps an undated yes as `unreadable (yes 1/9/2026)`. One that goes on to mention a

@@ -82,20 +82,20 @@ pub proof fn no_spacing_hides_a_date(field: [u8], word: [u8], spaces: [u8], date
 
 // ## No redate does away with a refusal, or gives a date in the future
 
-spec fn mentions_refusal(field: [u8]) -> Bool {
-  date_in(field) is none and buried.is_mentioned_in(value_in(field))
+spec fn is_undated_with_refusal_word(field: [u8]) -> Bool {
+  date_in(field) is none and words.is_refusal_word_in(value_in(field))
 }
 
 // Wherever a refusal's word is in an undated answer, no redate makes a yes of it. Nor is it redated
 // at all unless it has a digit, to tell it from the next refusal.
 pub proof fn no_refusal_is_redated_away(field: List<u8>, redate: Redate) {
   require answer_in(field) == some(redate.answer), consent.is_remark(remark_in(field))
-  require mentions_refusal(field)
+  require is_undated_with_refusal_word(field)
 
   claim not redates.is_yes(redate.answer)
   claim any byte in value_in(field) { byte is '0'..='9' }
 
-  mention_is_kept(field)
+  refusal_word_is_kept(field)
 }
 
 // A redate can only make a yes of an answer that was typed as one. A field whose word is
@@ -104,9 +104,10 @@ pub proof fn only_a_yes_is_redated_to_yes(field: List<u8>, answer: Answer) {
   require answer_in(field) == some(answer), consent.is_remark(remark_in(field))
   require word_in(field) != "unreadable"
 
-  claim redates.is_yes(answer) == (word_in(field) == "yes" and not mentions_refusal(field))
+  claim redates.is_yes(answer)
+    == (word_in(field) == "yes" and not is_undated_with_refusal_word(field))
 
-  buried.brackets_change_no_mention(value_in(field))
+  words.brackets_change_no_word(value_in(field))
 }
 
 pub proof fn no_future_date_is_given(file: List<u8>, today: Date) {
@@ -169,7 +170,7 @@ pub proof fn no_withdrawal_is_overlooked(
   question: Question,
   end: [u8],
 ) {
-  spec line = start + withdrawal_text(question) + end
+  spec line = start + withdrawal_field(question) + end
 
   require file.parts('\n').has(line)
 
@@ -195,4 +196,4 @@ pub proof fn no_buried_refusal_is_overlooked(file: List<u8>, today: Date, line: 
   buried_refusal_breaks_the_line(line, field, today)
 }
 
-spec fn withdrawal_text(question: Question) -> [u8] { question.name.bytes + "=withdrawn" }
+spec fn withdrawal_field(question: Question) -> [u8] { question.name.bytes + "=withdrawn" }

@@ -106,12 +106,12 @@ fn row(child: Str, trip: Str, register: Register) -> List<Text> {
 spec fn is_note(cells: [Text], child: Str, answers: [Answer], question: Question) -> Bool {
   cells.size == 2
     and cells[0] == child
-    and withdrawal_text(answers, question) is some(text)
+    and withdrawal_note(answers, question) is some(text)
     and cells[1] == question.title.bytes + ": " + text
 }
 
 // What has to be said of a withdrawal that stands, or of a yes that stands over one.
-spec fn withdrawal_text(answers: [Answer], question: Question) -> [u8]? {
+spec fn withdrawal_note(answers: [Answer], question: Question) -> [u8]? {
   standing = consent.standing_answer(answers, question) else return none
   date = if standing.date is some(day) { time.date_text(day) } else { "date unknown".bytes }
   if standing.reply == :withdrawn { return "permission withdrawn (".bytes + date + ")" }
@@ -127,7 +127,7 @@ fn notes(group: Group, register: Register) -> List<List<Text>> {
   claim every child in group.children {
     every question: Question {
       answers = register.answers(SlipId(child, group.trip))
-      withdrawal_text(answers, question) is none
+      withdrawal_note(answers, question) is none
         or any cells in result { is_note(cells, child, answers, question) }
     }
   }
@@ -139,7 +139,7 @@ fn notes(group: Group, register: Register) -> List<List<Text>> {
 fn notes_on(child: Str, trip: Str, register: Register) -> List<List<Text>> {
   claim every question: Question {
     answers = register.answers(SlipId(child, trip))
-    withdrawal_text(answers, question) is none
+    withdrawal_note(answers, question) is none
       or any cells in result { is_note(cells, child, answers, question) }
   }
 
@@ -157,7 +157,7 @@ fn notes_on(child: Str, trip: Str, register: Register) -> List<List<Text>> {
 }
 
 fn note_on(child: Str, answers: [Answer], question: Question) -> List<Text>? {
-  claim withdrawal_text(answers, question) is none
+  claim withdrawal_note(answers, question) is none
     or (result is some(cells) and is_note(cells, child, answers, question))
 
   cells: List<Text> = [child, "{question.title}: {try explanation(answers, question)}"]
@@ -165,7 +165,7 @@ fn note_on(child: Str, answers: [Answer], question: Question) -> List<Text>? {
 }
 
 fn explanation(answers: [Answer], question: Question) -> Text? {
-  claim if withdrawal_text(answers, question) is some(text) {
+  claim if withdrawal_note(answers, question) is some(text) {
     result is some(said) and said == text
   }
 

@@ -9,15 +9,6 @@ proof fn begins_a_word(text: [u8], start: Int) {
   }
 }
 
-spec fn is_edge(byte: u8) -> Bool { byte < 128 and not byte.is_letter() }
-
-// No letter touches `text[from..to]`.
-spec fn stands_apart(text: [u8], from: Int, to: Int) -> Bool {
-  0 <= from <= to <= text.size
-    and (from == 0 or is_edge(text[from - 1]))
-    and (to == text.size or is_edge(text[to]))
-}
-
 proof fn same_refusal(text: [u8], from: Int, to: Int, start: Int, name: [u8], at: Int) {
   require stands_apart(text, from, to), 0 <= start <= at <= to - from
 
@@ -102,51 +93,4 @@ pub proof fn answer_adds_none(question: Question, reply: Reply, rest: [u8]) {
 
   whole = head + " " + rest
   is_in_the_part(whole, head.size + 1, whole.size)
-}
-
-// ## A refusal's word by itself
-
-proof fn same_mention(text: [u8], from: Int, to: Int, at: Int) {
-  require stands_apart(text, from, to), from <= at < to
-
-  claim is_mentioned_at(text[from..to], at - from) == is_mentioned_at(text, at)
-}
-
-proof fn is_mentioned_in_the_part(text: [u8], from: Int, to: Int) {
-  require stands_apart(text, from, to)
-  require every at in 0..text.size { from <= at < to or not is_mentioned_at(text, at) }
-
-  claim is_mentioned_in(text[from..to]) == is_mentioned_in(text)
-
-  prove every at in from..to {
-    if is_mentioned_at(text, at) { is_mentioned_in(text[from..to]) }
-  } by {
-    same_mention(text, from, to, at)
-  }
-
-  // The converse: the part has no mention that the whole lacks.
-  prove every at in 0..to - from {
-    if is_mentioned_at(text[from..to], at) { is_mentioned_in(text) }
-  } by {
-    same_mention(text, from, to, from + at)
-  }
-}
-
-pub proof fn brackets_change_no_mention(text: [u8]) {
-  claim is_mentioned_in("(".bytes + text + ")") == is_mentioned_in(text)
-
-  whole = "(".bytes + text + ")"
-  is_mentioned_in_the_part(whole, 1, text.size + 1)
-}
-
-pub proof fn mention_follows_unreadable(text: [u8]) {
-  require is_mentioned_in(text), text.cut(' ').0.map(byte => byte.lower_ascii()) == "unreadable"
-
-  spec rest = text.cut(' ').1 else []
-  claim is_mentioned_in(rest.trim())
-
-  prove is_written(text, 0, "unreadable")
-  prove every at in 0..10 { not is_mentioned_at(text, at) }
-  from = text.size - rest.trim_start().size
-  is_mentioned_in_the_part(text, from, from + rest.trim().size)
 }

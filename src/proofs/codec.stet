@@ -117,15 +117,15 @@ proof fn yes_has_a_field(line: [u8], slip: Slip, answer: Answer, today: Date) {
   }
 }
 
-proof fn mention_is_kept(field: [u8]) {
-  require mentions_refusal(field)
+proof fn refusal_word_is_kept(field: [u8]) {
+  require is_undated_with_refusal_word(field)
 
-  claim reply_in(field) is some(:no | :withdrawn) or buried.is_mentioned_in(remark_in(field))
+  claim reply_in(field) is some(:no | :withdrawn) or words.is_refusal_word_in(remark_in(field))
 
   if reply_in(field) == some(:unreadable) {
-    buried.mention_follows_unreadable(value_in(field))
+    words.refusal_word_follows_unreadable(value_in(field))
   } else {
-    buried.brackets_change_no_mention(value_in(field))
+    words.brackets_change_no_word(value_in(field))
   }
 }
 
@@ -186,7 +186,7 @@ spec fn last_field(text: [u8]) -> [u8] {
 }
 
 spec fn field_around(start: [u8], question: Question, end: [u8]) -> [u8] {
-  last_field(unmarked(start)) + withdrawal_text(question) + end.cut('|').0
+  last_field(unmarked(start)) + withdrawal_field(question) + end.cut('|').0
 }
 
 proof fn middle_is_in_a_field(start: [u8], middle: [u8], end: [u8]) {
@@ -214,7 +214,7 @@ proof fn name_ends_with(start: [u8], question: Question, other: Question) {
 }
 
 proof fn field_is_a_withdrawal(start: [u8], question: Question, end: [u8]) {
-  spec field = start + withdrawal_text(question) + end
+  spec field = start + withdrawal_field(question) + end
   claim field.trim().has('=')
   claim if question_in(field) is some(found) { found == question and word_in(field) != "yes" }
 
@@ -232,12 +232,12 @@ proof fn field_is_a_withdrawal(start: [u8], question: Question, end: [u8]) {
 
 proof fn withdrawal_is_in_a_field(start: [u8], question: Question, end: [u8]) {
   spec field = field_around(start, question, end)
-  claim fields_on(start + withdrawal_text(question) + end).has(field) and field.trim().has('=')
+  claim fields_on(start + withdrawal_field(question) + end).has(field) and field.trim().has('=')
   claim if question_in(field) is some(found) { found == question and word_in(field) != "yes" }
 
-  prove unmarked(start + withdrawal_text(question) + end)
-    == unmarked(start) + withdrawal_text(question) + end
-  middle_is_in_a_field(unmarked(start), withdrawal_text(question), end)
+  prove unmarked(start + withdrawal_field(question) + end)
+    == unmarked(start) + withdrawal_field(question) + end
+  middle_is_in_a_field(unmarked(start), withdrawal_field(question), end)
   field_is_a_withdrawal(last_field(unmarked(start)), question, end.cut('|').0)
 }
 

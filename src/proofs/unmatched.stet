@@ -1,8 +1,6 @@
 // The terms and lemmas behind the claims about unmatched refusals.
 part of unmatched
 
-import ../rolls
-
 spec fn is_in_order(refusals: [Refusal]) -> Bool {
   every later in 0..refusals.size {
     every earlier in 0..later {
