@@ -84,7 +84,7 @@ spec fn record_text(child: Name, trip: Name, answers: [Answer]) -> [u8] {
   record_text(child, trip, answers[..answers.size - 1]) + " | " + answer_text(last)
 }
 
-spec fn slip_text(slip: Slip) -> [u8] { record_text(slip.child, slip.trip, slip.answers) }
+spec fn slip_text(slip: Slip) -> [u8] { record_text(slip.name.child, slip.name.trip, slip.answers) }
 
 spec fn file_text(slips: [Slip]) -> [u8] {
   last = slips.last() else return []
@@ -96,8 +96,7 @@ spec fn refusal_if_future(answer: Answer, today: Date) -> Answer? {
 }
 
 pub spec fn is_read_back(again: Slip, slip: Slip, today: Date) -> Bool {
-  again.child == slip.child
-    and again.trip == slip.trip
+  again.name == slip.name
     and again.answers
       == slip.answers + slip.answers.filter_map(answer => refusal_if_future(answer, today))
 }
@@ -153,8 +152,7 @@ pub fn read(file: [u8], today: Date) -> Contents {
     if found is some(:record(record)) {
       contents.slips.push(record.slip)
       for fault in record.faults {
-        slip = SlipName { child: record.slip.child, trip: record.slip.trip }
-        contents.problems.push(Problem { line_number: index + 1, fault, slip })
+        contents.problems.push(Problem { line_number: index + 1, fault, slip: record.slip.name })
       }
 
       proof next_line_is_reported(lines[..index + 1], earlier, contents.problems, today)
@@ -202,16 +200,12 @@ fn read_record(text: Str, today: Date) -> Record {
   fields = text.split('|').list()
   if fields.size < 3 { fail broken(text, :too_short) }
   version = read_version(fields[0])
-  child = read_name(fields[1])
-  trip = read_name(fields[2])
+  name = read_slip_name(fields[1], fields[2])
   readings = read_answers(fields[3..], version, today)
   proof readings_give_answers(text.parts('|')[3..], readings, version, today)
   proof readings_give_faults(text.parts('|'), readings, version, today)
   answers = readings.map(reading => reading.answer) + readings.filter_map(doubt)
-  Record {
-    slip: Slip { child, trip, answers },
-    faults: readings.filter_map(reading => reading.fault),
-  }
+  Record { slip: Slip { name, answers }, faults: readings.filter_map(reading => reading.fault) }
 }
 
 fn read_version(field: Str) -> Int {
@@ -225,6 +219,14 @@ fn read_version(field: Str) -> Int {
     "v3" => 3
     else => fail broken(field, :bad_version)
   }
+}
+
+fn read_slip_name(child: Str, trip: Str) -> SlipName {
+  claim succeeds == (slip_named(child, trip) is not none)
+  claim if succeeds { slip_named(child, trip) == some(result) }
+  claim if fails fault { fault.cause is :broken(_) }
+
+  SlipName { child: read_name(child), trip: read_name(trip) }
 }
 
 fn read_name(field: Str) -> Name {
@@ -350,7 +352,7 @@ pub fn write(slips: [Slip], corrections: [Correction<SlipName>]) -> List<u8> {
 fn write_record(slip: Slip) -> Text {
   claim result == slip_text(slip)
 
-  var line = "v{newest_version} | {slip.child} | {slip.trip}"
+  var line = "v{newest_version} | {slip.name.child} | {slip.name.trip}"
   for answer in slip.answers { line.add(" | {write_answer(answer)}") }
 
   line

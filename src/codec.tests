@@ -1,5 +1,5 @@
 import ./consent
-import ./testing/fixtures { has_broken_record, swimming, today }
+import ./testing/fixtures { has_broken_record, slip_of, swimming, today }
 
 fn undated(reply: Reply, remark: Str) -> Answer {
   Answer { question: :swimming, reply, date: none, remark }
@@ -16,7 +16,7 @@ test "spacing, case, blank lines, CR LF and byte order marks are all accepted" {
     "\u{feff}v2 | Ada | Zoo | swimming=yes 2027-01-06\r\n\u{feff}\r\n",
   )
 
-  slip = Slip { child: "Ada", trip: "Zoo", answers: [swimming(:yes, "2027-01-06")] }
+  slip = slip_of("Ada", "Zoo", [swimming(:yes, "2027-01-06")])
   expect read(text, today) == Contents { slips: [slip] }
 }
 
@@ -33,7 +33,7 @@ test "each version can consent only to its own questions" {
 fn expect_flaw(version: Str, value: Str, flaw: Flaw, answers: [Answer]) {
   contents = read("\n{version} | Ada | Zoo | swimming={value}", today)
   expect causes(contents) == [(2, :flawed(flaw))]
-  expect contents.slips == [Slip { child: "Ada", trip: "Zoo", answers }]
+  expect contents.slips == [slip_of("Ada", "Zoo", answers)]
 }
 
 test "a flawed answer is reported, and becomes a refusal" {
@@ -55,7 +55,7 @@ test "a flawed answer is reported, and becomes a refusal" {
 fn expect_damage(line: [u8], damage: Damage) {
   contents = read(concat(["v1 | Ben | Zoo\n", line, "\nv1 | Cy | Zoo"]), today)
   expect causes(contents) == [(2, :broken(damage))]
-  expect contents.slips.map(slip => slip.child) == ["Ben", "Cy"]
+  expect contents.slips.map(slip => slip.name.child) == ["Ben", "Cy"]
 }
 
 test "a broken record is reported, and the lines around it are still read" {

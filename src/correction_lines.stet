@@ -101,14 +101,6 @@ fn read_redate(quote: Str, new_date: Str, today: Date) -> Redate {
   }
 }
 
-fn read_slip_name(child: Str, trip: Str) -> SlipName {
-  claim succeeds == (slip_named(child, trip) is not none)
-  claim if succeeds { slip_named(child, trip) == some(result) }
-  claim if fails fault { fault.cause is :broken(_) }
-
-  SlipName { child: read_name(child), trip: read_name(trip) }
-}
-
 // ## Writing
 
 fn write_correction(correction: Correction<SlipName>) -> Text {

@@ -127,8 +127,8 @@ spec fn answers_in(fields: [[u8]], version: Int, today: Date) -> [Answer] {
 spec fn make_slip(fields: [[u8]], slip: Slip, today: Date) -> Bool {
   fields.size >= 3
     and version_in(fields[0]) is some(version)
-    and slip.child == fields[1].trim()
-    and slip.trip == fields[2].trim()
+    and slip.name.child == fields[1].trim()
+    and slip.name.trip == fields[2].trim()
     and slip.answers == answers_in(fields[3..], version, today)
 }
 

@@ -46,7 +46,7 @@ pub fn Intake.add_file(edit self, name: Str, file: [u8]) {
   }
 
   // That goes for slips too, even those with no answers.
-  claim every slip in codec.read(file, @today).slips { @register.has(slip.id()) }
+  claim every slip in codec.read(file, @today).slips { @register.has(slip.name.id()) }
   claim every id: SlipId { @register.has(id) or not (old @register).has(id) }
 
   // The same goes for corrections and undos.

@@ -111,16 +111,16 @@ fn moved(take register: Register, owners: Map<SlipId, Member>) -> Register {
   }
 
   owned = register.ids().filter(id => owners.has(id))
-  renamed = owned.map(id => owners[id].name.slip(register.answers(id)))
+  renamed = owned.map(id => Slip { name: owners[id].name, answers: register.answers(id) })
   prove every id: SlipId { owned.has(id) == (register.has(id) and owners.has(id)) }
   prove every index, from in owned {
     renamed[index].answers == register.answers(from) and every id: SlipId {
-      slips.has_id(renamed[index], id) == (id == destination(from, owners))
+      slips.is_name_of(renamed[index].name, id) == (id == destination(from, owners))
     }
   }
 
   prove every id: SlipId {
-    (any slip in renamed { slips.has_id(slip, id) })
+    (any slip in renamed { slips.is_name_of(slip.name, id) })
       == any from in owned { destination(from, owners) == id }
   }
 

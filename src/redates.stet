@@ -230,14 +230,14 @@ fn outcomes(redates: [SlipRedate], register: Register) -> List<Slip> {
   }
 
   claim every id: SlipId {
-    (any slip in result { slips.has_id(slip, id) })
+    (any slip in result { slips.is_name_of(slip.name, id) })
       == any one in redates { one.id == id and counts(one, register) }
   }
 
   kept = winners(redates, register)
-  found = kept.map(one => one.name.slip([one.redate.outcome()]))
+  found = kept.map(one => Slip { name: one.name, answers: [one.redate.outcome()] })
   prove every index, one in kept {
-    every id: SlipId { slips.has_id(found[index], id) == (id == one.id) }
+    every id: SlipId { slips.is_name_of(found[index].name, id) == (id == one.id) }
   }
 
   prove every index, one in kept {

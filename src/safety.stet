@@ -4,7 +4,7 @@ part of codec
 
 spec fn is_about(line: [u8], slip: Slip) -> Bool {
   fields = fields_on(line)
-  fields.size >= 3 and fields[1].trim() == slip.child and fields[2].trim() == slip.trip
+  fields.size >= 3 and fields[1].trim() == slip.name.child and fields[2].trim() == slip.name.trip
 }
 
 // ## No yes is made up

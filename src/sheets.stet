@@ -213,8 +213,8 @@ fn unmatched_rows(group: Group, register: Register, unmatched: Unmatched) -> Lis
   }
 
   unmatched.listings(group, register).map(listing => {
-    (child, trip) = register.spelling(listing.id)
-    cells: List<Text> = [child, trip, titles(listing.questions)]
+    name = register.name(listing.id)
+    cells: List<Text> = [name.child, name.trip, titles(listing.questions)]
     cells
   })
 }

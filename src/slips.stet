@@ -3,7 +3,10 @@
 import ./consent { Answer }
 import ./names { Name }
 
-pub data Slip { child: Name, trip: Name, answers: List<Answer> }
+// A slip's two names, as they were typed.
+pub data SlipName { child: Name, trip: Name }
+
+pub data Slip { name: SlipName, answers: List<Answer> }
 
 // The keys of a slip's names. Slips with the same id are about the same child on the same trip.
 pub data SlipId { trip: Text, child: Text }
@@ -14,11 +17,6 @@ pub fn SlipId.new(child: Str, trip: Str) -> SlipId {
   SlipId { trip: names.key(trip), child: names.key(child) }
 }
 
-pub fn Slip.id(self) -> SlipId { SlipId(@child, @trip) }
-
-// How a correction names a slip.
-pub data SlipName { child: Name, trip: Name }
-
 pub fn SlipName.id(self) -> SlipId { SlipId(@child, @trip) }
 pub fn SlipName.rank(self) -> List<Rank> { [spelling_rank(@child), spelling_rank(@trip)] }
 
@@ -26,14 +24,8 @@ pub spec fn is_name_of(name: SlipName, id: SlipId) -> Bool {
   has_key(name.child, id.child) and has_key(name.trip, id.trip)
 }
 
-pub fn SlipName.slip(self, answers: [Answer]) -> Slip {
-  Slip { child: @child, trip: @trip, answers }
-}
-
 pub type Register { by_id: Map<SlipId, Slip> }
-  claim every id, slip in @by_id {
-    has_key(slip.child, id.child) and has_key(slip.trip, id.trip)
-  }
+  claim every id, slip in @by_id { is_name_of(slip.name, id) }
 
 pub spec fn has_key(name: Str, key: Str) -> Bool {
   names.key(name) returns _ and names.key(name) == key
@@ -53,13 +45,13 @@ pub fn Register.ids(self) -> List<SlipId> {
   @by_id.keys()
 }
 
-// Returns the child's name and the trip's, as a merged file spells them.
-pub fn Register.spelling(self, id: SlipId) -> (Name, Name) {
+// Returns the slip's names as a merged file spells them.
+pub fn Register.name(self, id: SlipId) -> SlipName {
   require @has(id)
 
-  claim has_key(result.0, id.child) and has_key(result.1, id.trip)
+  claim is_name_of(result, id)
 
-  (@by_id[id].child, @by_id[id].trip)
+  @by_id[id].name
 }
 
 pub fn Register.answers(self, id: SlipId) -> [Answer] {
@@ -67,18 +59,19 @@ pub fn Register.answers(self, id: SlipId) -> [Answer] {
 }
 
 fn Register.add(edit self, slip: Slip) {
-  claim @answers(slip.id()) == (old self).answers(slip.id()) + slip.answers
+  claim @answers(slip.name.id()) == (old self).answers(slip.name.id()) + slip.answers
   claim every other: SlipId {
-    other == slip.id() or @answers(other) == (old self).answers(other)
+    other == slip.name.id() or @answers(other) == (old self).answers(other)
   }
 
-  claim every id: SlipId { @has(id) == (id == slip.id() or (old self).has(id)) }
+  claim every id: SlipId { @has(id) == (id == slip.name.id() or (old self).has(id)) }
 
-  edit merged = @by_id.get_or_insert(slip.id(), Slip { ..slip, answers: [] })
+  edit merged = @by_id.get_or_insert(slip.name.id(), Slip { ..slip, answers: [] })
   merged.answers.extend(slip.answers)
 
-  if spelling_rank(slip.child) < spelling_rank(merged.child) { merged.child = slip.child }
-  if spelling_rank(slip.trip) < spelling_rank(merged.trip) { merged.trip = slip.trip }
+  SlipName { child, trip } = slip.name
+  if spelling_rank(child) < spelling_rank(merged.name.child) { merged.name.child = child }
+  if spelling_rank(trip) < spelling_rank(merged.name.trip) { merged.name.trip = trip }
 }
 
 pub type Rank = (Bool, Int, Str)
@@ -92,17 +85,17 @@ pub fn Register.add_all(edit self, slips: [Slip]) {
     @answers(id) == (old self).answers(id) + answers_for(slips, id)
   }
 
-  claim every slip in slips { @has(slip.id()) }
+  claim every slip in slips { @has(slip.name.id()) }
   claim every id: SlipId {
-    @has(id) == ((old self).has(id) or any slip in slips { has_id(slip, id) })
+    @has(id) == ((old self).has(id) or any slip in slips { is_name_of(slip.name, id) })
   }
 
   for index, slip in slips {
     invariant every id: SlipId {
-      @has(id) == ((old self).has(id) or any done in slips[..index] { has_id(done, id) })
+      @has(id) == ((old self).has(id) or any done in slips[..index] { is_name_of(done.name, id) })
     }
 
-    invariant every done in slips[..index] { @has(done.id()) }
+    invariant every done in slips[..index] { @has(done.name.id()) }
     invariant every id: SlipId {
       @answers(id) == (old self).answers(id) + answers_for(slips[..index], id)
     }
@@ -138,18 +131,14 @@ pub fn Register.remove_all(edit self, ids: Set<SlipId>) {
 
 pub spec fn answers_for(slips: [Slip], id: SlipId) -> [Answer] {
   claim every answer in result {
-    any slip in slips { has_id(slip, id) and slip.answers.has(answer) }
+    any slip in slips { is_name_of(slip.name, id) and slip.answers.has(answer) }
   }
 
   claim every slip in slips {
-    not has_id(slip, id) or every answer in slip.answers { result.has(answer) }
+    not is_name_of(slip.name, id) or every answer in slip.answers { result.has(answer) }
   }
 
-  slips.flat_map(slip => if has_id(slip, id) { slip.answers } else { [] })
-}
-
-pub spec fn has_id(slip: Slip, id: SlipId) -> Bool {
-  has_key(slip.child, id.child) and has_key(slip.trip, id.trip)
+  slips.flat_map(slip => if is_name_of(slip.name, id) { slip.answers } else { [] })
 }
 
 // Returns one slip for each child on each trip. The list is the same whatever order the slips were
@@ -160,14 +149,14 @@ pub fn Register.slips(self) -> List<Slip> {
   }
 
   claim every slip in result {
-    every answer in slip.answers { @answers(slip.id()).has(answer) }
+    every answer in slip.answers { @answers(slip.name.id()).has(answer) }
   }
 
   @by_id.keys().sorted().map(id => Slip { ..@by_id[id], answers: in_order(@by_id[id].answers) })
 }
 
 pub spec fn is_on_file(slips: [Slip], id: SlipId, answer: Answer) -> Bool {
-  any slip in slips { has_id(slip, id) and slip.answers.has(answer) }
+  any slip in slips { is_name_of(slip.name, id) and slip.answers.has(answer) }
 }
 
 // Lists each answer once. A question's standing answer comes before its earlier ones, so a line

@@ -1,5 +1,5 @@
 import random
-import ./testing/fixtures { swimming }
+import ./testing/fixtures { slip_of, swimming }
 import ./testing/slip_generator { SampleSlip }
 
 fn merged(slips: [Slip]) -> List<Slip> {
@@ -12,15 +12,15 @@ test "slips for one child and trip become one, with the standing answer first" {
   yes = swimming(:yes, "2026-09-01")
   withdrawn = swimming(:withdrawn, "2026-10-01")
   expect merged([
-    Slip { child: "Ben", trip: "Zoo", answers: [] },
-    Slip { child: "ADA", trip: "Zoo", answers: [yes] },
-    Slip { child: "Ada", trip: "Zoo", answers: [yes, withdrawn] },
-    Slip { child: "Ada", trip: "Lakes", answers: [yes] },
+    slip_of("Ben", "Zoo", []),
+    slip_of("ADA", "Zoo", [yes]),
+    slip_of("Ada", "Zoo", [yes, withdrawn]),
+    slip_of("Ada", "Lakes", [yes]),
   ])
     == [
-      Slip { child: "Ada", trip: "Lakes", answers: [yes] },
-      Slip { child: "Ada", trip: "Zoo", answers: [withdrawn, yes] },
-      Slip { child: "Ben", trip: "Zoo", answers: [] },
+      slip_of("Ada", "Lakes", [yes]),
+      slip_of("Ada", "Zoo", [withdrawn, yes]),
+      slip_of("Ben", "Zoo", []),
     ]
 }
 

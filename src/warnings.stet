@@ -2,7 +2,7 @@
 // sheets have missed.
 import ./groups { Group }
 import ./rolls { Roll, has_trip, is_placed }
-import ./slips { Register, SlipId }
+import ./slips { Register, SlipId, SlipName }
 import ./trips { Selection }
 
 spec fn needs_warning(id: SlipId, groups: [Group], selection: Selection) -> Bool {
@@ -43,10 +43,10 @@ pub fn about_unmatched(groups: [Group], register: Register, selection: Selection
 }
 
 fn warning(register: Register, id: SlipId, has_groups: Bool) -> Text {
-  spec suspect = if has_groups { register.spelling(id).0 } else { register.spelling(id).1 }
+  spec suspect = if has_groups { register.name(id).child } else { register.name(id).trip }
   claim result.bytes.starts_with("\"".bytes + suspect + "\"")
 
-  (child, trip) = register.spelling(id)
+  SlipName { child, trip } = register.name(id)
   if has_groups {
     "\"{child}\" has a slip for \"{trip}\" but no group: is the name misspelled?"
   } else {

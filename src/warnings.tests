@@ -1,4 +1,4 @@
-import ./slips { Slip }
+import ./testing/fixtures { slip_of }
 import ./testing/groups_generator { SampleLines, identity }
 import ./testing/slip_generator { Child, SampleAnswer, Trip }
 
@@ -16,11 +16,7 @@ test "a slip is reported exactly when its child is in no group for its trip" (
 
   is_placed =
     lines.any(line => line.children.any(one => identity(one, line.trip) == identity(child, trip)))
-  slip = Slip {
-    child: child.spelling,
-    trip: trip.spelling,
-    answers: answers.map(one => one.answer()),
-  }
+  slip = slip_of(child.spelling, trip.spelling, answers.map(one => one.answer()))
 
   var register = Register()
   register.add_all([slip])

@@ -403,7 +403,7 @@ proof fn lines_before(slips: [Slip], rest: [u8]) {
 
   if slips.last() is some(last) {
     earlier = slips[..slips.size - 1]
-    record_is_one_line(last.child, last.trip, last.answers)
+    record_is_one_line(last.name.child, last.name.trip, last.answers)
     lines_before(earlier, slip_text(last) + ['\n'] + rest)
   }
 }
@@ -461,8 +461,8 @@ proof fn line_reads_back(slip: Slip, today: Date) {
     if make_slip(fields_on(line), again, today) { is_read_back(again, slip, today) }
   }
 
-  record_is_one_line(slip.child, slip.trip, slip.answers)
-  record_has_fields(slip.child, slip.trip, slip.answers, [])
+  record_is_one_line(slip.name.child, slip.name.trip, slip.answers)
+  record_has_fields(slip.name.child, slip.name.trip, slip.answers, [])
   prove unmarked(line) == line
   prove not is_blank_line(line)
   prove version_in(fields_on(line)[0]) == some(3)

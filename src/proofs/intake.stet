@@ -19,7 +19,7 @@ spec fn is_added_refusal(refusal: Answer, answers: [Answer], day: Date) -> Bool 
 proof fn slip_reads_back(slip: Slip, again: Slip, id: SlipId, day: Date) {
   require codec.is_read_back(again, slip, day)
 
-  claim slips.has_id(again, id) == slips.has_id(slip, id)
+  claim slips.is_name_of(again.name, id) == slips.is_name_of(slip.name, id)
   claim every answer in slip.answers { again.answers.has(answer) }
   claim every answer in again.answers {
     slip.answers.has(answer) or is_added_refusal(answer, slip.answers, day)
@@ -42,10 +42,10 @@ proof fn answers_read_back(written: [Slip], again: [Slip], id: SlipId, day: Date
     slip_reads_back(written[last], again[last], id, day)
     prove before
       == slips.answers_for(written[..last], id)
-        + if slips.has_id(written[last], id) { written[last].answers } else { [] }
+        + if slips.is_name_of(written[last].name, id) { written[last].answers } else { [] }
     prove after
       == slips.answers_for(again[..last], id)
-        + if slips.has_id(again[last], id) { again[last].answers } else { [] }
+        + if slips.is_name_of(again[last].name, id) { again[last].answers } else { [] }
   }
 }
 

@@ -3,6 +3,7 @@ import time { Date }
 import ../consent { Answer, Question, Reply }
 import ../names { Name }
 import ../slips { Slip }
+import ./fixtures { slip_of }
 
 // The first two rows of each table are spellings of one name.
 pub table Child   | spelling: Name {
@@ -30,9 +31,5 @@ pub fn SampleAnswer.answer(self) -> Answer {
 }
 
 pub fn SampleSlip.slip(self) -> Slip {
-  Slip {
-    child: @child.spelling,
-    trip: @trip.spelling,
-    answers: @answers.map(sample => sample.answer()),
-  }
+  slip_of(@child.spelling, @trip.spelling, @answers.map(sample => sample.answer()))
 }
