@@ -7,6 +7,7 @@ import time { Date }
 import ./buried
 import ./consent { Answer, Question, Reply, is_future_yes, is_overruled }
 import ./corrections { Change, Correction, is_from_the_future }
+import ./faults { Damage, DamagedPart, Flaw, FlawedAnswer, Problem }
 import ./names { Name }
 import ./redates { Redate }
 import ./slips { Slip, SlipName }
@@ -15,52 +16,10 @@ import ./words
 
 const newest_version = 3
 
-// Why a whole record can't be used. It could be hiding anybody's withdrawal.
-pub table Damage   | message: Str {
-  not_utf8         | "isn't UTF-8 text"
-  bad_version      | "isn't a format version: expected v1, v2 or v3"
-  too_short        | "doesn't begin with VERSION | CHILD | TRIP"
-  bad_name         | "isn't a name: a name can't be blank or have = in it"
-  bad_field        | "isn't one answer: expected QUESTION=ANSWER DATE"
-  unknown_question | "doesn't name a known question"
-  buried_refusal   | "has a refusal without its ="
-  bad_same         | "doesn't have the form same | CHILD | TRIP | CHILD | TRIP"
-  bad_redate       | "doesn't have the form redate | CHILD | TRIP | QUESTION=ANSWER | DATE"
-  bad_new_date     | "isn't a readable new date (YYYY-MM-DD)"
-  future_new_date  | "can't be a new date: it's in the future"
-  dated_refusal    | "can't be redated: it has a readable date, and isn't a yes"
-  not_earlier      | "can't be redated: a yes with a date can only move to an earlier day"
-  bare_refusal     | "can't be redated: with no digit after its word, it can't be told from a new refusal"
-  bad_undo         | "doesn't have a same or a redate after its undo"
-  undone_undo      | "undoes an undo, and an undo can't be undone"
-}
-
-// What's wrong with one answer, which then counts as a refusal.
-pub table Flaw   | message: Str {
-  no_date        | "has no readable date (YYYY-MM-DD), so it counts as no until it's mended"
-  unknown_reply  | "isn't yes, no or withdrawn, so it counts as no"
-  future_date    | "is dated in the future, so it counts as no"
-  not_in_version | "isn't asked in this record's version, so it counts as no"
-}
-
-pub type Cause = broken(Damage) | flawed(Flaw)
-
-// `text` is the part of the line that's at fault. A flaw also has its answer and that answer's
-// slip, since a redate may cover it.
-pub data Fault { text: Text, cause: Cause, answer: Answer? = none }
-pub data Problem { line_number: Int, fault: Fault, slip: SlipName? = none }
-
 pub data Contents {
   slips: List<Slip> = [],
   corrections: List<Correction<SlipName>> = [],
   problems: List<Problem> = [],
-}
-
-pub fn Problem.message(self) -> Text {
-  match @fault.cause {
-    :broken(damage) => "broken record: \"{@fault.text}\" {damage.message}"
-    :flawed(flaw) => "\"{@fault.text}\" {flaw.message}"
-  }
 }
 
 // ## What a written file looks like
@@ -120,9 +79,9 @@ pub proof fn reads_back_on_any_day(
 
 // ## Reading
 
-data Record { slip: Slip, faults: List<Fault> }
+data Record { slip: Slip, flawed: List<FlawedAnswer> }
 type Entry = record(Record) | correction(Correction<SlipName>)
-data Reading { answer: Answer, fault: Fault? }
+data Reading { text: Str, answer: Answer, flaw: Flaw? }
 
 pub fn read(file: [u8], today: Date) -> Contents {
   spec lines = file.parts('\n')
@@ -143,16 +102,16 @@ pub fn read(file: [u8], today: Date) -> Contents {
     invariant every problem in contents.problems { is_real(problem, lines, today) }
 
     spec earlier = contents.problems
-    found = read_line(line, today) catch fault {
-      contents.problems.push(Problem { line_number: index + 1, fault })
+    found = read_line(line, today) catch part {
+      contents.problems.push(Problem { line_number: index + 1, fault: :broken(part) })
       continue
     }
 
     if found is some(:correction(correction)) { contents.corrections.push(correction) }
     if found is some(:record(record)) {
       contents.slips.push(record.slip)
-      for fault in record.faults {
-        contents.problems.push(Problem { line_number: index + 1, fault, slip: record.slip.name })
+      for flawed in record.flawed {
+        contents.problems.push(Problem { line_number: index + 1, fault: :flawed(flawed) })
       }
 
       proof next_line_is_reported(lines[..index + 1], earlier, contents.problems, today)
@@ -173,10 +132,10 @@ fn read_line(line: [u8], today: Date) -> Entry? {
       == if result is some(:correction(found)) { some(found) } else { none }
   }
 
-  claim if fails fault { fault.cause is :broken(_) }
   claim if succeeds and result is some(:record(record)) {
     make_slip(fields_on(line), record.slip, today)
-      and are_flaws_in(fields_on(line), record.faults, today)
+      and are_flaws_in(fields_on(line), record.flawed, today)
+      and every flawed in record.flawed { flawed.slip == record.slip.name }
   }
 
   marked = line.utf8() else fail broken(line.utf8_lossy(), :not_utf8)
@@ -194,8 +153,10 @@ fn read_record(text: Str, today: Date) -> Record {
 
   claim succeeds == make_a_record(text.parts('|'))
   claim if succeeds { make_slip(text.parts('|'), result.slip, today) }
-  claim if succeeds { are_flaws_in(text.parts('|'), result.faults, today) }
-  claim if fails fault { fault.cause is :broken(_) }
+  claim if succeeds { are_flaws_in(text.parts('|'), result.flawed, today) }
+  claim if succeeds {
+    every flawed in result.flawed { flawed.slip == result.slip.name }
+  }
 
   fields = text.split('|').list()
   if fields.size < 3 { fail broken(text, :too_short) }
@@ -203,15 +164,17 @@ fn read_record(text: Str, today: Date) -> Record {
   name = read_slip_name(fields[1], fields[2])
   readings = read_answers(fields[3..], version, today)
   proof readings_give_answers(text.parts('|')[3..], readings, version, today)
-  proof readings_give_faults(text.parts('|'), readings, version, today)
+  proof readings_give_flaws(text.parts('|'), name, readings, version, today)
   answers = readings.map(reading => reading.answer) + readings.filter_map(doubt)
-  Record { slip: Slip { name, answers }, faults: readings.filter_map(reading => reading.fault) }
+  Record {
+    slip: Slip { name, answers },
+    flawed: readings.filter_map(reading => reading.flawed_answer(name)),
+  }
 }
 
 fn read_version(field: Str) -> Int {
   claim succeeds == (version_in(field) is not none)
   claim if succeeds { version_in(field) == some(result) }
-  claim if fails fault { fault.cause is :broken(_) }
 
   match field.trim() {
     "v1" => 1
@@ -224,7 +187,6 @@ fn read_version(field: Str) -> Int {
 fn read_slip_name(child: Str, trip: Str) -> SlipName {
   claim succeeds == (slip_named(child, trip) is not none)
   claim if succeeds { slip_named(child, trip) == some(result) }
-  claim if fails fault { fault.cause is :broken(_) }
 
   SlipName { child: read_name(child), trip: read_name(trip) }
 }
@@ -232,7 +194,6 @@ fn read_slip_name(child: Str, trip: Str) -> SlipName {
 fn read_name(field: Str) -> Name {
   claim succeeds == names.is_name(field.trim())
   claim if succeeds { result == field.trim() }
-  claim if fails fault { fault.cause is :broken(_) }
 
   Name.of(field.trim()) else {
     is_buried = not field.has('=') and buried.has_refusal(field)
@@ -244,7 +205,6 @@ fn read_answers(fields: [Str], version: Int, today: Date) -> List<Reading> {
   proved require every field in fields { not field.has('|') and not field.has('\n') }
 
   claim succeeds == every field in fields { is_answer(field) }
-  claim if fails fault { fault.cause is :broken(_) }
 
   fields.map(field => read_answer(field, version, today))
 }
@@ -255,9 +215,8 @@ fn read_answer(field: Str, version: Int, today: Date) -> Reading {
   claim succeeds == is_answer(field)
   claim if succeeds { answer_in(field) == some(result.answer) }
   claim if succeeds { result.answer.remark == remark_in(field) }
-  claim if succeeds { (result.fault is none) == is_sound(field, version, today) }
-  claim if succeeds and result.fault is some(fault) { is_flaw_in(fault, field) }
-  claim if fails fault { fault.cause is :broken(_) }
+  claim if succeeds { (result.flaw is none) == is_sound(field, version, today) }
+  claim if succeeds { result.text == field.trim() }
 
   // A second = means that a | was lost, and that another answer is hiding in this one.
   (name, some(value)) = field.trim().cut('=') else fail broken(field, :bad_field)
@@ -295,8 +254,11 @@ fn read_answer(field: Str, version: Int, today: Date) -> Reading {
     flaw_in(answer, version, today)
   }
 
-  fault = flaw.map(found => Fault { text: field.trim(), cause: :flawed(found), answer })
-  Reading { answer, fault }
+  Reading { text: field.trim(), answer, flaw }
+}
+
+fn Reading.flawed_answer(self, slip: SlipName) -> FlawedAnswer? {
+  FlawedAnswer { text: @text, flaw: try @flaw, slip, answer: @answer }
 }
 
 // The word ends at a gap if only a readable date follows, and otherwise at the first plain space.
@@ -328,13 +290,11 @@ fn flaw_in(answer: Answer, version: Int, today: Date) -> Flaw? {
 // same day overrules it. That refusal is merged too, so a misdated yes doesn't come into force when
 // its day arrives.
 fn doubt(reading: Reading) -> Answer? {
-  if reading.answer.reply != :yes or reading.fault is none { return none }
+  if reading.answer.reply != :yes or reading.flaw is none { return none }
   Answer { ..reading.answer, reply: :unreadable }
 }
 
-fn broken(text: Str, damage: Damage) -> Fault {
-  Fault { text: text.trim(), cause: :broken(damage) }
-}
+fn broken(text: Str, damage: Damage) -> DamagedPart { DamagedPart { text: text.trim(), damage } }
 
 // ## Writing
 

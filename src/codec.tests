@@ -5,8 +5,14 @@ fn undated(reply: Reply, remark: Str) -> Answer {
   Answer { question: :swimming, reply, date: none, remark }
 }
 
+// A fault, without the text that it's in.
+type Cause = broken(Damage) | flawed(Flaw)
+
 fn causes(contents: Contents) -> List<(Int, Cause)> {
-  contents.problems.map(problem => (problem.line_number, problem.fault.cause))
+  contents.problems.map(problem => match problem.fault {
+    :broken(part) => (problem.line_number, Cause.broken(part.damage))
+    :flawed(flawed) => (problem.line_number, Cause.flawed(flawed.flaw))
+  })
 }
 
 test "spacing, case, blank lines, CR LF and byte order marks are all accepted" {
@@ -100,7 +106,7 @@ test "a withdrawal with any one byte damaged before its date still stops an olde
 
 test "every line of any file is blank, read or reported as broken" (file: List<u8>) {
   contents = read(file, today)
-  broken_count = contents.problems.count(problem => problem.fault.cause is :broken(_))
+  broken_count = contents.problems.count(problem => problem.fault is :broken(_))
   lines =
     file.split('\n').filter(line => not (line.strip_prefix("\u{feff}") else line).trim().is_empty())
   expect contents.slips.size + contents.corrections.size + broken_count == lines.size

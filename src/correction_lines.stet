@@ -48,7 +48,6 @@ fn read_correction(text: Str, today: Date) -> Correction<SlipName> {
 
   claim succeeds == (correction_in(text.parts('|'), today) is not none)
   claim if succeeds { correction_in(text.parts('|'), today) == some(result) }
-  claim if fails fault { fault.cause is :broken(_) }
 
   fields = text.split('|').list()
   if fields[0].trim() != "undo" {
@@ -66,7 +65,6 @@ fn read_change(text: Str, fields: [Str], today: Date) -> Change<SlipName> {
 
   claim succeeds == (change_in(fields, today) is not none)
   claim if succeeds { change_in(fields, today) == some(result) }
-  claim if fails fault { fault.cause is :broken(_) }
 
   match fields[0].trim() {
     "same" => {
@@ -88,7 +86,6 @@ fn read_redate(quote: Str, new_date: Str, today: Date) -> Redate {
 
   claim succeeds == (redate_in(quote, new_date, today) is not none)
   claim if succeeds { redate_in(quote, new_date, today) == some(result) }
-  claim if fails fault { fault.cause is :broken(_) }
 
   answer = read_answer(quote, newest_version, today).answer
   date = Date.parse(new_date.trim()) else fail broken(new_date, :bad_new_date)

@@ -138,18 +138,18 @@ spec fn flawed_among(fields: [[u8]], today: Date) -> [[u8]] {
   fields[3..].filter(field => not is_sound(field, version, today))
 }
 
-spec fn is_flaw_in(fault: Fault, field: [u8]) -> Bool {
-  fault.cause is :flawed(_) and fault.text == field.trim() and fault.answer == answer_in(field)
+spec fn is_flaw_in(flawed: FlawedAnswer, field: [u8]) -> Bool {
+  flawed.text == field.trim() and answer_in(field) == some(flawed.answer)
 }
 
-// There's a fault for each flawed field, and there are no others.
-spec fn are_flaws_in(fields: [[u8]], faults: [Fault], today: Date) -> Bool {
-  flawed = flawed_among(fields, today)
-  (every field in flawed {
-    any fault in faults { is_flaw_in(fault, field) }
+// Each flawed field was found, and nothing else was.
+spec fn are_flaws_in(fields: [[u8]], found: [FlawedAnswer], today: Date) -> Bool {
+  flawed_fields = flawed_among(fields, today)
+  (every field in flawed_fields {
+    any flawed in found { is_flaw_in(flawed, field) }
   })
-    and every fault in faults {
-      any field in flawed { is_flaw_in(fault, field) }
+    and every flawed in found {
+      any field in flawed_fields { is_flaw_in(flawed, field) }
     }
 }
 
@@ -235,13 +235,15 @@ spec fn are_slips_on(lines: [[u8]], slips: [Slip], today: Date) -> Bool {
 spec fn is_reported(line: [u8], line_number: Int, problems: [Problem], today: Date) -> Bool {
   if is_broken(line, today) {
     return any problem in problems {
-      problem.line_number == line_number and problem.fault.cause is :broken(_)
+      problem.line_number == line_number and problem.fault is :broken(_)
     }
   }
 
   not is_record(line) or every field in flawed_among(fields_on(line), today) {
     any problem in problems {
-      problem.line_number == line_number and is_flaw_in(problem.fault, field)
+      problem.line_number == line_number
+        and problem.fault is :flawed(flawed)
+        and is_flaw_in(flawed, field)
     }
   }
 }
@@ -253,8 +255,8 @@ spec fn are_reported(lines: [[u8]], problems: [Problem], today: Date) -> Bool {
 // The line that the problem names really has that fault. Lines are counted from 1.
 spec fn is_real(problem: Problem, lines: [[u8]], today: Date) -> Bool {
   line = lines.get(problem.line_number - 1) else return false
-  if problem.fault.cause is :broken(_) { return is_broken(line, today) and problem.slip is none }
+  :flawed(flawed) = problem.fault else return is_broken(line, today)
   is_record(line)
-    and problem.slip == slip_named(fields_on(line)[1], fields_on(line)[2])
-    and any field in flawed_among(fields_on(line), today) { is_flaw_in(problem.fault, field) }
+    and slip_named(fields_on(line)[1], fields_on(line)[2]) == some(flawed.slip)
+    and any field in flawed_among(fields_on(line), today) { is_flaw_in(flawed, field) }
 }

@@ -2,9 +2,10 @@
 part proofs/intake
 
 import time { Date }
-import ./codec { Problem }
+import ./codec
 import ./consent { Answer, Question }
 import ./corrections { Change, Correction, Ledger }
+import ./faults { Problem }
 import ./groups { Group }
 import ./joins
 import ./redates { SlipAnswer }
@@ -67,7 +68,7 @@ pub fn Intake.add_file(edit self, name: Str, file: [u8]) {
 
   claim @has_broken_record
     == (old @has_broken_record
-      or codec.read(file, @today).problems.any(problem => problem.fault.cause is :broken(_)))
+      or codec.read(file, @today).problems.any(problem => problem.fault is :broken(_)))
 
   claim @today == old @today
   claim @reports
@@ -90,9 +91,7 @@ pub fn Intake.add_file(edit self, name: Str, file: [u8]) {
   @ledger.add_all(contents.corrections)
   @record_count += contents.slips.size + contents.corrections.size
   @reports.append(contents.problems.map(problem => Report { file_name: name, problem }))
-  if contents.problems.any(problem => problem.fault.cause is :broken(_)) {
-    @has_broken_record = true
-  }
+  if contents.problems.any(problem => problem.fault is :broken(_)) { @has_broken_record = true }
 }
 
 // A redate in any file may cover an answer in any other, so call this once they've all been added.
@@ -112,21 +111,21 @@ pub fn Intake.messages(self) -> List<Text> {
 }
 
 spec fn Intake.covers(self, problem: Problem) -> Bool {
-  problem.slip is some(slip) and problem.fault.answer is some(answer) and any id: SlipId {
-    slips.is_name_of(slip, id) and redates.is_covered(id, answer, @ledger.redates(), @register)
+  problem.fault is :flawed(flawed) and any id: SlipId {
+    slips.is_name_of(flawed.slip, id)
+      and redates.is_covered(id, flawed.answer, @ledger.redates(), @register)
   }
 }
 
 fn is_covered(problem: Problem, covered: Set<SlipAnswer>) -> Bool {
   claim result
-    == (problem.slip is some(slip)
-      and problem.fault.answer is some(answer)
-      and any id: SlipId { slips.is_name_of(slip, id) and covered.has((id, answer)) })
+    == (problem.fault is :flawed(flawed) and any id: SlipId {
+      slips.is_name_of(flawed.slip, id) and covered.has((id, flawed.answer))
+    })
 
   not covered.is_empty()  // This only saves time, since a name's key is slow to work out.
-    and problem.slip is some(slip)
-    and problem.fault.answer is some(answer)
-    and covered.has((slip.id(), answer))
+    and problem.fault is :flawed(flawed)
+    and covered.has((flawed.slip.id(), flawed.answer))
 }
 
 fn Report.message(self) -> Text {

@@ -119,7 +119,7 @@ pub proof fn no_future_date_is_given(file: List<u8>, today: Date) {
 // ## No refusal is overlooked
 
 pub spec fn is_stopped(problems: [Problem]) -> Bool {
-  any problem in problems { problem.fault.cause is :broken(_) }
+  any problem in problems { problem.fault is :broken(_) }
 }
 
 // The line is a redate, or the undo of one, of an answer to the question that has no readable date.

@@ -59,7 +59,7 @@ proof fn readings_give_answers(fields: [[u8]], readings: [Reading], version: Int
   require fields.size == readings.size
   require every index, reading in readings {
     answer_in(fields[index]) == some(reading.answer)
-      and (reading.fault is none) == is_sound(fields[index], version, today)
+      and (reading.flaw is none) == is_sound(fields[index], version, today)
   }
 
   decreases fields.size
@@ -72,15 +72,22 @@ proof fn readings_give_answers(fields: [[u8]], readings: [Reading], version: Int
   }
 }
 
-proof fn readings_give_faults(fields: [[u8]], readings: [Reading], version: Int, today: Date) {
+proof fn readings_give_flaws(
+  fields: [[u8]],
+  slip: SlipName,
+  readings: [Reading],
+  version: Int,
+  today: Date,
+) {
   require fields.size == readings.size + 3, version_in(fields[0]) == some(version)
   require every index, reading in readings {
     field = fields[3..][index]
-    (reading.fault is none) == is_sound(field, version, today)
-      and if reading.fault is some(fault) { is_flaw_in(fault, field) }
+    (reading.flaw is none) == is_sound(field, version, today)
+      and reading.text == field.trim()
+      and answer_in(field) == some(reading.answer)
   }
 
-  claim are_flaws_in(fields, readings.filter_map(reading => reading.fault), today)
+  claim are_flaws_in(fields, readings.filter_map(reading => reading.flawed_answer(slip)), today)
 }
 
 proof fn next_line_is_reported(

@@ -17,5 +17,5 @@ pub fn slip_of(child: Name, trip: Name, answers: [Answer]) -> Slip {
 }
 
 pub fn has_broken_record(contents: Contents) -> Bool {
-  contents.problems.any(problem => problem.fault.cause is :broken(_))
+  contents.problems.any(problem => problem.fault is :broken(_))
 }
