@@ -12,6 +12,7 @@ import ./names { Name }
 import ./redates { Redate }
 import ./slips { Slip, SlipName }
 import ./spacing
+import ./undated
 import ./words
 
 const newest_version = 3
@@ -218,47 +219,40 @@ fn read_answer(field: Str, version: Int, today: Date) -> Reading {
   claim if succeeds { (result.flaw is none) == is_sound(field, version, today) }
   claim if succeeds { result.text == field.trim() }
 
+  (question, value) = cut_question(field)
+  (word, rest) = cut_word(value)
+  written = Reply.from_name(word.lower_ascii())
+  date = if rest is some(day) { Date.parse(day.trim()) } else { none }
+  (reply, remark) = if date is none {
+    undated.kept(value, written, rest else "")
+  } else {
+    (written else Reply.unreadable, "")
+  }
+
+  // The remark can be written back.
+  proof remark_buries_nothing(field)
+  proof remark_is_no_date(field)
+  proof remark_has_no_separator(field)
+  prove remark == remark_in(field)
+
+  answer = Answer { question, reply, date, remark }
+  Reading { text: field.trim(), answer, flaw: flaw_in(answer, written, version, today) }
+}
+
+// Returns the question, and the value that follows its =.
+fn cut_question(field: Str) -> (Question, Str) {
+  claim succeeds == is_answer(field)
+  claim if succeeds {
+    question_in(field) == some(result.0) and result.1 == value_in(field)
+  }
+
   // A second = means that a | was lost, and that another answer is hiding in this one.
   (name, some(value)) = field.trim().cut('=') else fail broken(field, :bad_field)
   if value.has('=') { fail broken(field, :bad_field) }
   question =
     Question.from_name(name.trim().lower_ascii()) else fail broken(field, :unknown_question)
   if buried.has_refusal(field.trim()) { fail broken(field, :buried_refusal) }
-  proof remark_buries_nothing(field)
-  proof remark_is_no_date(field)
-  proof remark_has_no_separator(field)
-
-  (word, rest) = cut_word(value.trim())
-  written = Reply.from_name(word.lower_ascii())
-  date = if rest is some(day) { Date.parse(day.trim()) } else { none }
-  reply = if written is some(known) and (known != :yes or date is not none) {
-    known
-  } else {
-    Reply.unreadable
-  }
-
-  // A word that has been replaced by `unreadable` is kept too, in brackets.
-  remark: Text = if date is not none or value.trim().is_empty() {
-    ""
-  } else if written == reply {
-    (rest else "").trim()
-  } else {
-    "({value.trim()})"
-  }
-
-  prove remark == remark_in(field)
-  answer = Answer { question, reply, date, remark }
-  flaw = if written is none and date is not none {
-    Flaw.unknown_reply
-  } else {
-    flaw_in(answer, version, today)
-  }
-
-  Reading { text: field.trim(), answer, flaw }
-}
-
-fn Reading.flawed_answer(self, slip: SlipName) -> FlawedAnswer? {
-  FlawedAnswer { text: @text, flaw: try @flaw, slip, answer: @answer }
+  (question, value.trim())
 }
 
 // The word ends at a gap if only a readable date follows, and otherwise at the first plain space.
@@ -270,20 +264,30 @@ fn cut_word(value: Str) -> (Str, Str?) {
     parts_of(value).1 is none
   }
 
-  at = value.size - spacing.date_size
-  if spacing.before_date(value) is some(lead) and 0 < lead.size < at {
+  date_start = value.size - spacing.date_size
+  if spacing.before_date(value) is some(lead) {
     (word, rest) = lead.cut(' ')
-    if (rest else "").trim().is_empty() { return (word, value[at..]) }
+    has_word = lead.size > 0          // `2026-09-01` is a word with no date,
+    has_gap = lead.size < date_start  // and so is `yes2026-09-01`.
+    if has_word and has_gap and (rest else "").trim().is_empty() {
+      return (word, value[date_start..])
+    }
   }
 
   value.cut(' ')
 }
 
-fn flaw_in(answer: Answer, version: Int, today: Date) -> Flaw? {
+// Returns the first flaw that applies. `written` is the reply that the answer's word names.
+fn flaw_in(answer: Answer, written: Reply?, version: Int, today: Date) -> Flaw? {
   date = answer.date else return :no_date
+  if written is none { return :unknown_reply }
   if date > today { return :future_date }
   if answer.question.since > version { return :not_in_version }
   none
+}
+
+fn Reading.flawed_answer(self, slip: SlipName) -> FlawedAnswer? {
+  FlawedAnswer { text: @text, flaw: try @flaw, slip, answer: @answer }
 }
 
 // A yes that can't be trusted is kept, in case it's the clock that's wrong, and a refusal on the

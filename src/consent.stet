@@ -15,9 +15,10 @@ pub table Question | since: Int | title: Str {
 // Every reply but `yes` is a refusal. Of two replies on one day, the one listed later decides.
 pub type Reply = yes | unreadable | no | withdrawn
 
-// What was typed where a date should be. It's written back in that place, so it can't be a date,
-// even after a gap. Nor can it have any of the characters that separate a record's parts, or a
-// refusal that has lost them.
+// What's kept of an answer with no readable date: the text after a refusal's word, or else the
+// whole answer in brackets (see undated.stet). It's written back where the date would be, so it
+// can't be a date, even after a gap. Nor can it have any of the characters that separate a record's
+// parts, or a refusal that has lost them.
 pub type Remark = Text
   where it.trim() == it,
     not it.has('|'),

@@ -2,7 +2,7 @@
 import time { Date }
 import ./consent { Answer, Reply }
 import ./slips { Register, Slip, SlipId, SlipName }
-import ./words
+import ./undated
 
 // `answer` is the one that's quoted, and `date` is its new date.
 pub data Redate { answer: Answer, date: Date } where obstacle(answer, date) is none
@@ -80,28 +80,14 @@ pub fn obstacle(answer: Answer, date: Date) -> Obstacle? {
   if answer.date is some(old_date) {
     if answer.reply != :yes { return :dated_refusal }
     if date >= old_date { return :not_earlier }
-  } else if mentions_refusal(answer) and not answer.remark.bytes.any(byte => byte.is_digit()) {
+  } else if undated.is_bare_refusal(answer) {
     return :bare_refusal
   }
 
   none
 }
 
-fn mentions_refusal(answer: Answer) -> Bool {
-  answer.reply is :no | :withdrawn or words.has_refusal_word(answer.remark)
-}
-
-// The reader keeps an undated yes as `unreadable (yes 1/9/2026)`. One that goes on to mention a
-// refusal is taken for an unknown word.
-pub fn is_yes(answer: Answer) -> Bool {
-  if answer.reply != :unreadable { return answer.reply == :yes }
-  typed = answer.remark.strip_prefix("(")?.strip_suffix(")") else return false
-  (word, rest) = typed.cut(' ')
-  word.lower_ascii() == "yes"
-    and typed.trim() == typed
-    and Date.parse((rest else "").trim()) is none
-    and not mentions_refusal(answer)
-}
+pub fn is_yes(answer: Answer) -> Bool { answer.reply == :yes or undated.was_yes(answer) }
 
 fn Redate.outcome(self) -> Answer {
   claim every answer: Answer { is_outcome_of(answer, self) == (answer == result) }
