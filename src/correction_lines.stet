@@ -90,12 +90,8 @@ fn read_redate(quote: Str, new_date: Str, today: Date) -> Redate {
   answer = read_answer(quote, newest_version, today).answer
   date = Date.parse(new_date.trim()) else fail broken(new_date, :bad_new_date)
   if date > today { fail broken(new_date, :future_new_date) }
-  match redates.obstacle(answer, date) {
-    none => Redate { answer, date }
-    some(:dated_refusal) => fail broken(quote, :dated_refusal)
-    some(:not_earlier) => fail broken(quote, :not_earlier)
-    some(:bare_refusal) => fail broken(quote, :bare_refusal)
-  }
+  if redates.obstacle(answer, date) is some(damage) { fail broken(quote, damage) }
+  Redate { answer, date }
 }
 
 // ## Writing

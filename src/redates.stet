@@ -1,6 +1,7 @@
 // Gives answers new dates.
 import time { Date }
 import ./consent { Answer, Reply }
+import ./faults { Damage }
 import ./slips { Register, Slip, SlipId, SlipName }
 import ./undated
 
@@ -11,8 +12,6 @@ pub data SlipRedate { id: SlipId, name: SlipName, redate: Redate }
 
 // It stands for all the copies of an answer on a slip, since a merge would write them alike.
 pub type SlipAnswer = (SlipId, Answer)
-
-pub type Obstacle = dated_refusal | not_earlier | bare_refusal
 
 // ## The rules
 
@@ -76,7 +75,7 @@ pub spec fn is_outcome(
 // ## Applying them
 
 // Says why the answer can't be given that date, if it can't.
-pub fn obstacle(answer: Answer, date: Date) -> Obstacle? {
+pub fn obstacle(answer: Answer, date: Date) -> Damage? {
   if answer.date is some(old_date) {
     if answer.reply != :yes { return :dated_refusal }
     if date >= old_date { return :not_earlier }
