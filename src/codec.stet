@@ -1,7 +1,7 @@
 // The text format. A record is one line, which stands by itself:
 //
 //     v2 | Ada Byron | Lakes | travel=yes 2026-09-01 | swimming=withdrawn 2026-10-05
-part correction_lines, grammar, safety, proofs/codec, proofs/correction_lines
+part correction_lines, grammar, safety, proofs/codec, proofs/correction_lines, proofs/separators
 
 import time { Date }
 import ./buried
@@ -46,10 +46,12 @@ spec fn record_text(child: Name, trip: Name, answers: [Answer]) -> [u8] {
 
 spec fn slip_text(slip: Slip) -> [u8] { record_text(slip.name.child, slip.name.trip, slip.answers) }
 
-spec fn file_text(slips: [Slip]) -> [u8] {
-  last = slips.last() else return []
-  file_text(slips[..slips.size - 1]) + slip_text(last) + "\n"
+spec fn joined_lines(lines: [[u8]]) -> [u8] {
+  last = lines.last() else return []
+  joined_lines(lines[..lines.size - 1]) + last + "\n"
 }
+
+spec fn file_text(slips: [Slip]) -> [u8] { joined_lines(slips.map(slip => slip_text(slip))) }
 
 spec fn refusal_if_future(answer: Answer, today: Date) -> Answer? {
   if is_future_yes(answer, today) { Answer { ..answer, reply: :unreadable } } else { none }

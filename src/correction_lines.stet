@@ -30,8 +30,7 @@ spec fn correction_text(correction: Correction<SlipName>) -> [u8] {
 }
 
 spec fn corrections_text(all: [Correction<SlipName>]) -> [u8] {
-  last = all.last() else return []
-  corrections_text(all[..all.size - 1]) + correction_text(last) + "\n"
+  joined_lines(all.map(correction => correction_text(correction)))
 }
 
 // ## Reading

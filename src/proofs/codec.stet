@@ -250,14 +250,6 @@ proof fn withdrawal_is_in_a_field(start: [u8], question: Question, end: [u8]) {
 
 // ## How the reader's cuts fall in what the writer wrote
 
-spec fn are_fields_of(fields: [[u8]], child: Name, trip: Name, answers: [Answer]) -> Bool {
-  fields.size == answers.size + 3
-    and fields[0].trim() == "v3"
-    and fields[1].trim() == child
-    and fields[2].trim() == trip
-    and every index, answer in answers { fields[index + 3].trim() == answer_text(answer) }
-}
-
 spec fn is_date_byte(byte: u8) -> Bool { '0' <= byte <= '9' or byte == '-' }
 
 proof fn date_is_plain(date: Date) {
@@ -345,74 +337,39 @@ proof fn value_is_cut_at_its_space(answer: Answer) {
   }
 }
 
-proof fn answer_is_one_field(answer: Answer) {
-  spec text = answer_text(answer)
-  claim text.size > 0 and text.trim() == text and is_utf8(text)
-  claim not text.has('|') and not text.has('\n')
+proof fn answer_is_one_field(answer: Answer) { claim is_field(answer_text(answer)) }
+
+spec fn record_fields(child: Name, trip: Name, answers: [Answer]) -> [[u8]] {
+  ["v3".bytes, child.bytes, trip.bytes] + answers.map(answer => answer_text(answer))
 }
 
-proof fn padding_is_trimmed(text: [u8], padding: [u8]) {
-  require text.size > 0, text.trim() == text, padding == [] or padding == " "
-
-  claim (" ".bytes + text + padding).trim() == text
-}
-
-// `padding` is the space that comes before a further field's |.
-proof fn record_has_fields(child: Name, trip: Name, answers: [Answer], padding: [u8]) {
-  require padding == [] or padding == " "
+proof fn record_is_joined(child: Name, trip: Name, answers: [Answer]) {
   decreases answers.size
 
-  claim are_fields_of(
-    (record_text(child, trip, answers) + padding).parts('|'),
-    child,
-    trip,
-    answers,
-  )
+  spec fields = record_fields(child, trip, answers)
+  claim every field in fields { is_field(field) }
+  claim record_text(child, trip, answers) == joined_fields(fields)
 
   if answers.last() is some(last) {
     earlier = answers[..answers.size - 1]
-    start = record_text(child, trip, earlier) + " "
-    field = " ".bytes + answer_text(last) + padding
-    record_has_fields(child, trip, earlier, " ")
+    record_is_joined(child, trip, earlier)
     answer_is_one_field(last)
-    padding_is_trimmed(answer_text(last), padding)
-    prove record_text(child, trip, answers) + padding == start + ['|'] + field
-    parts_join(start, '|', field)
+    prove fields == record_fields(child, trip, earlier) + [answer_text(last)]
   } else {
-    child_field = " ".bytes + child + " "
-    trip_field = " ".bytes + trip + padding
-    padding_is_trimmed(child, " ")
-    padding_is_trimmed(trip, padding)
-    prove record_text(child, trip, answers) + padding
-      == "v3 ".bytes + ['|'] + (child_field + ['|'] + trip_field)
-    parts_join("v3 ", '|', child_field + ['|'] + trip_field)
-    parts_join(child_field, '|', trip_field)
+    prove joined_fields(fields) == fields[0] + " | " + fields[1] + " | " + fields[2] by {
+      unfold joined_fields(fields) 3
+    }
   }
 }
 
-proof fn record_is_one_line(child: Name, trip: Name, answers: [Answer]) {
-  decreases answers.size
-
-  spec text = record_text(child, trip, answers)
+proof fn slip_has_fields(slip: Slip) {
+  spec text = slip_text(slip)
+  spec fields = record_fields(slip.name.child, slip.name.trip, slip.answers)
+  claim are_trimmed_to(text.parts('|'), fields)
   claim is_utf8(text) and not text.has('\n') and text.size > 0 and text[0] == 'v'
 
-  if answers.last() is some(last) {
-    record_is_one_line(child, trip, answers[..answers.size - 1])
-    answer_is_one_field(last)
-  }
-}
-
-proof fn lines_before(slips: [Slip], rest: [u8]) {
-  decreases slips.size
-
-  claim (file_text(slips) + rest).parts('\n')
-    == slips.map(slip => slip_text(slip)) + rest.parts('\n')
-
-  if slips.last() is some(last) {
-    earlier = slips[..slips.size - 1]
-    record_is_one_line(last.name.child, last.name.trip, last.answers)
-    lines_before(earlier, slip_text(last) + ['\n'] + rest)
-  }
+  record_is_joined(slip.name.child, slip.name.trip, slip.answers)
+  fields_come_apart(fields, [])
 }
 
 // ## What the grammar makes of a written file
@@ -468,8 +425,7 @@ proof fn line_reads_back(slip: Slip, today: Date) {
     if make_slip(fields_on(line), again, today) { is_read_back(again, slip, today) }
   }
 
-  record_is_one_line(slip.name.child, slip.name.trip, slip.answers)
-  record_has_fields(slip.name.child, slip.name.trip, slip.answers, [])
+  slip_has_fields(slip)
   prove unmarked(line) == line
   prove not is_blank_line(line)
   prove version_in(fields_on(line)[0]) == some(3)
@@ -504,7 +460,8 @@ proof fn file_reads_back(slips: [Slip], all: [Correction<SlipName>], again: [Sli
 
   first = slips.map(slip => slip_text(slip))
   rest = corrections_text(all).parts('\n')
-  lines_before(slips, corrections_text(all))
+  prove every slip in slips { not slip_text(slip).has('\n') } by { slip_has_fields(slip) }
+  lines_come_apart(first, corrections_text(all))
   prove lines == first + rest
   slip_lines_read_back(slips, first, today)
   corrections_read_back(all, today)

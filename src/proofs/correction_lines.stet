@@ -1,45 +1,6 @@
 // The lemmas that say that a written correction reads back.
 part of codec
 
-spec fn is_field(text: [u8]) -> Bool {
-  text.size > 0
-    and text.trim() == text
-    and is_utf8(text)
-    and not text.has('|')
-    and not text.has('\n')
-}
-
-spec fn joined_fields(fields: [[u8]]) -> [u8] {
-  if fields.size == 0 { return [] }
-  if fields.size == 1 { return fields[0] }
-  joined_fields(fields[..fields.size - 1]) + " | " + fields[fields.size - 1]
-}
-
-spec fn are_trimmed_to(parts: [[u8]], fields: [[u8]]) -> Bool {
-  parts.size == fields.size and every index, field in fields { parts[index].trim() == field }
-}
-
-// `padding` is the space that comes before a further field's |.
-proof fn fields_come_apart(fields: [[u8]], padding: [u8]) {
-  require fields.size > 0, every field in fields { is_field(field) }
-  require padding == [] or padding == " "
-  decreases fields.size
-
-  spec text = joined_fields(fields)
-  claim are_trimmed_to((text + padding).parts('|'), fields)
-  claim is_utf8(text) and not text.has('\n') and text.size > 0 and text[0] == fields[0][0]
-
-  last = fields[fields.size - 1]
-  if fields.size > 1 {
-    earlier = fields[..fields.size - 1]
-    start = joined_fields(earlier) + " "
-    field = " ".bytes + last + padding
-    fields_come_apart(earlier, " ")
-    padding_is_trimmed(last, padding)
-    parts_join(start, '|', field)
-  }
-}
-
 spec fn change_fields(change: Change<SlipName>) -> [[u8]] {
   match change {
     :same(one, other) => [
@@ -67,7 +28,7 @@ spec fn correction_fields(correction: Correction<SlipName>) -> [[u8]] {
   }
 }
 
-proof fn change_has_fields(change: Change<SlipName>) {
+proof fn change_is_joined(change: Change<SlipName>) {
   spec fields = change_fields(change)
   claim fields.size == 5 and every field in fields { is_field(field) }
   claim change_text(change) == joined_fields(fields)
@@ -92,21 +53,12 @@ proof fn change_has_fields(change: Change<SlipName>) {
   }
 }
 
-proof fn field_in_front(first: [u8], fields: [[u8]]) {
-  require fields.size > 0
-  decreases fields.size
-
-  claim joined_fields([first] + fields) == first + " | " + joined_fields(fields)
-
-  if fields.size > 1 { field_in_front(first, fields[..fields.size - 1]) }
-}
-
 proof fn correction_has_fields(correction: Correction<SlipName>) {
   spec text = correction_text(correction)
   claim are_trimmed_to(text.parts('|'), correction_fields(correction))
   claim is_utf8(text) and not text.has('\n') and text.size > 0 and text[0] is 'r' | 's' | 'u'
 
-  change_has_fields(correction.change)
+  change_is_joined(correction.change)
   field_in_front("undo", change_fields(correction.change))
   fields_come_apart(correction_fields(correction), [])
 }
@@ -158,18 +110,6 @@ proof fn correction_reads_back(correction: Correction<SlipName>, today: Date) {
   }
 }
 
-proof fn correction_lines_before(all: [Correction<SlipName>], rest: [u8]) {
-  decreases all.size
-
-  claim (corrections_text(all) + rest).parts('\n')
-    == all.map(correction => correction_text(correction)) + rest.parts('\n')
-
-  if all.last() is some(last) {
-    correction_has_fields(last)
-    correction_lines_before(all[..all.size - 1], correction_text(last) + ['\n'] + rest)
-  }
-}
-
 proof fn correction_lines_read_back(all: [Correction<SlipName>], lines: [[u8]], today: Date) {
   require lines.size == all.size
   require every index, correction in all { correction_on(lines[index], today) == some(correction) }
@@ -191,7 +131,11 @@ proof fn corrections_read_back(all: [Correction<SlipName>], today: Date) {
   }
 
   written = all.map(correction => correction_text(correction))
-  correction_lines_before(all, [])
+  prove every correction in all { not correction_text(correction).has('\n') } by {
+    correction_has_fields(correction)
+  }
+
+  lines_come_apart(written, [])
   prove lines == written + ["".bytes]
   prove is_blank_line("")
   prove every correction in all {
