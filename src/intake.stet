@@ -107,6 +107,10 @@ pub fn Intake.messages(self) -> List<Text> {
     if is_covered(report.problem, covered) { none } else { report.message() }
   })
 
+  prove every message in open {
+    any report in @reports { not @covers(report.problem) and message == report.message() }
+  }
+
   Set.of(open).into_list()
 }
 

@@ -111,7 +111,13 @@ fn moved(take register: Register, owners: Map<SlipId, Member>) -> Register {
   }
 
   owned = register.ids().filter(id => owners.has(id))
-  renamed = owned.map(id => Slip { name: owners[id].name, answers: register.answers(id) })
+
+  // With `owned.map`, the prover can't show that the list has these slips.
+  renamed = List.filled_by(owned.size, index => Slip {
+    name: owners[owned[index]].name,
+    answers: register.answers(owned[index]),
+  })
+
   prove every id: SlipId { owned.has(id) == (register.has(id) and owners.has(id)) }
   prove every index, from in owned {
     renamed[index].answers == register.answers(from) and every id: SlipId {
