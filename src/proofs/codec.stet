@@ -355,10 +355,6 @@ proof fn record_is_joined(child: Name, trip: Name, answers: [Answer]) {
     record_is_joined(child, trip, earlier)
     answer_is_one_field(last)
     prove fields == record_fields(child, trip, earlier) + [answer_text(last)]
-  } else {
-    prove joined_fields(fields) == fields[0] + " | " + fields[1] + " | " + fields[2] by {
-      unfold joined_fields(fields) 3
-    }
   }
 }
 

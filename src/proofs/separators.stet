@@ -67,6 +67,5 @@ proof fn lines_come_apart(lines: [[u8]], rest: [u8]) {
 
   if lines.last() is some(last) {
     lines_come_apart(lines[..lines.size - 1], last + ['\n'] + rest)
-    parts_join(last, '\n', rest)
   }
 }

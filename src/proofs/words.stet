@@ -22,6 +22,7 @@ proof fn same_words_in_the_part(text: [u8], from: Int, to: Int) {
 
   claim is_refusal_word_in(text[from..to]) == is_refusal_word_in(text)
 
+  // Each refusal's word in the whole is one in the part too.
   prove every at in from..to {
     if is_refusal_word_at(text, at) { is_refusal_word_in(text[from..to]) }
   } by {
