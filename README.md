@@ -5,10 +5,10 @@ checks those files, merges them into one, and prints a sheet that tells each sup
 children in their group may do. A missing or unreadable answer counts as no, and no outdated copy
 can bring back a permission that a guardian has withdrawn.
 
-The rules for consent, reading, merging and the sheets are proved for all inputs. Which spellings
-count as one name is only tested, and so is the way that the commands join those parts up.
-[How sure it is](#how-sure-it-is) has the details, and [Limits](#limits) lists the mistakes that the
-program can't catch.
+The main rules for consent, reading, merging and what a sheet says are proved for all inputs. Other
+things are only tested, such as which spellings count as one name, the look of a sheet and the way
+that the commands join those parts up. [How sure it is](#how-sure-it-is) has the details, and
+[Limits](#limits) lists the mistakes that the program can't catch.
 
 ## Running it
 Run these commands in the project's folder. The first builds the program as tmp/main. The others
@@ -337,3 +337,23 @@ corrected. A slip is "on no sheet" if its child has no group for its trip in the
 ### What is checked as it runs
 The program reads only the files on its command line and the time zone's, and changes only the one
 after `--into`.
+
+## Finding your way in the code
+src/main.stet has the commands, and is the only module that touches files. Each other module begins
+with a comment that says what it's for. NOTES.md has the rules that must always hold.
+
+| For | Look in src/ at |
+|-|-|
+| The rule for consent | consent.stet |
+| Reading and writing slip files | codec.stet, undated.stet, buried.stet and faults.stet |
+| What reading is proved to do | grammar.stet and safety.stet |
+| Matching names, and merging | names.stet, slips.stet and intake.stet |
+| Corrections | corrections.stet, redates.stet and joins.stet |
+| Groups and `--trip` | groups.stet, rolls.stet and trips.stet |
+| Sheets and unmatched slips | sheets.stet, unmatched.stet and warnings.stet |
+| The lemmas behind the claims | proofs/ |
+| A module's tests | The .tests file beside it |
+| The tests of whole commands, by subject | command_tests/ |
+| The tests' slow models, generators and shared helpers | testing/ |
+
+The scripts in test/ run the built program, on small files and on very large ones.
